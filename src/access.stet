@@ -1,0 +1,51 @@
+// Who is calling, and which rows they may reach. A statement takes each table that holds people's
+// data from one of these functions, so a handler can't forget the rule.
+
+import json { Json }
+import keys
+import sql { Row }
+import server/auth
+import server/http { Staff }
+import server/tables
+
+// ## Callers
+
+// The library knows a role by its number, and the last one is its staff.
+pub type Role = student | instructor | adviser | department | registrar
+pub Role is Json
+pub Role is Row
+
+pub type Registrar = Staff<Text>
+
+// The first migration adds this account, which is a registrar's.
+const admin_id: Str = "1"
+
+data TokenOwner is Row { id: Int, role: Role }
+
+// The first registrar's token is a setting. Every other is stored, as its hash.
+pub fn sign_in(request: http.SignInRequest, admin_token: keys.Key) -> auth.SignIn<Text> {
+  proof = auth.verify_key("ADMIN_TOKEN", request.bearer(), admin_token) catch e {
+    return auth.key_unavailable(e)
+  }
+
+  if proof is not none {
+    return auth.by_proof_lookup(proof, _ => :found(copy admin_id, Int(Role.registrar)))
+  }
+
+  auth.by_hash(request.bearer(), hash => {
+    owner = Accounts.whole().find_by_token<TokenOwner>("token_hash", hash) else return :unknown
+    :found("{owner.id}", Int(owner.role))
+  })
+}
+
+// ## Tables
+
+pub type Accounts {}
+
+// A role never changes, so the one that `sign_in` read is still right inside a transaction.
+Accounts is tables.Shared {
+  name = "account"
+  fixed = ["role"]
+}
+
+pub fn accounts(_: Registrar) -> sql.Writable<Accounts, sql.Everyone> { Accounts.rows() }

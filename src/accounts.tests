@@ -1,0 +1,29 @@
+import keys
+import server/scenarios { anonymous }
+import ./campus { add_person, registrar, with_server }
+
+with scenarios, Keys, keys.KeyChecks = campus.test_keys()
+
+test "only a registrar adds accounts and hands out tokens" {
+  with_server(() => {
+    for role in Role.all {
+      person = add_person(role.name, role)
+      added = person.client.post("/accounts", `{"name":"eve","role":"registrar"}`)
+      expect added.status() == if role is :registrar { 201 } else { 403 }
+      issued = person.client.post("/accounts/2/token", "")
+      expect issued.status() == if role is :registrar { 201 } else { 403 }
+    }
+
+    expect anonymous().get("/accounts").status() == 401
+  })
+}
+
+test "a new token ends the last one" {
+  with_server(() => {
+    rita = add_person("rita", :registrar)
+    expect rita.client.get("/accounts").text_at("items.1.name") == "rita"
+    expect registrar().post("/accounts/{rita.id}/token", "").status() == 201
+    expect rita.client.get("/accounts").status() == 401
+    expect registrar().post("/accounts/99/token", "").status() == 404
+  })
+}
