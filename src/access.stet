@@ -1,12 +1,15 @@
 // Who is calling, and which rows they may reach. A statement takes each table that holds people's
 // data from one of these functions, so a handler can't forget the rule.
 
+import error
 import json { Json }
 import keys
 import sql { Row }
 import server/auth
-import server/http { Staff }
+import server/db { Tx }
+import server/http { SignedIn, Staff }
 import server/tables
+import server/verbs { NoDatabase }
 
 // ## Callers
 
@@ -16,6 +19,26 @@ pub Role is Json
 pub Role is Row
 
 pub type Registrar = Staff<Text>
+
+// A department's own account, which its courses belong to.
+pub check Department { pub id: Int }
+
+pub Department is verbs.Caller<Text> {
+  checks = ["department"]
+  fn admit(take by: SignedIn<Text>, _given: (), edit _tx: NoDatabase) -> Department {
+    Department { id: id_in_role(by, :department) }
+  }
+}
+
+fn account_id(caller: SignedIn<Text>) -> Int {
+  caller.id.to_int() else panic("sign_in names each caller by a number")
+}
+
+// Roles aren't ranks. A registrar can't do an adviser's job, for example.
+fn id_in_role(caller: SignedIn<Text>, role: Role) -> Int {
+  if caller.role != Int(role) { fail error.forbidden() }
+  account_id(caller)
+}
 
 // The first migration adds this account, which is a registrar's.
 const admin_id: Str = "1"
@@ -49,3 +72,7 @@ Accounts is tables.Shared {
 }
 
 pub fn accounts(_: Registrar) -> sql.Writable<Accounts, sql.Everyone> { Accounts.rows() }
+
+pub fn has_role(edit tx: Tx, id: Int, role: Role) -> Bool {
+  tx.one<Role>("select role from {Accounts.rows()} where id = {id}") == role
+}

@@ -12,9 +12,7 @@ import ./access { Registrar, Role }
 pub fn add_routes(edit router: http.Router<Text>) {
   router.read("GET /accounts", list_accounts)
   router.change("POST /accounts", add_account)
-
-  // A token is never stored, so a retry can't be sent the same one. It gets a new one.
-  router.change("POST /accounts/:id/token", replace_token, key: :ignored)
+  router.change("POST /accounts/:id/token", replace_token)
 }
 
 type Name = Text where 1 <= it.char_count() <= 200

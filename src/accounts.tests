@@ -1,8 +1,8 @@
-import keys
+import keys { KeyChecks }
 import server/scenarios { anonymous }
 import ./campus { add_person, registrar, with_server }
 
-with scenarios, Keys, keys.KeyChecks = campus.test_keys()
+with scenarios, Keys, KeyChecks = campus.test_keys()
 
 test "only a registrar adds accounts and hands out tokens" {
   with_server(() => {

@@ -3,7 +3,7 @@
 import json
 import keys { FakeKeys }
 import server/db { Schema }
-import server/scenarios { TestClient, as_user }
+import server/scenarios { Reply, TestClient, as_user }
 import server/test_db
 import ./access { Role }
 import ./database
@@ -31,4 +31,18 @@ pub fn add_person(name: Str, role: Role) -> Person {
   id = registrar().post("/accounts", body).int_at("id")
   token = registrar().post("/accounts/{id}/token", "").text_at("token")
   Person { id, client: with_token(name, token) }
+}
+
+pub fn add_term(code: Str, starts_on: Str) -> Reply {
+  registrar().post("/terms", json.object().put("code", code).put("starts_on", starts_on).finish())
+}
+
+pub fn add_course(department: Person, code: Str, credits: Int = 4) -> Reply {
+  course = json.object().put("code", code).put("title", "About {code}").put("credits", credits)
+  department.client.post("/courses", course.finish())
+}
+
+pub fn offer(term: Str, course: Str, instructor: Person) -> Reply {
+  body = json.object().put("instructor_id", instructor.id).finish()
+  registrar().put("/terms/{term}/courses/{course}", body)
 }

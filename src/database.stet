@@ -1,6 +1,5 @@
 // The tables.
 import server/db
-import server/idempotency_sql
 
 pub type Migrations {}
 
@@ -10,7 +9,6 @@ pub Migrations is db.Schema {
   steps = [
     // Another app has another id, so neither starts on the other's database.
     db.app_id("52a1e71787970a0d"),
-    idempotency_sql.create_table,
     db.step(
       "create_account",
       """
@@ -20,6 +18,25 @@ pub Migrations is db.Schema {
           role text not null,
           token_hash bytea unique);
         insert into account (name, role) values ('admin', 'registrar')
+        """,
+    ),
+    db.step(
+      "create_catalog",
+      """
+        create table term (
+          code text primary key,
+          starts_on date not null unique,
+          is_open boolean not null);
+        create table course (
+          code text primary key,
+          title text not null,
+          credits integer not null check (credits >= 0),
+          department_id bigint not null references account);
+        create table offering (
+          term text not null references term,
+          course text not null references course,
+          instructor_id bigint not null references account,
+          primary key (term, course))
         """,
     ),
   ]

@@ -10,10 +10,16 @@ import server/db { Db, Tx }
 import server/http
 import ./access { Role }
 import ./accounts
+import ./catalog
 import ./database
 
 fn add_routes(edit router: http.Router<Text>) {
+  // Unique keys make a repeated write harmless, and a stored reply could show a status that's no
+  // longer true.
+  router.ignore_idempotency_keys()
+
   accounts.add_routes(edit router)
+  catalog.add_routes(edit router)
   router.health("/healthz", () => true)
 }
 

@@ -1,0 +1,49 @@
+import keys { KeyChecks }
+import server/scenarios
+import ./campus { add_person, registrar, with_server }
+
+with scenarios, Keys, KeyChecks = campus.test_keys()
+
+test "terms are listed in order, and no two share a code or a start" {
+  with_server(() => {
+    expect campus.add_term("SPRING", "2028-01-10").status() == 201
+    expect campus.add_term("FALL", "2027-09-01").status() == 201
+    expect campus.add_term("FALL", "2028-09-01").status() == 409
+    expect campus.add_term("AUTUMN", "2027-09-01").status() == 409
+    expect registrar().patch("/terms/FALL", `{"is_open":false}`).status() == 200
+
+    terms = registrar().get("/terms")
+    expect terms.json_at("items.0") == `{"code":"FALL","starts_on":"2027-09-01","is_open":false}`
+    expect terms.json_at("items.1") == `{"code":"SPRING","starts_on":"2028-01-10","is_open":true}`
+  })
+}
+
+test "only a department adds a course, and its code has one spelling" {
+  with_server(() => {
+    (science, ann) = (add_person("science", :department), add_person("ann", :student))
+    expect campus.add_course(ann, "CHEM1").status() == 403
+    expect campus.add_course(science, "CHEM1").int_at("department_id") == science.id
+    expect campus.add_course(science, "CHEM1").status() == 409
+    for code in ["chem1", "CHEM 1", ""] { expect campus.add_course(science, code).status() == 400 }
+    expect campus.add_course(science, "CHEM2", credits: -1).status() == 400
+    expect ann.client.get("/courses").int_at("items.size") == 1
+  })
+}
+
+test "an offering has one instructor, whom the registrar can replace" {
+  with_server(() => {
+    science = add_person("science", :department)
+    (ivan, iris) = (add_person("ivan", :instructor), add_person("iris", :instructor))
+    _ = campus.add_term("FALL", "2027-09-01")
+    _ = campus.add_course(science, "CHEM1")
+
+    expect campus.offer("FALL", "CHEM1", science).status() == 400
+    expect campus.offer("FALL", "CHEM9", ivan).status() == 404
+    expect campus.offer("WINTER", "CHEM1", ivan).status() == 404
+    expect campus.offer("FALL", "CHEM1", ivan).status() == 200
+    expect campus.offer("FALL", "CHEM1", iris).status() == 200
+
+    offered = ivan.client.get("/terms/FALL/courses")
+    expect offered.int_at("items.size") == 1 and offered.int_at("items.0.instructor_id") == iris.id
+  })
+}
