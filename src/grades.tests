@@ -1,0 +1,12 @@
+test "grades rank in the usual order, and read back from their letters" {
+  letters = ["F", "D-", "D", "D+", "C-", "C", "C+", "B-", "B", "B+", "A-", "A", "A+"]
+  (i, j) = (each(0..letters.size), each(0..letters.size))
+  grade = Grade.read(letters[i]) else panic("it's a grade")
+  minimum = Grade.read(letters[j]) else panic("it's a grade")
+  expect grade.is_at_least(minimum) == (i >= j)
+  expect "{grade}" == letters[i]
+}
+
+test "other text isn't a grade" {
+  expect Grade.read(each("", "a", "E", "F+", "A ", "W")) is none
+}

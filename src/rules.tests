@@ -1,0 +1,40 @@
+// Other modules' tests write their rules with these, too.
+import ./grades
+
+pub fn all_of(take rules: List<Rule>) -> Rule { :all_of(Group { rules }) }
+pub fn any_of(take rules: List<Rule>) -> Rule { :any_of(Group { rules }) }
+pub fn together(course: Code) -> Rule { :together(Companion { course }) }
+
+pub fn passed(course: Code, min_grade: PassingGrade = grades.lowest_pass) -> Rule {
+  :course(Prerequisite { course, min_grade })
+}
+
+pub fn credits(at_least: Credits, min_grade: PassingGrade = grades.lowest_pass) -> Rule {
+  :credits(CreditTotal { at_least, min_grade })
+}
+
+test "a nested rule is read from JSON, and any pass is the default minimum" {
+  text = """
+    \{"type": "all_of", "rules": [
+      \{"type": "any_of", "rules": [
+        \{"type": "course", "course": "MATH1", "min_grade": "C+"},
+        \{"type": "course", "course": "MATH2"}]},
+      \{"type": "together", "course": "LAB2"},
+      \{"type": "credits", "at_least": 30}]}
+    """
+  math = any_of([passed("MATH1", :c_plus), passed("MATH2", :d_minus)])
+  expect json.decode<Rule>(text) == all_of([math, together("LAB2"), credits(30, :d_minus)])
+}
+
+test "a minimum has to be a passing grade" {
+  expect json.try_decode<Rule>(`{"type":"course","course":"MATH1","min_grade":"F"}`) is none
+  expect json.try_decode<Rule>(`{"type":"credits","at_least":3,"min_grade":"Z"}`) is none
+}
+
+test "a flaw is found at any depth" {
+  expect all_of([any_of([passed("A"), together("B")])]).flaw("C") is none
+  expect all_of([any_of([passed("A"), together("B")])]).flaw(each("A", "B")) == :names_own_course
+  expect any_of([passed("A"), each(all_of([]), any_of([]))]).flaw("C") == :empty_group
+  expect all_of([any_of(List.filled(48, passed("A")))]).flaw("C") is none
+  expect all_of([any_of(List.filled(49, passed("A")))]).flaw("C") == :too_large
+}
