@@ -8,6 +8,7 @@ import server/test_db
 import ./access { Role }
 import ./database
 import ./main
+import ./rules { Rule }
 
 const admin_token: Str = "the admin's token for tests"
 
@@ -45,4 +46,9 @@ pub fn add_course(department: Person, code: Str, credits: Int = 4) -> Reply {
 pub fn offer(term: Str, course: Str, instructor: Person) -> Reply {
   body = json.object().put("instructor_id", instructor.id).finish()
   registrar().put("/terms/{term}/courses/{course}", body)
+}
+
+pub fn require_that(department: Person, course: Str, name: Str, rule: Rule) -> Reply {
+  body = "\{\"rule\":{json.encode_deep(rule)}}"
+  department.client.put("/courses/{course}/requirements/{name}", body)
 }

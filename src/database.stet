@@ -39,5 +39,18 @@ pub Migrations is db.Schema {
           primary key (term, course))
         """,
     ),
+    db.step(
+      "create_requirement",
+      """
+        create table requirement (
+          id bigserial primary key,
+          course text not null references course,
+          name text not null,
+          rule json not null,
+          retired_at timestamptz);
+        create unique index requirement_in_force on requirement (course, name)
+          where retired_at is null
+        """,
+    ),
   ]
 }

@@ -12,6 +12,7 @@ import ./access { Role }
 import ./accounts
 import ./catalog
 import ./database
+import ./requirements
 
 fn add_routes(edit router: http.Router<Text>) {
   // Unique keys make a repeated write harmless, and a stored reply could show a status that's no
@@ -20,6 +21,7 @@ fn add_routes(edit router: http.Router<Text>) {
 
   accounts.add_routes(edit router)
   catalog.add_routes(edit router)
+  requirements.add_routes(edit router)
   router.health("/healthz", () => true)
 }
 
