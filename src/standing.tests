@@ -1,0 +1,97 @@
+import ./record { Waiver }
+import ./rules { all_of, any_of, credits, passed, together }
+import ./catalog
+
+fn finished(course: Str, term: Int, grade: Grade) -> Enrollment {
+  Enrollment { course, term, grade }
+}
+
+// The requirements are numbered from 100 times the term.
+fn taking(course: Str, term: Int, needs: [Rule] = []) -> Enrollment {
+  requirements = List.filled_by(needs.size, i => {
+    Requirement { id: 100 * term + i, name: "r{i}", rule: needs[i] }
+  })
+
+  Enrollment { course, term, grade: none, requirements }
+}
+
+// Student 1's record, in which every course is worth 4 credits.
+fn record_of(enrollments: [Enrollment], waivers: [Waiver] = []) -> Record {
+  worth: Map<Text, catalog.Credits> = Map.of(enrollments, each => (each.course, catalog.Credits(4)))
+  Record { student_id: 1, enrollments, credits: worth, waivers }
+}
+
+// The statuses of the unfinished enrollments.
+fn judged(enrollments: [Enrollment], waivers: [Waiver] = []) -> List<Status> {
+  statuses(record_of(enrollments, waivers)).filter_map(status => status)
+}
+
+test "a prerequisite is provisional until its grade clears or blocks it" {
+  next = taking("B", 2, [passed("A", :c)])
+  expect judged([next]) == [:blocked]
+  expect judged([next, taking("A", 1)]) == [:provisional, :cleared]
+  expect judged([next, finished("A", 1, :c)]) == [:cleared]
+  expect judged([next, finished("A", 1, :c_minus)]) == [:blocked]
+}
+
+test "a prerequisite in the same term or a later one doesn't count" {
+  (next, term) = (taking("B", 2, [passed("A")]), each(2, 3))
+  expect judged([next, each(taking("A", term), finished("A", term, :a))])[0] == :blocked
+}
+
+test "all-of takes its worst part, and any-of its best" {
+  history = [finished("DONE", 1, :b), taking("OPEN", 1), finished("FAILED", 1, :f)]
+  parts = [passed("DONE"), passed("OPEN"), passed("FAILED")]
+  (i, j) = (each(0..3), each(0..3))
+  pair = [parts[i], parts[j]]
+  expect judged([taking("X", 2, [all_of(pair)])] + history)[0] == Status.all[max(i, j)]
+  expect judged([taking("X", 2, [any_of(pair)])] + history)[0] == Status.all[min(i, j)]
+}
+
+test "a repeated course counts at its best grade" {
+  next = taking("B", 3, [passed("A", :c)])
+  expect judged([next, finished("A", 1, :b), finished("A", 2, :f)]) == [:cleared]
+  expect judged([next, finished("A", 1, :f), finished("A", 2, :b)]) == [:cleared]
+  expect judged([next, finished("A", 1, :b), taking("A", 2)])[0] == :cleared
+  expect judged([next, finished("A", 1, :d), taking("A", 2)])[0] == :provisional
+}
+
+test "a repeated course gives its credits once, and a failed one gives none" {
+  history = [finished("A", 1, :d), finished("A", 2, :b), taking("A", 3), finished("B", 1, :f)]
+  expect judged([taking("X", 4, [credits(4, :b)])] + history)[0] == :cleared
+  expect judged([taking("X", 4, [credits(4, :b_plus)])] + history)[0] == :provisional
+  expect judged([taking("X", 4, [credits(5)])] + history)[0] == :blocked
+}
+
+test "courses that require each other stand and fall together" {
+  pair = [taking("LAB", 2, [together("B")]), taking("B", 2, [together("LAB"), passed("A")])]
+  expect judged(pair + [finished("A", 1, :c)]) == [:cleared, :cleared]
+  expect judged(pair + [taking("A", 1)]) == [:provisional, :provisional, :cleared]
+  expect judged(pair + [finished("A", 1, :f)]) == [:blocked, :blocked]
+}
+
+test "a companion has to be in the same term, where its grade doesn't matter" {
+  lab = taking("LAB", 2, [together("B")])
+  expect judged([lab, finished("B", 2, :f)]) == [:cleared]
+  expect judged([lab, each(finished("B", 1, :a), taking("B", 3))])[0] == :blocked
+}
+
+test "a blocked course can't be relied on in a later term" {
+  chain = [taking("C", 3, [passed("B")]), taking("B", 2, [passed("A")])]
+  expect judged(chain + [finished("A", 1, :a)]) == [:provisional, :cleared]
+  expect judged(chain + [finished("A", 1, :f)]) == [:blocked, :blocked]
+}
+
+test "a waiver covers one requirement of one student" {
+  next = taking("C", 2, [passed("A"), passed("B")])
+  first = Waiver { student_id: 1, requirement_id: 200 }
+  expect judged([next], [first]) == [:blocked]
+  expect judged([next, finished("B", 1, :c)], [first]) == [:cleared]
+  expect judged([next, finished("B", 1, :c)], [Waiver { ..first, student_id: 2 }]) == [:blocked]
+
+  // It doesn't stand in for the course anywhere else.
+  later = taking("D", 3, [any_of([passed("A"), credits(9)])])
+  expect judged([later, next, finished("B", 1, :c)], [first]) == [:blocked, :cleared]
+}
+
+expect judged([]).is_empty()
