@@ -4,6 +4,8 @@
 // all stand, and strike out those whose requirements aren't met until no more fall. That's done
 // twice. What stands on the posted grades alone is cleared, and what doesn't stand even if every
 // unfinished course goes well is blocked. The rest is provisional.
+part standing/meaning, standing/lemmas
+
 import json { Json }
 import ./grades { Grade }
 import ./record { Enrollment, Record }
@@ -20,12 +22,40 @@ data Basis { outlook: Outlook, stands: List<Bool> }
 
 // Returns a status for each of the record's enrollments, or none for one that has its grade.
 pub fn statuses(record: Record) -> List<Status?> {
+  claim result.size == record.enrollments.size
+  claim every at in 0..result.size {
+    if record.enrollments[at].grade is none {
+      result[at] is some(status)
+        and (status is :cleared) == can_stand(record, :posted_grades, at)
+        and (status is :blocked) == not can_stand(record, :best_case, at)
+    } else {
+      result[at] is none
+    }
+  }
+
+  prove every at in 0..record.enrollments.size {
+    if can_stand(record, :posted_grades, at) { can_stand(record, :best_case, at) }
+  } by {
+    still_stands(record, record, :best_case, at)
+  }
+
   certain = settle(record, :posted_grades)
   possible = settle(record, :best_case)
   List.filled_by(record.enrollments.size, at => {
     if record.enrollments[at].grade is not none { return none }
     status_of(certain.stands[at], possible.stands[at])
   })
+}
+
+// Whatever grades arrive, an enrollment that was shown as cleared stays so until it has its own.
+pub proof fn grades_never_undo_a_clearance(record: Record, later: Record, at: Size) {
+  require is_after_grading(record, later), at < record.enrollments.size
+  require later.enrollments[at].grade is none
+  claim if statuses(later) returns after {
+    if statuses(record) returns before { before[at] != :cleared or after[at] == :cleared }
+  }
+
+  still_stands(record, later, :posted_grades, at)
 }
 
 table status_of(is_certain: Bool, is_possible: Bool) -> Status {
@@ -36,12 +66,34 @@ table status_of(is_certain: Bool, is_possible: Bool) -> Status {
 
 // Finds the largest group of enrollments that need nothing from outside the group.
 fn settle(record: Record, outlook: Outlook) -> Basis {
+  claim terminates
+  claim result.stands.size == record.enrollments.size
+  claim every at in 0..result.stands.size { result.stands[at] == can_stand(record, outlook, at) }
+
   var basis = Basis { outlook, stands: List.filled(record.enrollments.size, true) }
-  while next_to_fall(record, basis) is some(at) { basis.stands[at] = false }
+  while next_to_fall(record, basis) is some(at) {
+    invariant basis.outlook == outlook and basis.stands.size == record.enrollments.size
+    invariant every group: List<Bool> {
+      if supports_itself(View { record, outlook, group }) { is_within(group, basis.stands) }
+    }
+
+    decreases basis.stands.count(stands => stands)
+
+    proof falls_from_every_group(view_of(record, basis), at)
+    basis.stands[at] = false
+  }
+
   basis
 }
 
 fn next_to_fall(record: Record, basis: Basis) -> Size? {
+  require basis.stands.size == record.enrollments.size
+  claim if result is some(at) {
+    is_in(basis.stands, at) and not is_supported(view_of(record, basis), record.enrollments[at])
+  } else {
+    supports_itself(view_of(record, basis))
+  }
+
   for at, enrollment in record.enrollments {
     if basis.stands[at] and not qualifies(record, basis, enrollment) { return at }
   }
@@ -51,6 +103,8 @@ fn next_to_fall(record: Record, basis: Basis) -> Size? {
 
 // A course that has its grade was taken, whatever its requirements now say.
 fn qualifies(record: Record, basis: Basis, enrollment: Enrollment) -> Bool {
+  claim result == is_supported(view_of(record, basis), enrollment)
+
   enrollment.grade is not none
     or enrollment.requirements.all(each => is_satisfied(record, basis, each, enrollment.term))
 }
@@ -60,6 +114,8 @@ fn is_satisfied(record: Record, basis: Basis, requirement: Requirement, term: In
 }
 
 fn is_met(record: Record, basis: Basis, rule: Rule, term: Int) -> Bool {
+  claim result == holds(view_of(record, basis), rule, term)
+
   match rule {
     :all_of(group) => group.rules.all(inner => is_met(record, basis, inner, term))
     :any_of(group) => group.rules.any(inner => is_met(record, basis, inner, term))
@@ -71,6 +127,8 @@ fn is_met(record: Record, basis: Basis, rule: Rule, term: Int) -> Bool {
 
 // Any one attempt will do, so a repeated course counts at its best grade.
 fn has_passed(record: Record, basis: Basis, course: Str, minimum: Grade, term: Int) -> Bool {
+  claim result == passes(view_of(record, basis), course, minimum, term)
+
   for at, attempt in record.enrollments {
     if attempt.course != course or attempt.term >= term { continue }
     is_enough = match attempt.grade {
@@ -85,6 +143,8 @@ fn has_passed(record: Record, basis: Basis, course: Str, minimum: Grade, term: I
 }
 
 fn is_taking(record: Record, basis: Basis, course: Str, term: Int) -> Bool {
+  claim result == takes(view_of(record, basis), course, term)
+
   for at, other in record.enrollments {
     if other.course == course and other.term == term and basis.stands[at] { return true }
   }
@@ -94,6 +154,8 @@ fn is_taking(record: Record, basis: Basis, course: Str, term: Int) -> Bool {
 
 // This goes through the courses and not the attempts, so a repeat adds nothing.
 fn credits_before(record: Record, basis: Basis, minimum: Grade, term: Int) -> Int {
+  claim result == earned(view_of(record, basis), minimum, term)
+
   var total = 0
   for course, credits in record.credits {
     if has_passed(record, basis, course, minimum, term) { total += credits }

@@ -1,0 +1,99 @@
+// The steps behind standing.stet's claims. They all come from one fact: a rule that holds goes on
+// holding when more enrollments count.
+part of standing
+
+spec fn is_within(group: [Bool], wider: [Bool]) -> Bool {
+  every at in 0..group.size {
+    if group[at] { is_in(wider, at) }
+  }
+}
+
+// All that counts in `view` also counts in `wider`.
+spec fn is_no_worse(view: View, wider: View) -> Bool {
+  is_after_grading(view.record, wider.record)
+    and is_within(view.group, wider.group)
+    and if view.outlook is :best_case {
+      wider.outlook is :best_case and identical(wider.record, view.record)
+    }
+}
+
+proof fn still_passes(view: View, wider: View, course: Str, minimum: Grade, term: Int) {
+  require is_no_worse(view, wider)
+  claim if passes(view, course, minimum, term) { passes(wider, course, minimum, term) }
+}
+
+proof fn still_earned(view: View, wider: View, minimum: Grade, term: Int) {
+  require is_no_worse(view, wider)
+  claim earned(view, minimum, term) <= earned(wider, minimum, term)
+
+  prove every course in view.record.credits.entry_list() {
+    if passes(view, course.key, minimum, term) { passes(wider, course.key, minimum, term) }
+  } by {
+    still_passes(view, wider, course.key, minimum, term)
+  }
+}
+
+proof fn still_holds(view: View, wider: View, rule: Rule, term: Int) {
+  require is_no_worse(view, wider)
+  claim if holds(view, rule, term) { holds(wider, rule, term) }
+
+  match rule {
+    :all_of(parts) | :any_of(parts) => {
+      prove every inner in parts.rules {
+        if holds(view, inner, term) { holds(wider, inner, term) }
+      } by {
+        still_holds(view, wider, inner, term)
+      }
+    }
+    :course(wanted) => still_passes(view, wider, wanted.course, wanted.min_grade, term)
+    :together(_) => {}
+    :credits(wanted) => still_earned(view, wider, wanted.min_grade, term)
+  }
+}
+
+proof fn still_supported(view: View, wider: View, at: Int) {
+  require is_no_worse(view, wider), 0 <= at < view.record.enrollments.size
+  claim if is_supported(view, view.record.enrollments[at]) {
+    is_supported(wider, wider.record.enrollments[at])
+  }
+
+  term = view.record.enrollments[at].term
+  prove every requirement in view.record.enrollments[at].requirements {
+    if holds(view, requirement.rule, term) { holds(wider, requirement.rule, term) }
+  } by {
+    still_holds(view, wider, requirement.rule, term)
+  }
+}
+
+// Striking out an enrollment loses no member of any group that supports itself.
+proof fn falls_from_every_group(view: View, at: Int) {
+  require 0 <= at < view.record.enrollments.size
+  require not is_supported(view, view.record.enrollments[at])
+  claim every group: List<Bool> {
+    if supports_itself(View { ..view, group }) and is_within(group, view.group) {
+      not is_in(group, at)
+    }
+  } by {
+    still_supported(View { ..view, group }, view, at)
+  }
+}
+
+// What stands on the posted grades stands on either outlook, even after more are posted.
+proof fn still_stands(record: Record, later: Record, outlook: Outlook, at: Int) {
+  require is_after_grading(record, later)
+  claim if can_stand(record, :posted_grades, at) { can_stand(later, outlook, at) }
+
+  prove every group: List<Bool> {
+    if supports_itself(View { record, outlook: :posted_grades, group }) {
+      supports_itself(View { record: later, outlook, group })
+    }
+  } by {
+    view = View { record, outlook: :posted_grades, group }
+    wider = View { record: later, outlook, group }
+    prove every i in 0..group.size {
+      if group[i] { is_supported(wider, later.enrollments[i]) }
+    } by {
+      still_supported(view, wider, i)
+    }
+  }
+}

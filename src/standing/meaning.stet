@@ -1,0 +1,94 @@
+// What the rules mean. The code in standing.stet is proved to agree with this, and calls none of
+// it.
+part of standing
+
+// `group` has an item for each of the record's enrollments, which is true if it's taken to stand.
+spec data View { record: Record, outlook: Outlook, group: List<Bool> }
+
+spec fn view_of(record: Record, basis: Basis) -> View {
+  View { record, outlook: basis.outlook, group: basis.stands }
+}
+
+spec fn is_in(group: [Bool], at: Int) -> Bool { 0 <= at < group.size and group[at] }
+
+// Some attempt in an earlier term has a grade that's good enough. One with no grade yet counts only
+// in the best case, and then only if it stands.
+spec fn passes(view: View, course: Str, minimum: Grade, term: Int) -> Bool {
+  attempts = view.record.enrollments
+  any at in 0..attempts.size {
+    attempts[at].course == course
+      and attempts[at].term < term
+      and if attempts[at].grade is some(grade) {
+        Int(grade) >= Int(minimum)
+      } else {
+        view.outlook is :best_case and is_in(view.group, at)
+      }
+  }
+}
+
+spec fn takes(view: View, course: Str, term: Int) -> Bool {
+  others = view.record.enrollments
+  any at in 0..others.size {
+    others[at].course == course and others[at].term == term and is_in(view.group, at)
+  }
+}
+
+// Each course that's passed adds its credits once.
+spec fn earned(view: View, minimum: Grade, term: Int) -> Int {
+  courses = view.record.credits.entry_list()
+  courses.sum(course => if passes(view, course.key, minimum, term) { course.value } else { 0 })
+}
+
+spec fn holds(view: View, rule: Rule, term: Int) -> Bool {
+  match rule {
+    :all_of(parts) => every inner in parts.rules { holds(view, inner, term) }
+    :any_of(parts) => any inner in parts.rules { holds(view, inner, term) }
+    :course(wanted) => passes(view, wanted.course, wanted.min_grade, term)
+    :together(wanted) => takes(view, wanted.course, term)
+    :credits(wanted) => earned(view, wanted.min_grade, term) >= wanted.at_least
+  }
+}
+
+// A waiver names both this student and this requirement.
+spec fn is_excused(record: Record, requirement: Requirement) -> Bool {
+  any waiver in record.waivers {
+    waiver.student_id == record.student_id and waiver.requirement_id == requirement.id
+  }
+}
+
+spec fn is_supported(view: View, enrollment: Enrollment) -> Bool {
+  enrollment.grade is not none or every requirement in enrollment.requirements {
+    is_excused(view.record, requirement) or holds(view, requirement.rule, enrollment.term)
+  }
+}
+
+// Every member's requirements are met, with no help from an unfinished course outside the group.
+spec fn supports_itself(view: View) -> Bool {
+  view.group.size == view.record.enrollments.size and every at in 0..view.group.size {
+    if view.group[at] { is_supported(view, view.record.enrollments[at]) }
+  }
+}
+
+spec fn can_stand(record: Record, outlook: Outlook, at: Int) -> Bool {
+  any group: List<Bool> {
+    supports_itself(View { record, outlook, group }) and is_in(group, at)
+  }
+}
+
+// `later` is the same record, but any of its unfinished courses may have been given any grade.
+spec fn is_after_grading(record: Record, later: Record) -> Bool {
+  later.student_id == record.student_id
+    and later.waivers == record.waivers
+    and identical(later.credits, record.credits)
+    and later.enrollments.size == record.enrollments.size
+    and every at in 0..record.enrollments.size {
+      is_same_or_graded(record.enrollments[at], later.enrollments[at])
+    }
+}
+
+spec fn is_same_or_graded(before: Enrollment, after: Enrollment) -> Bool {
+  after.course == before.course
+    and after.term == before.term
+    and (before.grade is none or after.grade == before.grade)
+    and (after.grade is not none or identical(after.requirements, before.requirements))
+}
