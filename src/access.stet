@@ -30,13 +30,52 @@ pub Department is verbs.Caller<Text> {
   }
 }
 
+data StudentPath { student: Int }
+
+// Someone who may read the file of the student in the path: that student, an adviser or a
+// registrar.
+pub check Reader { pub student_id: Int }
+
+pub Reader is verbs.Caller<Text> {
+  checks = ["the student, an adviser or a registrar"]
+  fn admit(take by: SignedIn<Text>, given: StudentPath, edit tx: Tx) -> Reader {
+    open_file(edit tx, by, given.student, staff: [:adviser, :registrar])
+  }
+}
+
+// Someone who may add and drop that student's courses.
+pub check Enroller { pub reader: Reader, pub is_registrar: Bool }
+
+pub Enroller is verbs.Caller<Text> {
+  checks = ["the student or a registrar"]
+  fn admit(take by: SignedIn<Text>, given: StudentPath, edit tx: Tx) -> Enroller {
+    reader = open_file(edit tx, by, given.student, staff: [:registrar])
+    Enroller { reader, is_registrar: is_in_role(by, :registrar) }
+  }
+}
+
+// A file is open to its own student, and to the roles in `staff`.
+fn open_file(edit tx: Tx, caller: SignedIn<Text>, student_id: Int, staff: [Role]) -> Reader {
+  if staff.any(role => is_in_role(caller, role)) {
+    if not has_role(edit tx, student_id, :student) {
+      fail error.not_found("There's no such student.")
+    }
+  } else if id_in_role(caller, :student) != student_id {
+    fail error.forbidden()
+  }
+
+  Reader { student_id }
+}
+
+fn is_in_role(caller: SignedIn<Text>, role: Role) -> Bool { caller.role == Int(role) }
+
 fn account_id(caller: SignedIn<Text>) -> Int {
   caller.id.to_int() else panic("sign_in names each caller by a number")
 }
 
 // Roles aren't ranks. A registrar can't do an adviser's job, for example.
 fn id_in_role(caller: SignedIn<Text>, role: Role) -> Int {
-  if caller.role != Int(role) { fail error.forbidden() }
+  if not is_in_role(caller, role) { fail error.forbidden() }
   account_id(caller)
 }
 
@@ -75,4 +114,24 @@ pub fn accounts(_: Registrar) -> sql.Writable<Accounts, sql.Everyone> { Accounts
 
 pub fn has_role(edit tx: Tx, id: Int, role: Role) -> Bool {
   tx.one<Role>("select role from {Accounts.rows()} where id = {id}") == role
+}
+
+pub type Enrollments {}
+
+Enrollments is tables.Shared {
+  name = "enrollment"
+  fixed = ["student_id", "term", "course"]
+}
+
+// The rows of some students' files.
+pub data Cabinet { enrollments: sql.Rows<Enrollments> }
+
+fn cabinet_of(student_ids: [Int]) -> Cabinet {
+  Cabinet { enrollments: Enrollments.rows().where("student_id = any({student_ids})").read_only() }
+}
+
+pub fn file_of(reader: Reader) -> Cabinet { cabinet_of([reader.student_id]) }
+
+pub fn enrollments_of(enroller: Enroller) -> sql.Writable<Enrollments, sql.Everyone> {
+  Enrollments.rows().restrict_to("student_id = {enroller.reader.student_id}")
 }

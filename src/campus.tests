@@ -8,7 +8,7 @@ import server/test_db
 import ./access { Role }
 import ./database
 import ./main
-import ./rules { Rule }
+import ./rules { Rule, passed, together }
 
 const admin_token: Str = "the admin's token for tests"
 
@@ -51,4 +51,48 @@ pub fn offer(term: Str, course: Str, instructor: Person) -> Reply {
 pub fn require_that(department: Person, course: Str, name: Str, rule: Rule) -> Reply {
   body = "\{\"rule\":{json.encode_deep(rule)}}"
   department.client.put("/courses/{course}/requirements/{name}", body)
+}
+
+pub data Faculty { science: Person, instructor: Person }
+
+// CHEM2 needs a C in CHEM1, and it and LAB2 are taken together. CHEM3 needs CHEM2. One instructor
+// teaches every course in each of FALL, SPRING and SUMMER.
+pub fn open_campus() -> Faculty {
+  (science, instructor) = (add_person("science", :department), add_person("ivan", :instructor))
+  courses = ["CHEM1", "CHEM2", "CHEM3", "LAB2", "MATH1"]
+  for course in courses { _ = add_course(science, course) }
+
+  // They're added out of order, since only their dates may count.
+  for (term, starts_on) in [
+    ("SUMMER", "2028-06-01"),
+    ("FALL", "2027-09-01"),
+    ("SPRING", "2028-01-10"),
+  ] {
+    _ = add_term(term, starts_on)
+    for course in courses { _ = offer(term, course, instructor) }
+  }
+
+  _ = require_that(science, "CHEM2", "intro", passed("CHEM1", :c))
+  _ = require_that(science, "CHEM2", "lab", together("LAB2"))
+  _ = require_that(science, "LAB2", "lecture", together("CHEM2"))
+  _ = require_that(science, "CHEM3", "sequence", passed("CHEM2"))
+  Faculty { science, instructor }
+}
+
+pub fn with_campus(scene: fn(Faculty)) { with_server(() => scene(open_campus())) }
+
+pub fn enroll_in(student: Person, term: Str, course: Str) -> Reply {
+  body = json.object().put("term", term).put("course", course).finish()
+  student.client.post("/students/{student.id}/enrollments", body)
+}
+
+// Each enrollment with its status or its grade, as in "CHEM1 B+, CHEM2 cleared".
+pub fn standings(student: Person) -> Text {
+  reply = student.client.get("/students/{student.id}/enrollments")
+  lines = List.filled_by(reply.int_at("items.size"), i => {
+    field = if reply.json_at("items.{i}.grade") == "null" { "status" } else { "grade" }
+    "{reply.text_at("items.{i}.course")} {reply.text_at("items.{i}.{field}")}"
+  })
+
+  lines.join(", ")
 }

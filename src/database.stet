@@ -52,5 +52,20 @@ pub Migrations is db.Schema {
           where retired_at is null
         """,
     ),
+    db.step(
+      "create_enrollment",
+      """
+        create table enrollment (
+          id bigserial primary key,
+          student_id bigint not null references account,
+          term text not null,
+          course text not null,
+          grade text,
+          registered_at timestamptz not null default now(),
+          foreign key (term, course) references offering,
+          constraint enrolled_once unique (student_id, term, course));
+        create index enrollment_by_offering on enrollment (term, course, student_id)
+        """,
+    ),
   ]
 }

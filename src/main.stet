@@ -12,6 +12,7 @@ import ./access { Role }
 import ./accounts
 import ./catalog
 import ./database
+import ./enrollments
 import ./requirements
 
 fn add_routes(edit router: http.Router<Text>) {
@@ -22,6 +23,7 @@ fn add_routes(edit router: http.Router<Text>) {
   accounts.add_routes(edit router)
   catalog.add_routes(edit router)
   requirements.add_routes(edit router)
+  enrollments.add_routes(edit router)
   router.health("/healthz", () => true)
 }
 

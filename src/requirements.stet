@@ -8,7 +8,7 @@ import server/row
 import server/verbs { Verbs }
 import ./access { Department }
 import ./catalog { Code }
-import ./rules { Rule }
+import ./rules { Requirement, Rule }
 
 pub fn add_routes(edit router: http.Router<Text>) {
   router.query("GET /courses/:course/requirements", list_requirements)
@@ -24,10 +24,25 @@ type Name = Text
 // A requirement as it's stored and shown, with its rule as JSON.
 data Written is Json, Row { id: Int, course: Text, name: Text, rule: json.AsText<json.RawJson> }
 
+fn Written.read_rule(self) -> Rule {
+  @rule.value.decode<Rule>() catch _ { panic("only valid rules are stored") }
+}
+
 fn in_force(edit tx: Tx, courses: [Text]) -> List<Written> {
   tx.all<Written>("""
     select * from requirement where course = any({courses}) and retired_at is null order by name
     """)
+}
+
+// Returns the requirements of each of these courses that has any.
+pub fn of_courses(edit tx: Tx, courses: [Text]) -> Map<Text, List<Requirement>> {
+  var found = Map<Text, List<Requirement>>()
+  for written in in_force(edit tx, courses) {
+    requirement = Requirement { id: written.id, name: written.name, rule: written.read_rule() }
+    found.get_or_insert(written.course, []).push(requirement)
+  }
+
+  found
 }
 
 data Listing is Json { items: List<Written> }
@@ -53,7 +68,7 @@ fn write_requirement(
 
   current = in_force(edit tx, [course])
   if current.first_where(each => each.name == name) is some(earlier) {
-    if earlier.rule.value.decode<Rule>() == wording.rule { return earlier }
+    if earlier.read_rule() == wording.rule { return earlier }
     retire(edit tx, course, name)
   } else if current.size >= max_per_course {
     fail error.conflict("A course can have {max_per_course} requirements.", code: "over_quota")

@@ -58,6 +58,30 @@ pub proof fn grades_never_undo_a_clearance(record: Record, later: Record, at: Si
   still_stands(record, later, :posted_grades, at)
 }
 
+// Says how one requirement of an enrollment in `term` is met, given the record's `statuses`.
+pub fn requirement_status(
+  record: Record,
+  statuses: [Status?],
+  requirement: Requirement,
+  term: Int,
+) -> Status {
+  status_of(
+    is_satisfied(record, basis_of(statuses, :posted_grades), requirement, term),
+    is_satisfied(record, basis_of(statuses, :best_case), requirement, term),
+  )
+}
+
+// Recovers what `settle` found.
+fn basis_of(statuses: [Status?], outlook: Outlook) -> Basis {
+  stands = statuses.map(status => match status {
+    none | some(:cleared) => true
+    some(:provisional) => outlook is :best_case
+    some(:blocked) => false
+  })
+
+  Basis { outlook, stands }
+}
+
 table status_of(is_certain: Bool, is_possible: Bool) -> Status {
   true  | _     => :cleared
   false | true  => :provisional

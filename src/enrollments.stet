@@ -1,0 +1,63 @@
+// The routes for registering, dropping a course, and seeing where a student stands.
+import error
+import json { Json }
+import server/db { Tx }
+import server/http { Created }
+import server/verbs { Verbs }
+import ./access { Enroller, Reader }
+import ./catalog { Code }
+import ./files { EnrollmentView }
+
+pub fn add_routes(edit router: http.Router<Text>) {
+  router.query("GET /students/:student/enrollments", list_enrollments)
+  router.change("POST /students/:student/enrollments", enroll)
+  router.change("DELETE /students/:student/enrollments/:id", drop)
+}
+
+// For each student, over all terms.
+const max_unfinished = 40
+
+data Listing is Json { items: List<EnrollmentView> }
+
+fn list_enrollments(reader: Reader, edit tx: Tx) -> Listing {
+  Listing { items: files.read_one(edit tx, reader).views() }
+}
+
+data NewEnrollment is Json { term: Code, course: Code }
+
+// A blocked enrollment is saved like any other. It may only be waiting for its companion, which has
+// to be added second, or for a waiver.
+fn enroll(enroller: Enroller, edit tx: Tx, new: NewEnrollment) -> Created<EnrollmentView> {
+  _ = catalog.find_offering(edit tx, new.term, new.course)
+  check_open(edit tx, enroller, new.term)
+
+  id = tx.execute_one<Int>("""
+    insert into {access.enrollments_of(enroller)} (student_id, term, course)
+    values ({enroller.reader.student_id}, {new.term}, {new.course})
+    on conflict (student_id, term, course) do nothing returning id
+    """)
+    else fail error.conflict("The student is already enrolled.", code: "already_enrolled")
+
+  views = files.read_one(edit tx, enroller.reader).views()
+  if views.count(view => view.grade is none) > max_unfinished {
+    fail error.conflict(
+      "A student can have {max_unfinished} unfinished courses.",
+      code: "over_quota",
+    )
+  }
+
+  Created(views.first_where(view => view.id == id) else panic("it has just been added"))
+}
+
+fn drop(enroller: Enroller, edit tx: Tx, id: Int) {
+  enrollments = access.enrollments_of(enroller)
+  term = error.found(tx.one<Code>("select term from {enrollments} where id = {id}"))
+  check_open(edit tx, enroller, term)
+  tx.must_change("delete from {enrollments} where id = {id}")
+}
+
+fn check_open(edit tx: Tx, enroller: Enroller, term: Code) {
+  if not enroller.is_registrar and not catalog.find_term(edit tx, term).is_open {
+    fail error.conflict("Registration for that term is closed.", code: "term_closed")
+  }
+}

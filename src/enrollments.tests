@@ -1,0 +1,99 @@
+import keys { KeyChecks }
+import tasks
+import server/scenarios
+import ./campus { add_person, enroll_in, registrar, standings, with_campus }
+import ./rules { passed }
+
+with scenarios, Keys, KeyChecks = campus.test_keys()
+
+test "an enrollment's status follows the student's other enrollments" {
+  with_campus(_ => {
+    ann = add_person("ann", :student)
+    expect standings(ann) == ""
+    expect enroll_in(ann, "SPRING", "LAB2").text_at("status") == "blocked"
+    expect enroll_in(ann, "SPRING", "CHEM2").text_at("status") == "blocked"
+
+    intro = enroll_in(ann, "FALL", "CHEM1")
+    expect standings(ann) == "CHEM1 cleared, CHEM2 provisional, LAB2 provisional"
+
+    dropped = ann.client.delete("/students/{ann.id}/enrollments/{intro.int_at("id")}")
+    expect dropped.status() == 204 and standings(ann) == "CHEM2 blocked, LAB2 blocked"
+  })
+}
+
+test "each requirement has its own status" {
+  with_campus(_ => {
+    ann = add_person("ann", :student)
+    _ = enroll_in(ann, "FALL", "CHEM1")
+    expect enroll_in(ann, "SPRING", "CHEM2").body
+      == `{"id":2,"term":"SPRING","course":"CHEM2","grade":null,"status":"blocked","requirements":[`
+        + `{"id":1,"name":"intro","status":"provisional","is_waived":false},`
+        + `{"id":2,"name":"lab","status":"blocked","is_waived":false}]}`
+  })
+}
+
+test "a change of requirements applies to those who are already enrolled" {
+  with_campus(staff => {
+    ann = add_person("ann", :student)
+    _ = enroll_in(ann, "FALL", "CHEM1")
+    _ = campus.require_that(staff.science, "CHEM1", "math", passed("MATH1"))
+    expect standings(ann) == "CHEM1 blocked"
+    _ = staff.science.client.delete("/courses/CHEM1/requirements/math")
+    expect standings(ann) == "CHEM1 cleared"
+  })
+}
+
+test "only the registrar adds and drops in a term that's closed" {
+  with_campus(_ => {
+    ann = add_person("ann", :student)
+    path = "/students/{ann.id}/enrollments"
+    id = enroll_in(ann, "FALL", "CHEM1").int_at("id")
+    _ = registrar().patch("/terms/FALL", `{"is_open":false}`)
+
+    expect enroll_in(ann, "FALL", "MATH1").text_at("code") == "term_closed"
+    expect ann.client.delete("{path}/{id}").text_at("code") == "term_closed"
+    expect registrar().post(path, `{"term":"FALL","course":"MATH1"}`).status() == 201
+    expect registrar().delete("{path}/{id}").status() == 204
+    expect standings(ann) == "MATH1 cleared"
+  })
+}
+
+test "advisers read a student's file, and only the student and the registrar change it" {
+  with_campus(_ => {
+    ann = add_person("ann", :student)
+    path = "/students/{ann.id}/enrollments"
+    id = enroll_in(ann, "FALL", "CHEM1").int_at("id")
+    for role in access.Role.all.filter(role => role is not :registrar) {
+      other = add_person(role.name, role)
+      expect other.client.get(path).status() == if role is :adviser { 200 } else { 403 }
+      expect other.client.post(path, `{"term":"FALL","course":"MATH1"}`).status() == 403
+      expect other.client.delete("{path}/{id}").status() == 403
+    }
+
+    bo = add_person("bo", :student)
+    expect bo.client.delete("/students/{bo.id}/enrollments/{id}").status() == 404
+    expect registrar().get("/students/1/enrollments").status() == 404
+    expect enroll_in(ann, "FALL", "CHEM9").status() == 404
+  })
+}
+
+test "a student who registers twice at once is enrolled once" {
+  with_campus(_ => {
+    ann = add_person("ann", :student)
+    expect tasks.map_index(2, _ => enroll_in(ann, "FALL", "CHEM1").status()).sorted() == [201, 409]
+    expect standings(ann) == "CHEM1 cleared"
+  })
+}
+
+test "registrations at the same time can't take a student past the quota" {
+  with_campus(staff => {
+    ann = add_person("ann", :student)
+    for i in 0..=max_unfinished {
+      _ = campus.add_course(staff.science, "X{i}")
+      _ = campus.offer("FALL", "X{i}", staff.instructor)
+      if i >= 2 { _ = enroll_in(ann, "FALL", "X{i}") }
+    }
+
+    expect tasks.map_index(2, i => enroll_in(ann, "FALL", "X{i}").status()).sorted() == [201, 409]
+  })
+}
