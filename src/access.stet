@@ -10,6 +10,7 @@ import server/db { Tx }
 import server/http { SignedIn, Staff }
 import server/tables
 import server/verbs { NoDatabase }
+import ./catalog { Code }
 
 // ## Callers
 
@@ -27,6 +28,23 @@ pub Department is verbs.Caller<Text> {
   checks = ["department"]
   fn admit(take by: SignedIn<Text>, _given: (), edit _tx: NoDatabase) -> Department {
     Department { id: id_in_role(by, :department) }
+  }
+}
+
+data OfferingPath { term: Code, course: Code }
+
+// The instructor of the offering in the path.
+pub check Grader { pub id: Int, term: Code, course: Code }
+
+pub Grader is verbs.Caller<Text> {
+  checks = ["the offering's instructor"]
+  fn admit(take by: SignedIn<Text>, given: OfferingPath, edit tx: Tx) -> Grader {
+    id = id_in_role(by, :instructor)
+    if catalog.find_offering(edit tx, given.term, given.course).instructor_id != id {
+      fail error.forbidden("That's another instructor's class.")
+    }
+
+    Grader { id, term: given.term, course: given.course }
   }
 }
 
@@ -112,6 +130,11 @@ Accounts is tables.Shared {
 
 pub fn accounts(_: Registrar) -> sql.Writable<Accounts, sql.Everyone> { Accounts.rows() }
 
+pub data Named is Row { id: Int, name: Text }
+
+// For a join with rows that the caller may see.
+pub fn names() -> sql.Rows<Named> { "select id, name from {Accounts.rows()}" }
+
 pub fn has_role(edit tx: Tx, id: Int, role: Role) -> Bool {
   tx.one<Role>("select role from {Accounts.rows()} where id = {id}") == role
 }
@@ -134,4 +157,8 @@ pub fn file_of(reader: Reader) -> Cabinet { cabinet_of([reader.student_id]) }
 
 pub fn enrollments_of(enroller: Enroller) -> sql.Writable<Enrollments, sql.Everyone> {
   Enrollments.rows().restrict_to("student_id = {enroller.reader.student_id}")
+}
+
+pub fn class_of(grader: Grader) -> sql.Writable<Enrollments, sql.Everyone> {
+  Enrollments.rows().where("term = {grader.term} and course = {grader.course}")
 }

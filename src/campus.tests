@@ -96,3 +96,18 @@ pub fn standings(student: Person) -> Text {
 
   lines.join(", ")
 }
+
+// A student who takes CHEM1 in the fall, and has registered for CHEM2 and LAB2 in the spring.
+pub fn add_chemist(name: Str) -> Person {
+  student = add_person(name, :student)
+  for (term, course) in [("FALL", "CHEM1"), ("SPRING", "CHEM2"), ("SPRING", "LAB2")] {
+    _ = enroll_in(student, term, course)
+  }
+
+  student
+}
+
+pub fn post_grade(staff: Faculty, student: Person, term: Str, course: Str, grade: Str) -> Reply {
+  mark = json.object().put("student_id", student.id).put("grade", grade).finish()
+  staff.instructor.client.post("/terms/{term}/courses/{course}/grades", "\{\"grades\":[{mark}]}")
+}

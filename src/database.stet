@@ -1,5 +1,6 @@
 // The tables.
 import server/db
+import server/db_rules
 
 pub type Migrations {}
 
@@ -66,6 +67,21 @@ pub Migrations is db.Schema {
           constraint enrolled_once unique (student_id, term, course));
         create index enrollment_by_offering on enrollment (term, course, student_id)
         """,
+    ),
+    db.step(
+      "record_grading",
+      """
+        alter table enrollment
+          add graded_at timestamptz,
+          add graded_by bigint references account,
+          add constraint grade_is_signed check (num_nulls(grade, graded_at, graded_by) in (0, 3))
+        """,
+    ),
+    db_rules.on_delete(
+      "grade_is_kept",
+      "enrollment",
+      "old.grade is null",
+      message: "A course that has its grade can't be dropped.",
     ),
   ]
 }

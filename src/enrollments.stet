@@ -49,6 +49,7 @@ fn enroll(enroller: Enroller, edit tx: Tx, new: NewEnrollment) -> Created<Enroll
   Created(views.first_where(view => view.id == id) else panic("it has just been added"))
 }
 
+// The database refuses this if the course has its grade.
 fn drop(enroller: Enroller, edit tx: Tx, id: Int) {
   enrollments = access.enrollments_of(enroller)
   term = error.found(tx.one<Code>("select term from {enrollments} where id = {id}"))

@@ -13,6 +13,7 @@ import ./accounts
 import ./catalog
 import ./database
 import ./enrollments
+import ./grading
 import ./requirements
 
 fn add_routes(edit router: http.Router<Text>) {
@@ -24,6 +25,7 @@ fn add_routes(edit router: http.Router<Text>) {
   catalog.add_routes(edit router)
   requirements.add_routes(edit router)
   enrollments.add_routes(edit router)
+  grading.add_routes(edit router)
   router.health("/healthz", () => true)
 }
 

@@ -1,0 +1,54 @@
+// The routes by which an instructor sees a class, and posts its final grades.
+import error
+import json { Json }
+import sql { Row }
+import server/db { Page, Tx }
+import server/http
+import server/verbs { Verbs }
+import ./access { Grader }
+import ./catalog { Paging }
+import ./grades { Grade }
+
+pub fn add_routes(edit router: http.Router<Text>) {
+  router.query("GET /terms/:term/courses/:course/grades", list_class)
+  router.change("POST /terms/:term/courses/:course/grades", post_grades)
+}
+
+data Classmate is Row { student_id: Int, name: Text, grade: Grade? }
+Classmate is Json { writes_null = true }
+
+fn list_class(grader: Grader, edit tx: Tx, paging: Paging) -> Page<Classmate> {
+  class: sql.Rows<Classmate> = """
+    select student_id, name, grade
+    from {access.class_of(grader)} join {access.names()} account on account.id = student_id
+    """
+  tx.page<Classmate>(class, "student_id", paging.page())
+}
+
+data Mark { student_id: Int, grade: Grade }
+data GradeSheet is Json { grades: List<Mark> }
+
+// Saves all of the sheet or none of it. A student who isn't on it is left as they were, and a
+// second grade for one who has been graded is a correction.
+fn post_grades(grader: Grader, edit tx: Tx, sheet: GradeSheet) {
+  class = access.class_of(grader)
+  listed = sheet.grades.map(mark => mark.student_id)
+  var unmarked =
+    Set.of(tx.all<Int>("select student_id from {class} where student_id = any({listed})"))
+  for at, student_id in listed {
+    if not unmarked.has(student_id) {
+      refusal = error.bad_request("isn't in this class, or is listed twice")
+      fail error.with_field(refusal, "grades[{at}].student_id")
+    }
+
+    _ = unmarked.swap_remove(student_id)
+  }
+
+  for grade, marks in sheet.grades.group_by(mark => mark.grade) {
+    tx.execute("""
+      update {class} set grade = {grade}, graded_at = now(), graded_by = {grader.id}
+      where student_id = any({marks.map(mark => mark.student_id)})
+        and grade is distinct from {grade}
+      """)
+  }
+}
