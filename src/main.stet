@@ -15,6 +15,7 @@ import ./database
 import ./enrollments
 import ./grading
 import ./requirements
+import ./transcript
 
 fn add_routes(edit router: http.Router<Text>) {
   // Unique keys make a repeated write harmless, and a stored reply could show a status that's no
@@ -26,6 +27,7 @@ fn add_routes(edit router: http.Router<Text>) {
   requirements.add_routes(edit router)
   enrollments.add_routes(edit router)
   grading.add_routes(edit router)
+  transcript.add_routes(edit router)
   router.health("/healthz", () => true)
 }
 

@@ -1,0 +1,86 @@
+// What a student has finished: each course once, at its best grade.
+import json { Json }
+import server/db { Tx }
+import server/http
+import server/verbs { Verbs }
+import ./access { Reader }
+import ./catalog { Credits }
+import ./files
+import ./grades { Grade }
+import ./record { Enrollment, Record }
+
+pub fn add_routes(edit router: http.Router<Text>) {
+  router.query("GET /students/:student/transcript", show_transcript)
+}
+
+fn show_transcript(reader: Reader, edit tx: Tx) -> Transcript {
+  transcript_of(files.read_one(edit tx, reader).record)
+}
+
+data Transcript is Json { credits: Int, courses: List<Line> }
+data Line { course: Text, best_grade: Grade, credits: Int }
+
+fn transcript_of(record: Record) -> Transcript {
+  claim result.credits == credits_earned(record)
+  claim every line in result.courses { is_best(record, line.course, line.best_grade) }
+
+  var courses = List<Line>()
+  taken = record.credits.entry_list()
+  for at, course in taken {
+    invariant courses.sum(line => line.credits) == credits_from(record, taken[..at])
+
+    best_grade = best_grade_in(record, course.key) else continue
+    credits = if best_grade is :f { 0 } else { course.value }
+    courses.push(Line { course: course.key, best_grade, credits })
+  }
+
+  Transcript { credits: courses.sum(line => line.credits), courses }
+}
+
+fn best_grade_in(record: Record, course: Str) -> Grade? {
+  claim if result is some(grade) {
+    is_best(record, course, grade)
+  } else {
+    every attempt in record.enrollments { attempt.course != course or attempt.grade is none }
+  }
+
+  var best: Grade? = none
+  for attempt in record.enrollments {
+    if attempt.course != course { continue }
+    grade = attempt.grade else continue
+    if grade.is_at_least(best else grade) { best = grade }
+  }
+
+  best
+}
+
+// Some attempt at the course got this grade, and none got a better one.
+spec fn is_best(record: Record, course: Str, grade: Grade) -> Bool {
+  (any attempt in record.enrollments { attempt.course == course and attempt.grade == grade })
+    and every attempt in record.enrollments {
+      if attempt.course == course and attempt.grade is some(other) { Int(other) <= Int(grade) }
+    }
+}
+
+spec fn is_passed(record: Record, course: Str) -> Bool {
+  any attempt in record.enrollments {
+    attempt.course == course and attempt.grade is some(grade) and grade is not :f
+  }
+}
+
+spec fn credits_earned(record: Record) -> Int { credits_from(record, record.credits.entry_list()) }
+
+spec fn credits_from(record: Record, courses: [MapEntry<Text, Credits>]) -> Int {
+  courses.sum(course => if is_passed(record, course.key) { course.value } else { 0 })
+}
+
+// Taking a passed course again neither adds credits nor loses any, however it turns out.
+pub proof fn a_repeat_changes_no_credits(record: Record, later: Record, repeat: Enrollment) {
+  require is_passed(record, repeat.course), identical(later.credits, record.credits)
+  require identical(later.enrollments, record.enrollments + [repeat])
+  claim credits_earned(later) == credits_earned(record)
+
+  prove every course in record.credits.entry_list() {
+    is_passed(later, course.key) == is_passed(record, course.key)
+  }
+}
