@@ -72,6 +72,17 @@ pub Enroller is verbs.Caller<Text> {
   }
 }
 
+// An adviser, acting for that student.
+pub check Adviser { pub id: Int, pub reader: Reader }
+
+pub Adviser is verbs.Caller<Text> {
+  checks = ["adviser"]
+  fn admit(take by: SignedIn<Text>, given: StudentPath, edit tx: Tx) -> Adviser {
+    id = id_in_role(by, :adviser)
+    Adviser { id, reader: open_file(edit tx, by, given.student, staff: [:adviser]) }
+  }
+}
+
 // A file is open to its own student, and to the roles in `staff`.
 fn open_file(edit tx: Tx, caller: SignedIn<Text>, student_id: Int, staff: [Role]) -> Reader {
   if staff.any(role => is_in_role(caller, role)) {
@@ -146,11 +157,21 @@ Enrollments is tables.Shared {
   fixed = ["student_id", "term", "course"]
 }
 
+pub type Waivers {}
+
+Waivers is tables.Shared {
+  name = "waiver"
+  fixed = ["student_id", "requirement_id"]
+}
+
 // The rows of some students' files.
-pub data Cabinet { enrollments: sql.Rows<Enrollments> }
+pub data Cabinet { enrollments: sql.Rows<Enrollments>, waivers: sql.Rows<Waivers> }
 
 fn cabinet_of(student_ids: [Int]) -> Cabinet {
-  Cabinet { enrollments: Enrollments.rows().where("student_id = any({student_ids})").read_only() }
+  Cabinet {
+    enrollments: Enrollments.rows().where("student_id = any({student_ids})").read_only(),
+    waivers: Waivers.rows().where("student_id = any({student_ids})").read_only(),
+  }
 }
 
 pub fn file_of(reader: Reader) -> Cabinet { cabinet_of([reader.student_id]) }
@@ -161,4 +182,8 @@ pub fn enrollments_of(enroller: Enroller) -> sql.Writable<Enrollments, sql.Every
 
 pub fn class_of(grader: Grader) -> sql.Writable<Enrollments, sql.Everyone> {
   Enrollments.rows().where("term = {grader.term} and course = {grader.course}")
+}
+
+pub fn waivers_of(adviser: Adviser) -> sql.Writable<Waivers, sql.Everyone> {
+  Waivers.rows().restrict_to("student_id = {adviser.reader.student_id}")
 }

@@ -111,3 +111,11 @@ pub fn post_grade(staff: Faculty, student: Person, term: Str, course: Str, grade
   mark = json.object().put("student_id", student.id).put("grade", grade).finish()
   staff.instructor.client.post("/terms/{term}/courses/{course}/grades", "\{\"grades\":[{mark}]}")
 }
+
+// The id of CHEM2's requirement of a C in CHEM1.
+pub const intro_id = 1
+
+pub fn waive(adviser: Person, student: Person, requirement_id: Int) -> Reply {
+  body = json.object().put("requirement_id", requirement_id).put("reason", "Placed out").finish()
+  adviser.client.post("/students/{student.id}/waivers", body)
+}

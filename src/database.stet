@@ -83,5 +83,18 @@ pub Migrations is db.Schema {
       "old.grade is null",
       message: "A course that has its grade can't be dropped.",
     ),
+    db.step(
+      "create_waiver",
+      """
+        create table waiver (
+          id bigserial primary key,
+          student_id bigint not null references account,
+          requirement_id bigint not null references requirement,
+          adviser_id bigint not null references account,
+          reason text not null,
+          granted_at timestamptz not null default now(),
+          constraint waived_once unique (student_id, requirement_id))
+        """,
+    ),
   ]
 }

@@ -6,7 +6,7 @@ import server/db { Tx }
 import ./access { Cabinet, Reader }
 import ./catalog { Credits }
 import ./grades { Grade }
-import ./record { Enrollment, Record }
+import ./record { Enrollment, Record, Waiver }
 import ./requirements
 import ./standing { Status }
 
@@ -50,6 +50,10 @@ pub fn read_all(edit tx: Tx, cabinet: Cabinet) -> Map<Int, File> {
     })
 
     file.entries.push(entry)
+  }
+
+  for waiver in tx.all<Waiver>("select student_id, requirement_id from {cabinet.waivers}") {
+    if edit files.get(waiver.student_id) is some(file) { file.record.waivers.push(waiver) }
   }
 
   files

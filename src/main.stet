@@ -16,6 +16,7 @@ import ./enrollments
 import ./grading
 import ./requirements
 import ./transcript
+import ./waivers
 
 fn add_routes(edit router: http.Router<Text>) {
   // Unique keys make a repeated write harmless, and a stored reply could show a status that's no
@@ -28,6 +29,7 @@ fn add_routes(edit router: http.Router<Text>) {
   enrollments.add_routes(edit router)
   grading.add_routes(edit router)
   transcript.add_routes(edit router)
+  waivers.add_routes(edit router)
   router.health("/healthz", () => true)
 }
 

@@ -1,4 +1,5 @@
 // One student's academic record, as a plain value. It has all that the rules look at.
+import sql { Row }
 import ./catalog { Credits }
 import ./grades { Grade }
 import ./rules { Requirement }
@@ -17,7 +18,7 @@ pub data Enrollment {
   requirements: List<Requirement> = [],
 }
 
-pub data Waiver { student_id: Int, requirement_id: Int }
+pub data Waiver is Row { student_id: Int, requirement_id: Int }
 
 pub fn Record.is_waived(self, requirement: Requirement) -> Bool {
   @waivers.has(Waiver { student_id: @student_id, requirement_id: requirement.id })
