@@ -28,7 +28,7 @@ test "each requirement has its own status" {
     expect enroll_in(ann, "SPRING", "CHEM2").body
       == `{"id":2,"term":"SPRING","course":"CHEM2","grade":null,"status":"blocked","requirements":[`
         + `{"id":1,"name":"intro","status":"provisional","is_waived":false},`
-        + `{"id":2,"name":"lab","status":"blocked","is_waived":false}]}`
+        + `{"id":2,"name":"lab","status":"blocked","is_waived":false}],"falls_with":[]}`
   })
 }
 

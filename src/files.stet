@@ -74,11 +74,13 @@ pub data EnrollmentView {
   grade: Grade?,
   status: Status?,
   requirements: List<RequirementView>,
+  falls_with: List<Fallen>,  // The blocked enrollments that it needs, if it lacks nothing else.
 }
 
 pub EnrollmentView is Json { writes_null = true }
 
 pub data RequirementView { id: Int, name: Text, status: Status, is_waived: Bool }
+pub data Fallen { id: Int, term: Text, course: Text }
 
 // Returns a view of each of the entries, in their order.
 pub fn File.views(self) -> List<EnrollmentView> {
@@ -96,6 +98,10 @@ pub fn File.views(self) -> List<EnrollmentView> {
         name: requirement.name,
         status: standing.requirement_status(@record, statuses, requirement, enrollment.term),
         is_waived: @record.is_waived(requirement),
+      }),
+      falls_with: standing.falls_with(@record, statuses, at).map(other_at => {
+        other = @entries[other_at]
+        Fallen { id: other.id, term: other.term, course: other.course }
       }),
     }
   })

@@ -68,3 +68,13 @@ pub fn Rule.named_courses(self) -> List<Text> {
     :credits(_) => []
   }
 }
+
+// Returns the conditions that are wanted, leaving out all that's inside a group that isn't.
+pub fn Rule.conditions_where(self, is_wanted: fn(Rule) -> Bool) -> List<Rule> {
+  if not is_wanted(self) { return [] }
+  match self {
+    :all_of(group) | :any_of(group) =>
+      group.rules.flat_map(rule => rule.conditions_where(is_wanted))
+    :course(_) | :together(_) | :credits(_) => [self]
+  }
+}

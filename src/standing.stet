@@ -71,6 +71,44 @@ pub fn requirement_status(
   )
 }
 
+// If an enrollment is blocked only because others are, returns the positions of those that it
+// relies on directly. Otherwise the list is empty.
+pub fn falls_with(record: Record, statuses: [Status?], at: Size) -> List<Size> {
+  if statuses[at] != :blocked { return [] }
+  (enrollment, actual) = (record.enrollments[at], basis_of(statuses, :best_case))
+  unfallen = Basis { outlook: :best_case, stands: List.filled(statuses.size, true) }
+  if not qualifies(record, unfallen, enrollment) { return [] }
+
+  // These are the conditions that would be met if nothing had fallen.
+  lost = enrollment.requirements.filter(each => not record.is_waived(each)).flat_map(each => {
+    each.rule.conditions_where(part => {
+      is_met(record, unfallen, part, enrollment.term)
+        and not is_met(record, actual, part, enrollment.term)
+    })
+  })
+
+  var fallen = List<Size>()
+  for other_at, other in record.enrollments {
+    is_blocked = statuses[other_at] == :blocked
+    if is_blocked and lost.any(each => would_help(record, actual, other, each, enrollment.term)) {
+      fallen.push(other_at)
+    }
+  }
+
+  fallen
+}
+
+// Whether `other`, if it stood, would count toward a condition of an enrollment in `term`.
+fn would_help(record: Record, basis: Basis, other: Enrollment, condition: Rule, term: Int) -> Bool {
+  match condition {
+    :all_of(_) | :any_of(_) => false
+    :course(wanted) => other.course == wanted.course and other.term < term
+    :together(wanted) => other.course == wanted.course and other.term == term
+    :credits(wanted) =>
+      other.term < term and not has_passed(record, basis, other.course, wanted.min_grade, term)
+  }
+}
+
 // Recovers what `settle` found.
 fn basis_of(statuses: [Status?], outlook: Outlook) -> Basis {
   stands = statuses.map(status => match status {

@@ -95,3 +95,101 @@ test "a waiver covers one requirement of one student" {
 }
 
 expect judged([]).is_empty()
+
+// What each enrollment falls with.
+fn dragged(enrollments: [Enrollment]) -> List<List<Size>> {
+  record = record_of(enrollments)
+  List.filled_by(enrollments.size, at => falls_with(record, statuses(record), at))
+}
+
+test "a companion falls with the course that lost its prerequisite, and not the reverse" {
+  lab = taking("LAB", 2, [together("B")])
+  lecture = taking("B", 2, [together("LAB"), passed("A")])
+  later = taking("C", 3, [passed("B")])
+  expect dragged([lab, lecture, later, finished("A", 1, :f)]) == [[1], [], [1], []]
+}
+
+test "an enrollment doesn't fall with a blocked course that it can do without" {
+  (a, b) = (taking("A", 1, [passed("Z")]), taking("B", 1, [passed("Z")]))
+  optional = any_of([passed("A"), passed("DONE")])
+  hopeless = any_of([all_of([passed("A"), passed("Z")]), passed("B")])
+  next = taking("C", 2, [optional, hopeless])
+  expect dragged([a, b, finished("DONE", 1, :c), next])[3] == [1]
+}
+
+test "an enrollment that needs credits falls with the courses that would have added some" {
+  (repeat, fresh) = (taking("A", 2, [passed("Z")]), taking("B", 2, [passed("Z")]))
+  expect dragged([finished("A", 1, :c), repeat, fresh, taking("C", 3, [credits(8)])])[3] == [2]
+}
+
+// ## Generated records
+// There are few courses and terms, so that enrollments often rely on one another.
+
+type Subject = a | b | c
+type Term = Int where 1 <= it <= 3
+type Need = after(Subject) | beside(Subject) | eight_credits
+
+// A requirement is any of some alternatives, each of which is all of some needs.
+data Sample { subject: Subject, term: Term, grade: Grade?, requirements: List<List<List<Need>>> }
+
+fn Subject.code(self) -> catalog.Code { @name.upper_ascii() }
+
+fn Need.rule(self) -> Rule {
+  match self {
+    :after(subject) => passed(subject.code(), :c)
+    :beside(subject) => together(subject.code())
+    :eight_credits => credits(8)
+  }
+}
+
+fn Sample.enrollment(self) -> Enrollment {
+  needs = @requirements.map(ways => any_of(ways.map(way => all_of(way.map(need => need.rule())))))
+  Enrollment { ..taking(@subject.code(), @term, needs), grade: @grade }
+}
+
+test "an enrollment has the status of its worst requirement" (samples: List<Sample>) {
+  record = record_of(samples.map(sample => sample.enrollment()))
+  found = statuses(record)
+  for at, enrollment in record.enrollments {
+    status = found[at] else continue
+    parts = enrollment.requirements.map(each => {
+      requirement_status(record, found, each, enrollment.term)
+    })
+
+    expect status == (parts.max_by(part => Int(part)) else Status.cleared)
+  }
+}
+
+test "nothing is provisional once the earlier terms are graded" (samples: List<Sample>) {
+  record = record_of(samples.map(sample => sample.enrollment()))
+  for at, status in statuses(record) {
+    is_waiting = samples.any(other => other.term < samples[at].term and other.grade is none)
+    expect is_waiting or status != :provisional
+  }
+}
+
+// Generated records seldom have one enrollment that drags down another, so this tries every small
+// record of three unfinished courses.
+test "an enrollment stands again if those that it falls with do" {
+  needs = [
+    credits(0),
+    credits(8),
+    passed("Z"),
+    passed("A"),
+    together("B"),
+    any_of([together("A"), passed("C")]),
+    all_of([together("C"), passed("B")]),
+  ]
+  record = record_of(["A", "B", "C"].map(course => {
+    taking(course, each(1, 2), [needs[each(0..needs.size)]])
+  }))
+
+  found = statuses(record)
+  for at in 0..found.size {
+    fallen = falls_with(record, found, at)
+    if fallen.is_empty() { continue }
+    var mended = copy record
+    for other_at in fallen { mended.enrollments[other_at].requirements = [] }
+    expect found[at] == :blocked and statuses(mended)[at] != :blocked
+  }
+}
