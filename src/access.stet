@@ -176,6 +176,10 @@ fn cabinet_of(student_ids: [Int]) -> Cabinet {
 
 pub fn file_of(reader: Reader) -> Cabinet { cabinet_of([reader.student_id]) }
 
+pub fn files_of(_: Registrar, student_ids: [Int]) -> Cabinet { cabinet_of(student_ids) }
+
+pub fn enrollments(_: Registrar) -> sql.Rows<Enrollments> { Enrollments.rows().read_only() }
+
 pub fn enrollments_of(enroller: Enroller) -> sql.Writable<Enrollments, sql.Everyone> {
   Enrollments.rows().restrict_to("student_id = {enroller.reader.student_id}")
 }

@@ -96,5 +96,9 @@ pub Migrations is db.Schema {
           constraint waived_once unique (student_id, requirement_id))
         """,
     ),
+    db.step(
+      "index_unfinished",
+      "create index enrollment_unfinished on enrollment (student_id, term) where grade is null",
+    ),
   ]
 }

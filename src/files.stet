@@ -22,13 +22,15 @@ pub data Entry is Row {
   course: Text,
   credits: Credits,
   grade: Grade?,
+  registered_at: Moment,
+  graded_at: Moment?,
 }
 
 // Returns the file of each student in the cabinet who has any enrollment, in order of their ids.
 pub fn read_all(edit tx: Tx, cabinet: Cabinet) -> Map<Int, File> {
   entries = tx.all<Entry>("""
     select enrollment.id, student_id, term, term.starts_on - date '2000-01-01' as term_order,
-      course, credits, grade
+      course, credits, grade, registered_at, graded_at
     from {cabinet.enrollments}
     join term on term.code = enrollment.term
     join course on course.code = enrollment.course

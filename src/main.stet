@@ -10,6 +10,7 @@ import server/db { Db, Tx }
 import server/http
 import ./access { Role }
 import ./accounts
+import ./audit
 import ./catalog
 import ./database
 import ./enrollments
@@ -30,6 +31,7 @@ fn add_routes(edit router: http.Router<Text>) {
   grading.add_routes(edit router)
   transcript.add_routes(edit router)
   waivers.add_routes(edit router)
+  audit.add_routes(edit router)
   router.health("/healthz", () => true)
 }
 

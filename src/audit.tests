@@ -1,0 +1,108 @@
+import keys { KeyChecks }
+import tasks
+import server/scenarios { Reply, wait }
+import ./campus { add_chemist, add_person, enroll_in, post_grade, registrar, with_campus }
+
+with scenarios, Keys, KeyChecks = campus.test_keys()
+
+// As in "ann CHEM2, ann LAB2".
+fn listed(page: Reply) -> Text {
+  lines = List.filled_by(page.int_at("items.size"), i => {
+    "{page.text_at("items.{i}.student_name")} {page.text_at("items.{i}.course")}"
+  })
+
+  lines.join(", ")
+}
+
+test "the audit lists what a poor grade brings down, with its companion and its sequel" {
+  with_campus(staff => {
+    (ann, bo, _) = (add_chemist("ann"), add_chemist("bo"), add_chemist("cy"))
+    _ = enroll_in(ann, "SUMMER", "CHEM3")
+    expect registrar().get("/audit").body == `{"items":[],"next":null}`
+
+    _ = post_grade(staff, ann, "FALL", "CHEM1", "C-")
+    _ = post_grade(staff, bo, "FALL", "CHEM1", "C")
+    report = registrar().get("/audit")
+    expect listed(report) == "ann CHEM2, ann LAB2, ann CHEM3"
+    expect report.json_at("items.0.falls_with") == "[]"
+    for i in 0..3 {
+      expect report.json_at("items.{i}.is_lost_to_grades") == "true"
+    }
+
+    for i in 1..3 {
+      expect report.json_at("items.{i}.falls_with") == `[{"id":2,"term":"SPRING","course":"CHEM2"}]`
+    }
+
+    expect listed(registrar().get("/audit?term=SPRING")) == "ann CHEM2, ann LAB2"
+    expect listed(registrar().get("/audit?term=SUMMER")) == "ann CHEM3"
+    expect registrar().get("/audit?term=WINTER").status() == 404
+  })
+}
+
+test "a waiver, a correction or a drop takes a student off the list" {
+  with_campus(staff => {
+    (ann, bo, cy) = (add_chemist("ann"), add_chemist("bo"), add_chemist("cy"))
+    for student in [ann, bo, cy] { _ = post_grade(staff, student, "FALL", "CHEM1", "F") }
+    _ = campus.waive(add_person("ada", :adviser), ann, campus.intro_id)
+    _ = post_grade(staff, bo, "FALL", "CHEM1", "B")
+    expect listed(registrar().get("/audit")) == "cy CHEM2, cy LAB2"
+
+    for id in [8, 9] { _ = registrar().delete("/students/{cy.id}/enrollments/{id}") }
+    expect listed(registrar().get("/audit")) == ""
+  })
+}
+
+test "an enrollment that never stood is listed, but isn't blamed on grades" {
+  with_campus(staff => {
+    ann = add_person("ann", :student)
+    _ = enroll_in(ann, "FALL", "CHEM1")
+    _ = post_grade(staff, ann, "FALL", "CHEM1", "D")
+    wait(1m)
+    for course in ["CHEM2", "LAB2"] { _ = enroll_in(ann, "SPRING", course) }
+    _ = post_grade(staff, ann, "FALL", "CHEM1", "D")  // Sending it again doesn't make it news.
+
+    report = registrar().get("/audit")
+    expect listed(report) == "ann CHEM2, ann LAB2"
+    for i in 0..2 {
+      expect report.json_at("items.{i}.is_lost_to_grades") == "false"
+    }
+  })
+}
+
+test "pages miss nobody, and keep a student's courses together" {
+  with_campus(staff => {
+    ann = add_chemist("ann")
+    for i in 0..batch_size { _ = enroll_in(add_person("s{i}", :student), "FALL", "MATH1") }
+    (bo, cy) = (add_chemist("bo"), add_chemist("cy"))
+    for student in [ann, bo, cy] { _ = post_grade(staff, student, "FALL", "CHEM1", "F") }
+
+    first = registrar().get("/audit?limit=2")
+    expect listed(first) == "ann CHEM2, ann LAB2, bo CHEM2, bo LAB2"
+    second = registrar().get("/audit?limit=1&after={first.int_at("next")}")
+    expect listed(second) == "cy CHEM2, cy LAB2" and second.json_at("next") == "null"
+  })
+}
+
+test "a registration that races a failing grade is always caught" {
+  with_campus(staff => {
+    ann = add_person("ann", :student)
+    _ = enroll_in(ann, "FALL", "CHEM1")
+    _ = enroll_in(ann, "SPRING", "LAB2")
+    replies = simulate(only: [], () => tasks.map_index(2, i => {
+      if i == 0 { return enroll_in(ann, "SPRING", "CHEM2") }
+      post_grade(staff, ann, "FALL", "CHEM1", "F")
+    }))
+
+    expect ["provisional", "blocked"].has(replies[0].text_at("status"))
+    expect listed(registrar().get("/audit")) == "ann CHEM2, ann LAB2"
+  })
+}
+
+test "only a registrar sees the audit" {
+  with_campus(_ => {
+    for role in access.Role.all {
+      status = add_person(role.name, role).client.get("/audit").status()
+      expect status == if role is :registrar { 200 } else { 403 }
+    }
+  })
+}
