@@ -49,7 +49,8 @@ pub fn offer(term: Str, course: Str, instructor: Person) -> Reply {
 }
 
 pub fn require_that(department: Person, course: Str, name: Str, rule: Rule) -> Reply {
-  body = "\{\"rule\":{json.encode_deep(rule)}}"
+  text = json.encode_deep(rule) catch _ { panic("no test's rule is that deep") }
+  body = "\{\"rule\":{text}}"
   department.client.put("/courses/{course}/requirements/{name}", body)
 }
 

@@ -47,3 +47,15 @@ test "an offering has one instructor, whom the registrar can replace" {
     expect offered.int_at("items.size") == 1 and offered.int_at("items.0.instructor_id") == iris.id
   })
 }
+
+test "only a registrar changes terms and offerings" {
+  with_server(() => {
+    _ = campus.add_term("FALL", "2027-09-01")
+    for role in access.Role.all.filter(role => role is not :registrar) {
+      other = add_person(role.name, role).client
+      expect other.post("/terms", `{"code":"SPRING","starts_on":"2028-01-10"}`).status() == 403
+      expect other.patch("/terms/FALL", `{"is_open":false}`).status() == 403
+      expect other.put("/terms/FALL/courses/CHEM1", `{"instructor_id":3}`).status() == 403
+    }
+  })
+}

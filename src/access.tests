@@ -1,0 +1,72 @@
+import keys { KeyChecks }
+import server/access_test { Customer }
+import server/scenarios
+import server/test_db
+import ./campus { Faculty, add_person, registrar }
+import ./rules
+
+with scenarios, Keys, KeyChecks = campus.test_keys()
+
+fn with_term(scene: fn()) {
+  campus.with_server(() => {
+    _ = campus.add_term("FALL", "2027-09-01")
+    scene()
+  })
+}
+
+// Each student has a class and a waiver of their own.
+fn set_up_student(name: Str) -> Customer {
+  (student, adviser) = (add_person(name, :student), add_person("adviser", :adviser))
+  staff = Faculty {
+    science: add_person("science", :department),
+    instructor: add_person("instructor", :instructor),
+  }
+
+  (first, second) = ("FIRST{student.id}", "SECOND{student.id}")
+  for course in [first, second] {
+    _ = campus.add_course(staff.science, course)
+    _ = campus.offer("FALL", course, staff.instructor)
+    _ = campus.enroll_in(student, "FALL", course)
+  }
+
+  dropped = student.client.get("/students/{student.id}/enrollments").int_at("items.1.id")
+  _ = student.client.delete("/students/{student.id}/enrollments/{dropped}")
+  _ = campus.enroll_in(student, "FALL", second)
+
+  _ = campus.post_grade(staff, student, "FALL", first, "B")
+  requirement = campus.require_that(staff.science, second, "intro", rules.passed(first))
+  _ = campus.waive(adviser, student, requirement.int_at("id"))
+
+  Customer {
+    people: [student.client],
+    staff: [registrar(), adviser.client, staff.science.client, staff.instructor.client],
+    staff_only: [
+      "/accounts/*",
+      "/audit",
+      "/terms/:term/courses/:course/grades",
+      "POST /students/:student/waivers",
+      "DELETE /students/:student/waivers/:id",
+    ],
+    never_changes: [
+      ([student.client], "select * from waiver"),
+      ([student.client], "select * from requirement"),
+      ([student.client], "select * from enrollment where grade is not null"),
+    ],
+  }
+}
+
+// This finds each route by itself, including any that's added later.
+test "each route keeps students apart" {
+  set_time_limit(5m)
+  access_test.run(with_term, set_up_student, read_rows: test_db.rows, [
+    // The catalog is the same for everyone. catalog.tests and requirements.tests try its roles.
+    :shared("/courses/*"),
+    :shared("GET /terms"),
+    :untested("POST /terms"),
+    :shared("/terms/:term"),
+    :shared("/terms/:term/courses"),
+    :shared("/terms/:term/courses/:course"),
+    :shared_input("POST /students/:student/enrollments", "course"),
+    :shared_input("POST /students/:student/enrollments", "term"),
+  ])
+}
