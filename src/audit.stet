@@ -11,7 +11,8 @@ import ./standing
 
 pub fn add_routes(edit router: http.Router<Text>) {
   // If few are blocked, one page reads the file of every student.
-  router.with(http.Options { time_limit: 2m }, group => group.query("GET /audit", audit))
+  options = http.Options { time_limit: 2m, cpu: files.cpu_limit }
+  router.with(options, group => group.query("GET /audit", audit))
 }
 
 // How many students' files are read at a time.
@@ -69,13 +70,14 @@ fn students_after(edit tx: Tx, registrar: Registrar, term: Code?, after: Int) ->
 
 fn findings(student: Named, file: File, term: Code?) -> List<Finding> {
   var found = List<Finding>()
-  for at, view in take file.views() {
-    if view.status != :blocked or (term is some(code) and view.term != code) { continue }
+  statuses = standing.statuses(file.record)
+  for at, entry in file.entries {
+    if statuses[at] != :blocked or (term is some(code) and entry.term != code) { continue }
     found.push(Finding {
       student_id: student.id,
       student_name: student.name,
       is_lost_to_grades: is_lost_to_grades(file, at),
-      enrollment: format.Flat(view),
+      enrollment: format.Flat(file.view(statuses, at)),
     })
   }
 
@@ -86,11 +88,11 @@ fn findings(student: Named, file: File, term: Code?) -> List<Finding> {
 // That tells a student who has stopped qualifying from one who never did.
 fn is_lost_to_grades(file: File, at: Size) -> Bool {
   registered_at = file.entries[at].registered_at
+  if not file.entries.any(other => other.is_graded_since(registered_at)) { return false }
+
   var hoped_for = copy file.record
   for other_at, other in file.entries {
-    if other.graded_at is some(graded_at) and graded_at >= registered_at {
-      hoped_for.enrollments[other_at].grade = :a_plus
-    }
+    if other.is_graded_since(registered_at) { hoped_for.enrollments[other_at].grade = :a_plus }
   }
 
   standing.statuses(hoped_for)[at] != :blocked

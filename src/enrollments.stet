@@ -9,8 +9,11 @@ import ./catalog { Code }
 import ./files { EnrollmentView }
 
 pub fn add_routes(edit router: http.Router<Text>) {
-  router.query("GET /students/:student/enrollments", list_enrollments)
-  router.change("POST /students/:student/enrollments", enroll)
+  router.with(http.Options { cpu: files.cpu_limit }, group => {
+    group.query("GET /students/:student/enrollments", list_enrollments)
+    group.change("POST /students/:student/enrollments", enroll)
+  })
+
   router.change("DELETE /students/:student/enrollments/:id", drop)
 }
 

@@ -10,6 +10,10 @@ import ./record { Enrollment, Record, Waiver }
 import ./requirements
 import ./standing { Status }
 
+// For a route that works out statuses. A real file takes well under a millisecond, but the largest
+// that the quotas allow comes near the default limit.
+pub const cpu_limit = 5s
+
 // `entries` and the record's enrollments go together, item by item.
 pub data File { record: Record, entries: List<Entry> = [] }
 
@@ -24,6 +28,10 @@ pub data Entry is Row {
   grade: Grade?,
   registered_at: Moment,
   graded_at: Moment?,
+}
+
+pub fn Entry.is_graded_since(self, moment: Moment) -> Bool {
+  @graded_at is some(graded_at) and graded_at >= moment
 }
 
 // Returns the file of each student in the cabinet who has any enrollment, in order of their ids.
@@ -87,24 +95,28 @@ pub data Fallen { id: Int, term: Text, course: Text }
 // Returns a view of each of the entries, in their order.
 pub fn File.views(self) -> List<EnrollmentView> {
   statuses = standing.statuses(@record)
-  List.filled_by(@entries.size, at => {
-    (entry, enrollment) = (@entries[at], @record.enrollments[at])
-    EnrollmentView {
-      id: entry.id,
-      term: entry.term,
-      course: entry.course,
-      grade: entry.grade,
-      status: statuses[at],
-      requirements: enrollment.requirements.map(requirement => RequirementView {
-        id: requirement.id,
-        name: requirement.name,
-        status: standing.requirement_status(@record, statuses, requirement, enrollment.term),
-        is_waived: @record.is_waived(requirement),
-      }),
-      falls_with: standing.falls_with(@record, statuses, at).map(other_at => {
-        other = @entries[other_at]
-        Fallen { id: other.id, term: other.term, course: other.course }
-      }),
-    }
-  })
+  List.filled_by(@entries.size, at => @view(statuses, at))
+}
+
+// Returns a view of one entry, given the record's `statuses`.
+pub fn File.view(self, statuses: [Status?], at: Size) -> EnrollmentView {
+  (entry, required) = (@entries[at], @record.enrollments[at].requirements)
+  met = standing.requirement_statuses(@record, statuses, at)
+  EnrollmentView {
+    id: entry.id,
+    term: entry.term,
+    course: entry.course,
+    grade: entry.grade,
+    status: statuses[at],
+    requirements: List.filled_by(required.size, i => RequirementView {
+      id: required[i].id,
+      name: required[i].name,
+      status: met[i],
+      is_waived: @record.is_waived(required[i]),
+    }),
+    falls_with: standing.falls_with(@record, statuses, at).map(other_at => {
+      other = @entries[other_at]
+      Fallen { id: other.id, term: other.term, course: other.course }
+    }),
+  }
 }

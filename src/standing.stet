@@ -4,12 +4,13 @@
 // all stand, and strike out those whose requirements aren't met until no more fall. That's done
 // twice. What stands on the posted grades alone is cleared, and what doesn't stand even if every
 // unfinished course goes well is blocked. The rest is provisional.
-part standing/meaning, standing/lemmas
+part standing/progress, standing/meaning, standing/lemmas
 
 import json { Json }
+import ./catalog { Credits }
 import ./grades { Grade }
 import ./record { Enrollment, Record }
-import ./rules { CreditTotal, Requirement, Rule }
+import ./rules { Requirement, Rule }
 
 pub type Status = cleared | provisional | blocked
 pub Status is Json
@@ -17,7 +18,8 @@ pub Status is Json
 // Whether an earlier term's unfinished course is counted as passed.
 type Outlook = posted_grades | best_case
 
-// What a rule is tested against. `stands` has an item for each of the record's enrollments.
+// What is supposed about the unfinished courses. `stands` has an item for each of the record's
+// enrollments.
 data Basis { outlook: Outlook, stands: List<Bool> }
 
 // Returns a status for each of the record's enrollments, or none for one that has its grade.
@@ -58,39 +60,36 @@ pub proof fn grades_never_undo_a_clearance(record: Record, later: Record, at: Si
   still_stands(record, later, :posted_grades, at)
 }
 
-// Says how one requirement of an enrollment in `term` is met, given the record's `statuses`.
-pub fn requirement_status(
-  record: Record,
-  statuses: [Status?],
-  requirement: Requirement,
-  term: Int,
-) -> Status {
-  status_of(
-    is_satisfied(record, basis_of(statuses, :posted_grades), requirement, term),
-    is_satisfied(record, basis_of(statuses, :best_case), requirement, term),
-  )
+// Returns a status for each requirement of the enrollment at `at`, given the record's `statuses`.
+pub fn requirement_statuses(record: Record, statuses: [Status?], at: Size) -> List<Status> {
+  enrollment = record.enrollments[at]
+  if enrollment.requirements.is_empty() { return [] }
+  certain = progress_at(record, basis_of(statuses, :posted_grades), enrollment.term)
+  possible = progress_at(record, basis_of(statuses, :best_case), enrollment.term)
+  enrollment.requirements.map(each => {
+    status_of(is_satisfied(record, certain, each), is_satisfied(record, possible, each))
+  })
 }
 
 // If an enrollment is blocked only because others are, returns the positions of those that it
 // relies on directly. Otherwise the list is empty.
 pub fn falls_with(record: Record, statuses: [Status?], at: Size) -> List<Size> {
   if statuses[at] != :blocked { return [] }
-  (enrollment, actual) = (record.enrollments[at], basis_of(statuses, :best_case))
-  unfallen = Basis { outlook: :best_case, stands: List.filled(statuses.size, true) }
-  if not qualifies(record, unfallen, enrollment) { return [] }
+  enrollment = record.enrollments[at]
+  unfallen = progress_at(record, all_standing(record, :best_case), enrollment.term)
+  if not enrollment.requirements.all(each => is_satisfied(record, unfallen, each)) { return [] }
 
   // These are the conditions that would be met if nothing had fallen.
-  lost = enrollment.requirements.filter(each => not record.is_waived(each)).flat_map(each => {
-    each.rule.conditions_where(part => {
-      is_met(record, unfallen, part, enrollment.term)
-        and not is_met(record, actual, part, enrollment.term)
-    })
+  actual = progress_at(record, basis_of(statuses, :best_case), enrollment.term)
+  lost = enrollment.requirements.flat_map(each => {
+    if record.is_waived(each) { return [] }
+    each.rule.conditions_where(part => unfallen.meets(part) and not actual.meets(part))
   })
 
   var fallen = List<Size>()
   for other_at, other in record.enrollments {
     is_blocked = statuses[other_at] == :blocked
-    if is_blocked and lost.any(each => would_help(record, actual, other, each, enrollment.term)) {
+    if is_blocked and lost.any(each => would_help(actual, other, each, enrollment.term)) {
       fallen.push(other_at)
     }
   }
@@ -99,14 +98,18 @@ pub fn falls_with(record: Record, statuses: [Status?], at: Size) -> List<Size> {
 }
 
 // Whether `other`, if it stood, would count toward a condition of an enrollment in `term`.
-fn would_help(record: Record, basis: Basis, other: Enrollment, condition: Rule, term: Int) -> Bool {
+fn would_help(progress: Progress, other: Enrollment, condition: Rule, term: Int) -> Bool {
   match condition {
     :all_of(_) | :any_of(_) => false
     :course(wanted) => other.course == wanted.course and other.term < term
     :together(wanted) => other.course == wanted.course and other.term == term
     :credits(wanted) =>
-      other.term < term and not has_passed(record, basis, other.course, wanted.min_grade, term)
+      other.term < term and not progress.has_passed(other.course, wanted.min_grade)
   }
+}
+
+fn all_standing(record: Record, outlook: Outlook) -> Basis {
+  Basis { outlook, stands: List.filled(record.enrollments.size, true) }
 }
 
 // Recovers what `settle` found.
@@ -132,7 +135,7 @@ fn settle(record: Record, outlook: Outlook) -> Basis {
   claim result.stands.size == record.enrollments.size
   claim every at in 0..result.stands.size { result.stands[at] == can_stand(record, outlook, at) }
 
-  var basis = Basis { outlook, stands: List.filled(record.enrollments.size, true) }
+  var basis = all_standing(record, outlook)
   while next_to_fall(record, basis) is some(at) {
     invariant basis.outlook == outlook and basis.stands.size == record.enrollments.size
     invariant every group: List<Bool> {
@@ -165,63 +168,20 @@ fn next_to_fall(record: Record, basis: Basis) -> Size? {
 
 // A course that has its grade was taken, whatever its requirements now say.
 fn qualifies(record: Record, basis: Basis, enrollment: Enrollment) -> Bool {
+  require basis.stands.size == record.enrollments.size
   claim result == is_supported(view_of(record, basis), enrollment)
 
-  enrollment.grade is not none
-    or enrollment.requirements.all(each => is_satisfied(record, basis, each, enrollment.term))
-}
-
-fn is_satisfied(record: Record, basis: Basis, requirement: Requirement, term: Int) -> Bool {
-  record.is_waived(requirement) or is_met(record, basis, requirement.rule, term)
-}
-
-fn is_met(record: Record, basis: Basis, rule: Rule, term: Int) -> Bool {
-  claim result == holds(view_of(record, basis), rule, term)
-
-  match rule {
-    :all_of(group) => group.rules.all(inner => is_met(record, basis, inner, term))
-    :any_of(group) => group.rules.any(inner => is_met(record, basis, inner, term))
-    :course(wanted) => has_passed(record, basis, wanted.course, wanted.min_grade, term)
-    :together(wanted) => is_taking(record, basis, wanted.course, term)
-    :credits(wanted) => credits_before(record, basis, wanted.min_grade, term) >= wanted.at_least
-  }
-}
-
-// Any one attempt will do, so a repeated course counts at its best grade.
-fn has_passed(record: Record, basis: Basis, course: Str, minimum: Grade, term: Int) -> Bool {
-  claim result == passes(view_of(record, basis), course, minimum, term)
-
-  for at, attempt in record.enrollments {
-    if attempt.course != course or attempt.term >= term { continue }
-    is_enough = match attempt.grade {
-      some(grade) => grade.is_at_least(minimum)
-      none => basis.outlook is :best_case and basis.stands[at]
-    }
-
-    if is_enough { return true }
+  if enrollment.grade is not none or enrollment.requirements.is_empty() { return true }
+  progress = progress_at(record, basis, enrollment.term)
+  prove every each in enrollment.requirements {
+    holds_by(progress, each.rule) == holds(view_of(record, basis), each.rule, enrollment.term)
+  } by {
+    progress_decides(progress, view_of(record, basis), each.rule, enrollment.term)
   }
 
-  false
+  enrollment.requirements.all(each => is_satisfied(record, progress, each))
 }
 
-fn is_taking(record: Record, basis: Basis, course: Str, term: Int) -> Bool {
-  claim result == takes(view_of(record, basis), course, term)
-
-  for at, other in record.enrollments {
-    if other.course == course and other.term == term and basis.stands[at] { return true }
-  }
-
-  false
-}
-
-// This goes through the courses and not the attempts, so a repeat adds nothing.
-fn credits_before(record: Record, basis: Basis, minimum: Grade, term: Int) -> Int {
-  claim result == earned(view_of(record, basis), minimum, term)
-
-  var total = 0
-  for course, credits in record.credits {
-    if has_passed(record, basis, course, minimum, term) { total += credits }
-  }
-
-  total
+fn is_satisfied(record: Record, progress: Progress, requirement: Requirement) -> Bool {
+  record.is_waived(requirement) or progress.meets(requirement.rule)
 }

@@ -150,11 +150,9 @@ fn Sample.enrollment(self) -> Enrollment {
 test "an enrollment has the status of its worst requirement" (samples: List<Sample>) {
   record = record_of(samples.map(sample => sample.enrollment()))
   found = statuses(record)
-  for at, enrollment in record.enrollments {
+  for at in 0..found.size {
     status = found[at] else continue
-    parts = enrollment.requirements.map(each => {
-      requirement_status(record, found, each, enrollment.term)
-    })
+    parts = requirement_statuses(record, found, at)
 
     expect status == (parts.max_by(part => Int(part)) else Status.cleared)
   }

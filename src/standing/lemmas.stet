@@ -1,5 +1,5 @@
-// The steps behind standing.stet's claims. They all come from one fact: a rule that holds goes on
-// holding when more enrollments count.
+// The steps behind standing.stet's claims. Most of them come from one fact: a rule that holds goes
+// on holding when more enrollments count.
 part of standing
 
 spec fn is_within(group: [Bool], wider: [Bool]) -> Bool {
@@ -94,6 +94,29 @@ proof fn still_stands(record: Record, later: Record, outlook: Outlook, at: Int) 
       if group[i] { is_supported(wider, later.enrollments[i]) }
     } by {
       still_supported(view, wider, i)
+    }
+  }
+}
+
+// What `holds` comes to, when it's read from a Progress.
+spec fn holds_by(progress: Progress, rule: Rule) -> Bool {
+  match rule {
+    :all_of(parts) => every inner in parts.rules { holds_by(progress, inner) }
+    :any_of(parts) => any inner in parts.rules { holds_by(progress, inner) }
+    :course(wanted) => progress.has_passed(wanted.course, wanted.min_grade)
+    :together(wanted) => progress.companions.has(wanted.course)
+    :credits(wanted) =>
+      progress.credits.get(Int(wanted.min_grade)) is some(total) and total >= wanted.at_least
+  }
+}
+
+proof fn progress_decides(progress: Progress, view: View, rule: Rule, term: Int) {
+  require describes(progress, view, term)
+  claim holds_by(progress, rule) == holds(view, rule, term)
+
+  if rule is :all_of(parts) | :any_of(parts) {
+    prove every inner in parts.rules { holds_by(progress, inner) == holds(view, inner, term) } by {
+      progress_decides(progress, view, inner, term)
     }
   }
 }

@@ -1,0 +1,101 @@
+// Sums up a record as one term sees it, so that testing a rule doesn't search the record again for
+// each of its conditions.
+part of standing
+
+data Progress {
+  best_grades: Map<Text, Grade>,  // From earlier terms, by course.
+  credits: List<Int>,             // Those earned at each grade or better, by the grade's position.
+  companions: Set<Text>,          // The courses that stand in the term itself.
+}
+
+// There's one for each course and not for each attempt, so a repeat adds no credits.
+data CourseResult { best_grade: Grade?, credits: Credits }
+
+spec fn describes(progress: Progress, view: View, term: Int) -> Bool {
+  (every course: Text, minimum: Grade {
+    reaches(progress.best_grades.get(course), minimum) == passes(view, course, minimum, term)
+  })
+    and (every course: Text { progress.companions.has(course) == takes(view, course, term) })
+    and every minimum: Grade {
+      progress.credits.get(Int(minimum)) is some(total) and total == earned(view, minimum, term)
+    }
+}
+
+fn progress_at(record: Record, basis: Basis, term: Int) -> Progress {
+  require basis.stands.size == record.enrollments.size
+  claim describes(result, view_of(record, basis), term)
+
+  best_grades = best_grades_before(record, basis, term)
+  results = record.credits.entry_list().map(course => {
+    CourseResult { best_grade: best_grades.get(course.key), credits: course.value }
+  })
+
+  credits = Grade.all.map(minimum => results.sum(each => Int(each.credits_at(minimum))))
+  Progress { best_grades, credits, companions: courses_in(record, basis, term) }
+}
+
+fn best_grades_before(record: Record, basis: Basis, term: Int) -> Map<Text, Grade> {
+  require basis.stands.size == record.enrollments.size
+  claim every course: Text, minimum: Grade {
+    reaches(result.get(course), minimum) == passes(view_of(record, basis), course, minimum, term)
+  }
+
+  var best = Map<Text, Grade>()
+  for at, attempt in record.enrollments {
+    invariant every course: Text, minimum: Grade {
+      reaches(best.get(course), minimum) == any i in 0..at {
+        record.enrollments[i].course == course
+          and record.enrollments[i].term < term
+          and reaches(counted_grade(record.enrollments[i], basis.outlook, basis.stands[i]), minimum)
+      }
+    }
+
+    if attempt.term >= term { continue }
+    grade = counted_grade(attempt, basis.outlook, basis.stands[at]) else continue
+    if not reaches(best.get(attempt.course), grade) { best[attempt.course] = grade }
+  }
+
+  best
+}
+
+fn counted_grade(attempt: Enrollment, outlook: Outlook, stands: Bool) -> Grade? {
+  if attempt.grade is none and outlook is :best_case and stands { :a_plus } else { attempt.grade }
+}
+
+fn courses_in(record: Record, basis: Basis, term: Int) -> Set<Text> {
+  require basis.stands.size == record.enrollments.size
+  claim every course: Text {
+    result.has(course) == takes(view_of(record, basis), course, term)
+  }
+
+  var courses = Set<Text>()
+  for at, other in record.enrollments {
+    if other.term == term and basis.stands[at] { courses.add(other.course) }
+  }
+
+  courses
+}
+
+fn reaches(grade: Grade?, minimum: Grade) -> Bool {
+  grade is some(given) and given.is_at_least(minimum)
+}
+
+fn CourseResult.credits_at(self, minimum: Grade) -> Credits {
+  if reaches(@best_grade, minimum) { @credits } else { 0 }
+}
+
+fn Progress.has_passed(self, course: Str, minimum: Grade) -> Bool {
+  reaches(@best_grades.get(course), minimum)
+}
+
+fn Progress.meets(self, rule: Rule) -> Bool {
+  claim result == holds_by(self, rule)
+
+  match rule {
+    :all_of(group) => group.rules.all(inner => @meets(inner))
+    :any_of(group) => group.rules.any(inner => @meets(inner))
+    :course(wanted) => @has_passed(wanted.course, wanted.min_grade)
+    :together(wanted) => @companions.has(wanted.course)
+    :credits(wanted) => @credits[Int(wanted.min_grade)] >= wanted.at_least
+  }
+}
