@@ -11,7 +11,7 @@ import ./standing
 
 pub fn add_routes(edit router: http.Router<Text>) {
   // If few are blocked, one page reads the file of every student.
-  options = http.Options { time_limit: 2m, cpu: files.cpu_limit }
+  options = http.Options { time_limit: 10m, cpu: files.cpu_limit }
   router.with(options, group => group.query("GET /audit", audit))
 }
 
