@@ -20,3 +20,30 @@
 5. A waiver covers only the named student and the named requirement.
 6. Only a course's department writes its requirements, only its instructor grades it, and only an
    adviser waives anything. A student never sees or changes another student's record.
+
+## Other rules
+- A blocked registration is saved, and nothing is ever dropped automatically. A blocked course can't
+  be relied on as a companion or a prerequisite until it stands again or has its grade.
+- An enrollment that has its grade has no status, and can't be dropped. Its grade counts even if it
+  was blocked. A companion counts whatever its grade.
+- `together` works one way. For two courses that each need the other, write it on both.
+- An F earns no credits. There are no pass/fail, withdrawn or transfer grades, and an incomplete
+  course is one with no grade yet.
+- Posting a grade again corrects it, and a correction can block what was cleared. A sheet is saved
+  whole or not at all, and needn't have the whole class.
+- A change of requirements applies at once, to every unfinished enrollment in the course.
+- A waiver lasts for all terms, until an adviser revokes it or its requirement is reworded or removed.
+  It gives no credits, and meets no other course's requirement. Any adviser may act for any student.
+- Terms are ordered by `starts_on`, and no two share one. Students add and drop courses until the
+  registrar closes the term, whatever the date. The registrar can do so at any time.
+- A course belongs to the department account that added it. An offering has one instructor, and no
+  limit on seats.
+- Accounts, courses and terms can't be deleted, or edited beyond what the routes in README.md allow.
+- Codes of terms and courses have up to 32 capitals, digits and hyphens. A requirement's name has up to
+  64 lower-case letters, digits and hyphens.
+- A rule is refused if it has an empty group, or names its own course or one that doesn't exist.
+- The quotas are 20 requirements for a course, 50 parts for a rule, 40 unfinished enrollments for a
+  student, and 64 KiB for a request, which is about 1,800 grades.
+- An audit page has all the findings of up to `limit` students, 200 by default, as of one moment.
+- There are no idempotency keys. Repeating a write changes nothing more, except that it adds another
+  account or issues another token.
