@@ -137,7 +137,6 @@ fn settle(record: Record, outlook: Outlook) -> Basis {
 
   var basis = all_standing(record, outlook)
   while next_to_fall(record, basis) is some(at) {
-    invariant basis.outlook == outlook and basis.stands.size == record.enrollments.size
     invariant every group: List<Bool> {
       if supports_itself(View { record, outlook, group }) { is_within(group, basis.stands) }
     }

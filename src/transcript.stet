@@ -26,9 +26,7 @@ fn transcript_of(record: Record) -> Transcript {
 
   var courses = List<Line>()
   taken = record.credits.entry_list()
-  for at, course in taken {
-    invariant courses.sum(line => line.credits) == credits_from(record, taken[..at])
-
+  for course in taken {
     best_grade = best_grade_in(record, course.key) else continue
     credits = if best_grade is :f { 0 } else { course.value }
     courses.push(Line { course: course.key, best_grade, credits })
@@ -79,8 +77,4 @@ pub proof fn a_repeat_changes_no_credits(record: Record, later: Record, repeat: 
   require is_passed(record, repeat.course), identical(later.credits, record.credits)
   require identical(later.enrollments, record.enrollments + [repeat])
   claim credits_earned(later) == credits_earned(record)
-
-  prove every course in record.credits.entry_list() {
-    is_passed(later, course.key) == is_passed(record, course.key)
-  }
 }

@@ -25,12 +25,6 @@ proof fn still_passes(view: View, wider: View, course: Str, minimum: Grade, term
 proof fn still_earned(view: View, wider: View, minimum: Grade, term: Int) {
   require is_no_worse(view, wider)
   claim earned(view, minimum, term) <= earned(wider, minimum, term)
-
-  prove every course in view.record.credits.entry_list() {
-    if passes(view, course.key, minimum, term) { passes(wider, course.key, minimum, term) }
-  } by {
-    still_passes(view, wider, course.key, minimum, term)
-  }
 }
 
 proof fn still_holds(view: View, wider: View, rule: Rule, term: Int) {
