@@ -18,6 +18,36 @@ test "terms are listed in order, and no two share a code or a start" {
   })
 }
 
+// The value of `field` in each item of a list, read one to a page.
+fn paged(path: Str, field: Str) -> List<Text> {
+  var page = registrar().get("{path}?limit=1"), values = List<Text>()
+  loop {
+    expect page.int_at("items.size") == 1
+    values.push(page.text_at("items.0.{field}"))
+    if not page.contains(`"next":"`) { return values }
+    page = registrar().get("{path}?limit=1&after={page.text_at("next")}")
+  }
+}
+
+test "the pages of each list have all of it, with terms by date and courses by code" {
+  with_server(() => {
+    (science, ivan) = (add_person("science", :department), add_person("ivan", :instructor))
+    _ = campus.add_term("AUTUMN", "2028-09-01")
+    _ = campus.add_term("WINTER", "2028-01-10")
+    _ = campus.add_term("FALL", "2029-09-01")
+    for course in ["MATH1", "CHEM1", "LAB2"] { _ = campus.add_course(science, course) }
+    for course in ["MATH1", "CHEM1"] { _ = campus.offer("WINTER", course, ivan) }
+    _ = campus.offer("AUTUMN", "LAB2", ivan)
+
+    expect paged("/terms", "code") == ["WINTER", "AUTUMN", "FALL"]
+    expect paged("/courses", "code") == ["CHEM1", "LAB2", "MATH1"]
+    expect paged("/terms/WINTER/courses", "course") == ["CHEM1", "MATH1"]
+    for path in ["/terms", "/courses", "/terms/WINTER/courses"] {
+      expect registrar().get("{path}?after=CHEM1").status() == 400
+    }
+  })
+}
+
 test "only a department adds a course, and its code has one spelling" {
   with_server(() => {
     (science, ann) = (add_person("science", :department), add_person("ann", :student))

@@ -32,6 +32,28 @@ test "each requirement has its own status" {
   })
 }
 
+test "only their dates put terms in order" {
+  with_campus(staff => {
+    // These sort the other way by code, and are added latest first. Their dates are far apart, and
+    // on either side of the day that the database counts from.
+    terms = [("A", "9999-12-31"), ("B", "2000-01-01"), ("C", "1999-12-31")]
+    for (term, starts_on) in terms {
+      _ = campus.add_term(term, starts_on)
+      for course in ["CHEM2", "CHEM3"] { _ = campus.offer(term, course, staff.instructor) }
+    }
+
+    ann = add_person("ann", :student)
+    for (term, _) in terms { _ = enroll_in(ann, term, "CHEM3") }
+    _ = enroll_in(ann, "B", "CHEM2")
+    _ = campus.post_grade(staff, ann, "B", "CHEM2", "A")
+    expect standings(ann) == "CHEM3 blocked, CHEM2 A, CHEM3 blocked, CHEM3 cleared"
+
+    audit = registrar().get("/audit")
+    expect List.filled_by(audit.int_at("items.size"), i => audit.text_at("items.{i}.term"))
+      == ["C", "B"]
+  })
+}
+
 test "a change of requirements applies to those who are already enrolled" {
   with_campus(staff => {
     ann = add_person("ann", :student)

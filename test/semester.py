@@ -14,7 +14,7 @@ from concurrent.futures import ThreadPoolExecutor
 
 ADMIN = "a-token-that-only-this-script-uses"
 GRADES = "F D- D D+ C- C C+ B- B B+ A- A A+".split()
-TERMS = ["T0", "T1", "T2"]
+TERMS = ["WINTER", "AUTUMN", "SPRING"]  # From the earliest, which isn't the order of their codes.
 COURSES = {f"C{i}": 1 + i % 4 for i in range(8)}
 rng = random.Random(1)
 opener = urllib.request.build_opener(urllib.request.ProxyHandler({}))
@@ -75,7 +75,7 @@ def survivors(taken, rules, waived, ending):
             return (term, rule["course"]) in standing
         passed = {
             course for when, course in standing
-            if when < term
+            if TERMS.index(when) < TERMS.index(term)
             and GRADES.index(taken[when, course] or ending) >= GRADES.index(rule["min_grade"])
         }
         if rule["type"] == "course":
@@ -176,7 +176,7 @@ def main():
             time.sleep(0.1)
 
     (_, department), (instructor_id, instructor) = add_person("department"), add_person("instructor")
-    for i, term in enumerate(TERMS):
+    for i, term in reversed(list(enumerate(TERMS))):
         call(ADMIN, "POST", "/terms", {"code": term, "starts_on": f"{2027 + i}-09-01"})
 
     def add_course(code, credits, terms):
