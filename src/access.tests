@@ -37,12 +37,21 @@ fn set_up_student(name: Str) -> Customer {
   requirement = campus.require_that(staff.science, second, "intro", rules.passed(first))
   _ = campus.waive(adviser, student, requirement.int_at("id"))
 
+  // The test can't make up a term or a cursor, so it copies these.
+  _ = campus.add_term("TERM{student.id}", "{2100 + student.id}-01-10")
+  for path in ["/terms", "/courses", "/terms/FALL/courses"] {
+    next = student.client.get("{path}?limit=1").text_at("next")
+    expect student.client.get("{path}?after={next}").status() == 200
+  }
+
   Customer {
     people: [student.client],
     staff: [registrar(), adviser.client, staff.science.client, staff.instructor.client],
     staff_only: [
       "/accounts/*",
       "/audit",
+      "POST PUT PATCH DELETE /terms/*",
+      "POST PUT PATCH DELETE /courses/*",
       "/terms/:term/courses/:course/grades",
       "POST /students/:student/waivers",
       "DELETE /students/:student/waivers/:id",
@@ -62,7 +71,6 @@ test "each route keeps students apart" {
     // The catalog is the same for everyone. catalog.tests and requirements.tests try its roles.
     :shared("/courses/*"),
     :shared("GET /terms"),
-    :untested("POST /terms"),
     :shared("/terms/:term"),
     :shared("/terms/:term/courses"),
     :shared("/terms/:term/courses/:course"),

@@ -80,12 +80,14 @@ test "an offering has one instructor, whom the registrar can replace" {
 
 test "only a registrar changes terms and offerings" {
   with_server(() => {
-    _ = campus.add_term("FALL", "2027-09-01")
+    fall = campus.add_term("FALL", "2027-09-01")
     for role in access.Role.all.filter(role => role is not :registrar) {
       other = add_person(role.name, role).client
       expect other.post("/terms", `{"code":"SPRING","starts_on":"2028-01-10"}`).status() == 403
       expect other.patch("/terms/FALL", `{"is_open":false}`).status() == 403
       expect other.put("/terms/FALL/courses/CHEM1", `{"instructor_id":3}`).status() == 403
     }
+
+    expect registrar().get("/terms").json_at("items") == "[{fall.body}]"
   })
 }

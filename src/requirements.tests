@@ -34,12 +34,18 @@ test "a nested requirement is saved, replaced and removed" {
 
 test "only a course's own department changes its requirements" {
   with_courses(science => {
-    _ = require_that(science, "CHEM2", "basics", passed("CHEM1"))
+    saved = require_that(science, "CHEM2", "basics", passed("CHEM1"))
+    conditions: List<Rule> = [credits(0), passed("LAB2"), together("LAB2")]
     for role in access.Role.all {
       other = add_person(role.name, role)
-      expect require_that(other, "CHEM2", "basics", credits(0)).status() == 403
+      for rule in [all_of(conditions), any_of(conditions)] + conditions {
+        expect require_that(other, "CHEM2", "basics", rule).status() == 403
+      }
+
       expect other.client.delete("/courses/CHEM2/requirements/basics").status() == 403
     }
+
+    expect science.client.get("/courses/CHEM2/requirements").json_at("items") == "[{saved.body}]"
   })
 }
 
