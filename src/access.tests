@@ -2,6 +2,7 @@ import keys { KeyChecks }
 import server/access_test { Customer }
 import server/scenarios
 import server/test_db
+import server/two_worlds
 import ./campus { Faculty, add_person, registrar }
 import ./rules
 
@@ -77,4 +78,40 @@ test "each route keeps students apart" {
     :shared_input("POST /students/:student/enrollments", "course"),
     :shared_input("POST /students/:student/enrollments", "term"),
   ])
+}
+
+// A record can leak through a count, an order or a refusal. So this is played twice, and every
+// reply to an outsider has to be the same. Enrollments are numbered in one sequence, so it's no
+// secret how many there are, and Ann has two in each world.
+test "no outsider can tell a student's courses, grades, statuses or waivers" {
+  set_time_limit(10m)
+  two_worlds.run(with_term, worlds => {
+    (ann, bo) = (add_person("ann", :student), add_person("bo", :student))
+    (adviser, other_instructor) = (add_person("ada", :adviser), add_person("iris", :instructor))
+    staff = Faculty {
+      science: add_person("science", :department),
+      instructor: add_person("ivan", :instructor),
+    }
+
+    for course in ["CHEM2", "LAB2", "MATH1"] {
+      _ = campus.add_course(staff.science, course)
+      _ = campus.offer("FALL", course, staff.instructor)
+    }
+
+    lab = campus.require_that(staff.science, "CHEM2", "lab", rules.together("LAB2")).int_at("id")
+    for student in [ann, bo] { _ = campus.enroll_in(student, "FALL", "CHEM2") }
+    _ = worlds.secretly_either(
+      owner: ann.client,
+      outsiders: [bo.client, staff.science.client, other_instructor.client],
+      () => {
+        _ = campus.waive(adviser, ann, lab)
+        _ = campus.enroll_in(ann, "FALL", "LAB2")
+        campus.post_grade(staff, ann, "FALL", "LAB2", "A")
+      },
+      () => {
+        _ = campus.enroll_in(ann, "FALL", "MATH1")
+        campus.post_grade(staff, ann, "FALL", "MATH1", "F")
+      },
+    )
+  })
 }
