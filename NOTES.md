@@ -31,6 +31,10 @@
   course is one with no grade yet.
 - Posting a grade again corrects it, and a correction can block what was cleared. A sheet is saved
   whole or not at all, and needn't have the whole class.
+- `is_lost_to_grades` asks whether the enrollment would stand if some of the grades and corrections
+  posted since it was made were taken back, under today's requirements and waivers. So correcting a D
+  to an F loses nothing that needed a C, and nor does failing a course that was already blocked.
+  A correction from before the service kept earlier grades counts as a first grade.
 - A change of requirements applies at once, to every unfinished enrollment in the course.
 - A waiver lasts for all terms, until an adviser revokes it or its requirement is reworded or removed.
   It gives no credits, and meets no other course's requirement. Any adviser may act for any student.

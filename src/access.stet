@@ -164,6 +164,13 @@ Waivers is tables.Shared {
   fixed = ["student_id", "requirement_id"]
 }
 
+pub type CorrectedGrades {}
+
+CorrectedGrades is tables.Shared {
+  name = "corrected_grade"
+  fixed = ["student_id", "enrollment_id", "grade", "posted_at"]
+}
+
 // The rows of some students' files.
 pub data Cabinet { enrollments: sql.Rows<Enrollments>, waivers: sql.Rows<Waivers> }
 
@@ -180,12 +187,26 @@ pub fn files_of(_: Registrar, student_ids: [Int]) -> Cabinet { cabinet_of(studen
 
 pub fn enrollments(_: Registrar) -> sql.Rows<Enrollments> { Enrollments.rows().read_only() }
 
+pub fn corrected_grades(_: Registrar, student_ids: [Int]) -> sql.Rows<CorrectedGrades> {
+  CorrectedGrades.rows().where("student_id = any({student_ids})").read_only()
+}
+
 pub fn enrollments_of(enroller: Enroller) -> sql.Writable<Enrollments, sql.Everyone> {
   Enrollments.rows().restrict_to("student_id = {enroller.reader.student_id}")
 }
 
 pub fn class_of(grader: Grader) -> sql.Writable<Enrollments, sql.Everyone> {
   Enrollments.rows().where("term = {grader.term} and course = {grader.course}")
+}
+
+// Keeps the grades that these students have in the class, which are about to be corrected.
+pub fn keep_grades(edit tx: Tx, grader: Grader, student_ids: [Int]) {
+  tx.execute("""
+    insert into {CorrectedGrades.rows()} (student_id, enrollment_id, grade, posted_at)
+    select student_id, id, grade, graded_at from {class_of(grader)}
+    where student_id = any({student_ids})
+    on conflict (enrollment_id, grade) do update set corrected_at = now()
+    """)
 }
 
 pub fn waivers_of(adviser: Adviser) -> sql.Writable<Waivers, sql.Everyone> {

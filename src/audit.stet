@@ -7,7 +7,8 @@ import server/verbs { Verbs }
 import ./access { Named, Registrar }
 import ./catalog { Code }
 import ./files { EnrollmentView, File }
-import ./standing
+import ./history { History }
+import ./standing { Status }
 
 pub fn add_routes(edit router: http.Router<Text>) {
   // If few are blocked, one page reads the file of every student.
@@ -33,22 +34,31 @@ data Finding {
   enrollment: format.Flat<EnrollmentView>,
 }
 
+// A student who belongs on the list.
+data Case { student: Named, file: File, statuses: List<Status?> }
+
 fn audit(registrar: Registrar, edit tx: Tx, wanted: Wanted) -> Report {
   if wanted.term is some(term) { _ = catalog.find_term(edit tx, term) }
 
-  var items = List<Finding>(), listed = 0, after = wanted.after
+  (cases, next) = find_cases(edit tx, registrar, wanted)
+  past = history.read(edit tx, registrar, cases.map(case => case.file))
+  Report { items: cases.flat_map(case => case.findings(wanted.term, past)), next }
+}
+
+// Returns one page's students, and where the next page starts if there is one.
+fn find_cases(edit tx: Tx, registrar: Registrar, wanted: Wanted) -> (List<Case>, Int?) {
+  var cases = List<Case>(), after = wanted.after
   loop {
     students = students_after(edit tx, registrar, wanted.term, after)
-    if students.is_empty() { return Report { items, next: none } }
+    if students.is_empty() { return (cases, none) }
 
-    batch = files.read_all(edit tx, access.files_of(registrar, students.map(each => each.id)))
+    var batch = files.read_all(edit tx, access.files_of(registrar, students.map(each => each.id)))
     for student in students {
-      file = batch.get(student.id) else panic("they have an enrollment in this snapshot")
-      found = findings(student, file, wanted.term)
-      if not found.is_empty() {
-        if listed == wanted.limit { return Report { items, next: after } }
-        listed += 1
-        items.append(found)
+      file = batch.swap_remove(student.id) else panic("they have an enrollment in this snapshot")
+      case = Case { student, statuses: standing.statuses(file.record), file }
+      if not case.blocked_in(wanted.term).is_empty() {
+        if cases.size == wanted.limit { return (cases, after) }
+        cases.push(case)
       }
 
       after = student.id
@@ -68,32 +78,21 @@ fn students_after(edit tx: Tx, registrar: Registrar, term: Code?, after: Int) ->
     """)
 }
 
-fn findings(student: Named, file: File, term: Code?) -> List<Finding> {
-  var found = List<Finding>()
-  statuses = standing.statuses(file.record)
-  for at, entry in file.entries {
-    if statuses[at] != :blocked or (term is some(code) and entry.term != code) { continue }
-    found.push(Finding {
-      student_id: student.id,
-      student_name: student.name,
-      is_lost_to_grades: is_lost_to_grades(file, at),
-      enrollment: format.Flat(file.view(statuses, at)),
-    })
+// The positions of the blocked enrollments in a term, or in every term.
+fn Case.blocked_in(self, term: Code?) -> List<Size> {
+  var blocked = List<Size>()
+  for at, entry in @file.entries {
+    if @statuses[at] == :blocked and (term is none or term == entry.term) { blocked.push(at) }
   }
 
-  found
+  blocked
 }
 
-// Whether a blocked enrollment would stand, had the grades posted since it was made been better.
-// That tells a student who has stopped qualifying from one who never did.
-fn is_lost_to_grades(file: File, at: Size) -> Bool {
-  registered_at = file.entries[at].registered_at
-  if not file.entries.any(other => other.is_graded_since(registered_at)) { return false }
-
-  var hoped_for = copy file.record
-  for other_at, other in file.entries {
-    if other.is_graded_since(registered_at) { hoped_for.enrollments[other_at].grade = :a_plus }
-  }
-
-  standing.statuses(hoped_for)[at] != :blocked
+fn Case.findings(self, term: Code?, past: History) -> List<Finding> {
+  @blocked_in(term).map(at => Finding {
+    student_id: @student.id,
+    student_name: @student.name,
+    is_lost_to_grades: past.is_lost_to_grades(@file, at),
+    enrollment: format.Flat(@file.view(@statuses, at)),
+  })
 }

@@ -69,6 +69,67 @@ test "an enrollment that never stood is listed, but isn't blamed on grades" {
   })
 }
 
+// The courses on the list that are blamed on grades.
+fn lost() -> List<Text> {
+  page = registrar().get("/audit")
+  var courses = List<Text>()
+  for i in 0..page.int_at("items.size") {
+    if page.json_at("items.{i}.is_lost_to_grades") == "true" {
+      courses.push(page.text_at("items.{i}.course"))
+    }
+  }
+
+  courses
+}
+
+test "a correction is blamed only if an earlier grade would have done" {
+  // CHEM2 needs a C. Ann registers for it after the first grades, and before the rest.
+  (before, after, is_lost) = each(
+    ("B", "D", true),
+    ("B", "D F", true),
+    ("D", "D+", false),
+    ("D", "F", false),
+    ("D", "B D", true),
+    ("B D", "F", false),
+    ("B D", "B F", true),
+  )
+
+  with_campus(staff => {
+    ann = add_person("ann", :student)
+    _ = enroll_in(ann, "FALL", "CHEM1")
+    for grade in before.words() { _ = post_grade(staff, ann, "FALL", "CHEM1", grade) }
+    for course in ["CHEM2", "LAB2"] { _ = enroll_in(ann, "SPRING", course) }
+    for grade in after.words() { _ = post_grade(staff, ann, "FALL", "CHEM1", grade) }
+
+    expect listed(registrar().get("/audit")) == "ann CHEM2, ann LAB2"
+    expect lost().join(", ") == if is_lost { "CHEM2, LAB2" } else { "" }
+  })
+}
+
+test "an enrollment that never stood isn't blamed on an unrelated grade" {
+  with_campus(staff => {
+    ann = add_person("ann", :student)
+    _ = enroll_in(ann, "FALL", "MATH1")
+    _ = enroll_in(ann, "SUMMER", "CHEM3")
+    _ = post_grade(staff, ann, "FALL", "MATH1", "F")
+    expect listed(registrar().get("/audit")) == "ann CHEM3" and lost().is_empty()
+  })
+}
+
+test "an enrollment that never stood isn't blamed on the grade of a blocked prerequisite" {
+  with_campus(staff => {
+    ann = add_person("ann", :student)
+    _ = enroll_in(ann, "SPRING", "CHEM2")
+    expect enroll_in(ann, "SUMMER", "CHEM3").text_at("status") == "blocked"
+    _ = post_grade(staff, ann, "SPRING", "CHEM2", "F")
+    expect listed(registrar().get("/audit")) == "ann CHEM3" and lost().is_empty()
+
+    // A pass counts even in a blocked course, so now there's something to lose.
+    for grade in ["C", "F"] { _ = post_grade(staff, ann, "SPRING", "CHEM2", grade) }
+    expect lost() == ["CHEM3"]
+  })
+}
+
 test "pages miss nobody, and keep a student's courses together" {
   with_campus(staff => {
     ann = add_chemist("ann")

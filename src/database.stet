@@ -100,5 +100,18 @@ pub Migrations is db.Schema {
       "index_unfinished",
       "create index enrollment_unfinished on enrollment (student_id, term) where grade is null",
     ),
+    db.step(
+      "create_corrected_grade",
+      """
+        create table corrected_grade (
+          student_id bigint not null references account,
+          enrollment_id bigint not null references enrollment,
+          grade text not null,
+          posted_at timestamptz not null,
+          corrected_at timestamptz not null default now(),
+          primary key (enrollment_id, grade));
+        create index corrected_grade_by_student on corrected_grade (student_id)
+        """,
+    ),
   ]
 }

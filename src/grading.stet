@@ -27,23 +27,28 @@ fn list_class(grader: Grader, edit tx: Tx, paging: Paging) -> Page<Classmate> {
 
 data Mark { student_id: Int, grade: Grade }
 data GradeSheet is Json { grades: List<Mark> }
+data Seat is Row { student_id: Int, grade: Grade? }
 
 // Saves all of the sheet or none of it. A student who isn't on it is left as they were, and a
 // second grade for one who has been graded is a correction.
 fn post_grades(grader: Grader, edit tx: Tx, sheet: GradeSheet) {
   class = access.class_of(grader)
   listed = sheet.grades.map(mark => mark.student_id)
-  var unmarked =
-    Set.of(tx.all<Int>("select student_id from {class} where student_id = any({listed})"))
-  for at, student_id in listed {
-    if not unmarked.has(student_id) {
+  var unmarked = Map.of(
+    tx.all<Seat>("select student_id, grade from {class} where student_id = any({listed})"),
+    seat => (seat.student_id, seat),
+  )
+  var corrected = List<Int>()
+  for at, mark in sheet.grades {
+    seat = unmarked.swap_remove(mark.student_id) else {
       refusal = error.bad_request("isn't in this class, or is listed twice")
       fail error.with_field(refusal, "grades[{at}].student_id")
     }
 
-    _ = unmarked.swap_remove(student_id)
+    if seat.grade is some(earlier) and earlier != mark.grade { corrected.push(mark.student_id) }
   }
 
+  if not corrected.is_empty() { access.keep_grades(edit tx, grader, corrected) }
   for grade, marks in sheet.grades.group_by(mark => mark.grade) {
     tx.execute("""
       update {class} set grade = {grade}, graded_at = now(), graded_by = {grader.id}

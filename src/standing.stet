@@ -49,6 +49,13 @@ pub fn statuses(record: Record) -> List<Status?> {
   })
 }
 
+// Whether the enrollment at `at` stands if every unfinished course goes well.
+pub fn is_possible(record: Record, at: Size) -> Bool {
+  claim result == can_stand(record, :best_case, at)
+
+  settle(record, :best_case).stands[at]
+}
+
 // Whatever grades arrive, an enrollment that was shown as cleared stays so until it has its own.
 pub proof fn grades_never_undo_a_clearance(record: Record, later: Record, at: Size) {
   require is_after_grading(record, later), at < record.enrollments.size
