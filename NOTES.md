@@ -34,7 +34,9 @@
 - `is_lost_to_grades` asks whether the enrollment would stand if some of the grades and corrections
   posted since it was made were taken back, under today's requirements and waivers. So correcting a D
   to an F loses nothing that needed a C, and nor does failing a course that was already blocked.
-  A correction from before the service kept earlier grades counts as a first grade.
+  A correction from before the service kept earlier grades counts as a first grade. A grade that's still
+  being saved during a registration counts as posted since, unless another grade of that student's
+  began later and was saved in time. The enrollment is listed either way.
 - A change of requirements applies at once, to every unfinished enrollment in the course.
 - A waiver lasts for all terms, until an adviser revokes it or its requirement is reworded or removed.
   It gives no credits, and meets no other course's requirement. Any adviser may act for any student.

@@ -156,6 +156,37 @@ test "a registration that races a failing grade is always caught" {
 
     expect ["provisional", "blocked"].has(replies[0].text_at("status"))
     expect listed(registrar().get("/audit")) == "ann CHEM2, ann LAB2"
+    expect lost().has("CHEM2") == (replies[0].text_at("status") == "provisional")
+  })
+}
+
+test "a registration that races a correction is lost to it only if it was cleared first" {
+  with_campus(staff => {
+    ann = add_person("ann", :student)
+    _ = enroll_in(ann, "FALL", "CHEM1")
+    _ = post_grade(staff, ann, "FALL", "CHEM1", "B")
+    _ = enroll_in(ann, "SPRING", "LAB2")
+    replies = simulate(only: [], () => tasks.map_index(2, i => {
+      if i == 0 { return enroll_in(ann, "SPRING", "CHEM2") }
+      post_grade(staff, ann, "FALL", "CHEM1", "F")
+    }))
+
+    expect listed(registrar().get("/audit")) == "ann CHEM2, ann LAB2"
+    expect replies[0].text_at("status") == if lost().has("CHEM2") { "cleared" } else { "blocked" }
+  })
+}
+
+test "an enrollment that an earlier release made is judged by when it was made" {
+  with_campus(staff => {
+    ann = add_person("ann", :student)
+    _ = enroll_in(ann, "FALL", "CHEM1")
+    _ = enroll_in(ann, "SPRING", "LAB2")
+    _ = enroll_in(ann, "SPRING", "CHEM2")
+    _ = post_grade(staff, ann, "FALL", "CHEM1", "F")
+    _ = enroll_in(ann, "SUMMER", "CHEM3")
+    campus.run_sql("update enrollment set grades_seen_until = null")
+    expect listed(registrar().get("/audit")) == "ann CHEM2, ann LAB2, ann CHEM3"
+    expect lost() == ["CHEM2", "LAB2"]
   })
 }
 

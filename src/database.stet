@@ -113,5 +113,6 @@ pub Migrations is db.Schema {
         create index corrected_grade_by_student on corrected_grade (student_id)
         """,
     ),
+    db.step("record_grades_seen", "alter table enrollment add grades_seen_until timestamptz"),
   ]
 }

@@ -34,9 +34,12 @@ fn enroll(enroller: Enroller, edit tx: Tx, new: NewEnrollment) -> Created<Enroll
   _ = catalog.find_offering(edit tx, new.term, new.course)
   check_open(edit tx, enroller, new.term)
 
+  // A grade is dated from the start of its transaction, so one that's being posted now has an
+  // earlier time than this enrollment, and is still news to it. So we save the latest that we see.
   id = tx.execute_one<Int>("""
-    insert into {access.enrollments_of(enroller)} (student_id, term, course)
-    values ({enroller.reader.student_id}, {new.term}, {new.course})
+    insert into {access.enrollments_of(enroller)} (student_id, term, course, grades_seen_until)
+    values ({enroller.reader.student_id}, {new.term}, {new.course}, (
+      select coalesce(max(graded_at), 'epoch') from {access.file_of(enroller.reader).enrollments}))
     on conflict (student_id, term, course) do nothing returning id
     """)
     else fail error.conflict("The student is already enrolled.", code: "already_enrolled")

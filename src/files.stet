@@ -26,19 +26,20 @@ pub data Entry is Row {
   course: Text,
   credits: Credits,
   grade: Grade?,
-  registered_at: Moment,
   graded_at: Moment?,
+  grades_seen_until: Moment,  // Any later grade was posted after this enrollment was made.
 }
 
 pub fn Entry.is_graded_since(self, moment: Moment) -> Bool {
-  @graded_at is some(graded_at) and graded_at >= moment
+  @graded_at is some(graded_at) and graded_at > moment
 }
 
 // Returns the file of each student in the cabinet who has any enrollment, in order of their ids.
 pub fn read_all(edit tx: Tx, cabinet: Cabinet) -> Map<Int, File> {
   entries = tx.all<Entry>("""
     select enrollment.id, student_id, term, term.starts_on - date '2000-01-01' as term_order,
-      course, credits, grade, registered_at, graded_at
+      course, credits, grade, graded_at,
+      coalesce(grades_seen_until, registered_at) as grades_seen_until
     from {cabinet.enrollments}
     join term on term.code = enrollment.term
     join course on course.code = enrollment.course

@@ -34,7 +34,7 @@ pub fn read(edit tx: Tx, registrar: Registrar, files: [File]) -> History {
 // The courses that were graded after any of the unfinished enrollments was made.
 fn graded_lately(file: File) -> List<Text> {
   unfinished = file.entries.filter(entry => entry.grade is none)
-  since = unfinished.map(entry => entry.registered_at).min() else return []
+  since = unfinished.map(entry => entry.grades_seen_until).min() else return []
   file.entries.filter(entry => entry.is_graded_since(since)).map(entry => entry.course)
 }
 
@@ -44,7 +44,7 @@ fn graded_lately(file: File) -> List<Text> {
 // There's no need to try each way of doing that. A repeated course counts at its best, so we add
 // each state that a course has been in since then as one more attempt at it.
 pub fn History.is_lost_to_grades(self, file: File, at: Size) -> Bool {
-  since = file.entries[at].registered_at
+  since = file.entries[at].grades_seen_until
   undone = file.entries.flat_map(entry => @earlier_states(entry, since))
   if undone.is_empty() { return false }
   standing.is_possible(Record { ..file.record, enrollments: file.record.enrollments + undone }, at)
@@ -56,11 +56,11 @@ fn History.earlier_states(self, entry: Entry, since: Moment) -> List<Enrollment>
   (course, term) = (entry.course, entry.term_order)
   corrected = @corrected.get(entry.id) else []
   var states = corrected
-    .filter(each => each.corrected_at >= since)
+    .filter(each => each.corrected_at > since)
     .map(each => Enrollment { course, term, grade: each.grade })
 
   // An unfinished course only counts if it stands, so it needs its requirements back.
-  if corrected.all(each => each.posted_at >= since) {
+  if corrected.all(each => each.posted_at > since) {
     states.push(Enrollment {
       course,
       term,
