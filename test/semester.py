@@ -3,6 +3,7 @@
 
 Then it tries the largest rules and the longest chain that the limits allow.
 """
+import itertools
 import json
 import os
 import random
@@ -44,10 +45,10 @@ def add_person(role):
     return id, call(ADMIN, "POST", f"/accounts/{id}/token")["token"]
 
 
-def audit():
+def audit(query=""):
     found, after = [], 0
     while after is not None:
-        page = call(ADMIN, "GET", f"/audit?limit=50&after={after}")
+        page = call(ADMIN, "GET", f"/audit?limit=50&after={after}{query}")
         found, after = found + page["items"], page["next"]
     return found
 
@@ -65,31 +66,116 @@ def random_rule(course, depth=2):
     ])
 
 
-def survivors(taken, rules, waived, ending):
-    """The enrollments that stand, if every unfinished course ends with the grade `ending`."""
-    def holds(rule, term, standing):
-        if rule["type"] in ("all_of", "any_of"):
-            parts = [holds(part, term, standing) for part in rule["rules"]]
-            return all(parts) if rule["type"] == "all_of" else any(parts)
-        if rule["type"] == "together":
-            return (term, rule["course"]) in standing
-        passed = {
-            course for when, course in standing
-            if TERMS.index(when) < TERMS.index(term)
-            and GRADES.index(taken[when, course] or ending) >= GRADES.index(rule["min_grade"])
-        }
-        if rule["type"] == "course":
-            return rule["course"] in passed
-        return sum(COURSES[course] for course in passed) >= rule["at_least"]
+def holds(rule, term, standing, taken, ending):
+    if rule["type"] in ("all_of", "any_of"):
+        parts = (holds(part, term, standing, taken, ending) for part in rule["rules"])
+        return all(parts) if rule["type"] == "all_of" else any(parts)
+    if rule["type"] == "together":
+        return (term, rule["course"]) in standing
+    passed = {
+        course for when, course in standing
+        if TERMS.index(when) < TERMS.index(term)
+        and GRADES.index(taken[when, course] or ending) >= GRADES.index(rule["min_grade"])
+    }
+    if rule["type"] == "course":
+        return rule["course"] in passed
+    return sum(COURSES[course] for course in passed) >= rule["at_least"]
 
-    standing = set(taken)
-    for _ in taken:
-        standing = {
-            (term, course) for term, course in standing
-            if taken[term, course]
-            or all(id in waived or holds(rule, term, standing) for id, rule in rules[course])
+
+def status(is_certain, is_possible):
+    return "cleared" if is_certain else "provisional" if is_possible else "blocked"
+
+
+class Student:
+    """The model of one student. An enrollment's key is its term and its course."""
+
+    def __init__(self, id, token, rules):
+        self.id, self.token, self.rules, self.waived = id, token, rules, []
+        self.past = {}  # Every grade that each enrollment has had, beginning with None.
+        self.seen = {}  # For each enrollment, how far each of those lists went when it was made.
+
+    def enroll(self, key):
+        self.seen[key] = {other: len(grades) - 1 for other, grades in self.past.items()}
+        self.past[key] = [None]
+
+    def taken(self):
+        return {key: grades[-1] for key, grades in self.past.items()}
+
+    def met(self, key, standing, taken, ending):
+        return [id in self.waived or holds(rule, key[0], standing, taken, ending)
+                for id, rule in self.rules[key[1]]]
+
+    def survivors(self, taken, ending):
+        """The enrollments that stand, if every unfinished course ends with the grade `ending`."""
+        standing, before = set(taken), None
+        while standing != before:
+            standing, before = {
+                key for key in standing if taken[key] or all(self.met(key, standing, taken, ending))
+            }, standing
+        return standing
+
+    def statuses(self):
+        """Each enrollment's grade, its status, and the status of each of its requirements."""
+        taken = self.taken()
+        certain, possible = (self.survivors(taken, ending) for ending in ["F", "A+"])
+        return {
+            key: (grade, None, []) if grade else (None, status(key in certain, key in possible), [
+                (id, status(is_certain, is_possible), id in self.waived)
+                for (id, _), is_certain, is_possible in zip(
+                    self.rules[key[1]],
+                    self.met(key, certain, taken, "F"),
+                    self.met(key, possible, taken, "A+"),
+                )
+            ])
+            for key, grade in taken.items()
         }
-    return standing
+
+    def is_lost_to_grades(self, key):
+        """Tries every way of taking back grades that were posted since the enrollment was made."""
+        choices = [set(grades[self.seen[key].get(other, 0):]) for other, grades in self.past.items()]
+        return any(key in self.survivors(dict(zip(self.past, grades)), "A+")
+                   for grades in itertools.product(*choices))
+
+    def transcript(self):
+        ranked = sorted((GRADES.index(grade), course)
+                        for (_, course), grade in self.taken().items() if grade)
+        best = {course: GRADES[rank] for rank, course in ranked}
+        return sorted((course, grade, 0 if grade == "F" else COURSES[course])
+                      for course, grade in best.items())
+
+
+def compare(students):
+    """Compares every file and the audit with the model, and returns the audit's findings by key."""
+    blocked, seen = {}, set()
+    for student in students:
+        path = f"/students/{student.id}"
+        shown = call(student.token, "GET", f"{path}/enrollments")["items"]
+        assert len(shown) == len(student.past) and student.statuses() == {
+            (e["term"], e["course"]): (e["grade"], e["status"], [
+                (each["id"], each["status"], each["is_waived"]) for each in e["requirements"]
+            ])
+            for e in shown
+        }, student.id
+        seen |= {e["status"] for e in shown}
+        blocked |= {
+            (student.id, e["term"], e["course"]): e | {
+                "student_id": student.id,
+                "student_name": "student",
+                "is_lost_to_grades": student.is_lost_to_grades((e["term"], e["course"])),
+            }
+            for e in shown if e["status"] == "blocked"
+        }
+
+        transcript = call(student.token, "GET", f"{path}/transcript")
+        lines = [(e["course"], e["best_grade"], e["credits"]) for e in transcript["courses"]]
+        assert sorted(lines) == student.transcript(), student.id
+        assert transcript["credits"] == sum(credits for _, _, credits in lines), student.id
+
+    assert seen >= {"cleared", "provisional", "blocked"}
+    assert audit() == list(blocked.values())
+    for term in TERMS:
+        assert audit(f"&term={term}") == [e for e in blocked.values() if e["term"] == term]
+    return blocked
 
 
 def busy_year(department, instructor):
@@ -100,59 +186,62 @@ def busy_year(department, instructor):
             path = f"/courses/{course}/requirements/{name}"
             rules[course].append((call(department, "PUT", path, {"rule": rule})["id"], rule))
 
-    tokens = dict(at_once(add_person, ["student"] * 120))
-    offerings = [(term, course) for term in TERMS for course in COURSES]
-    taken = {id: dict.fromkeys(rng.sample(offerings, 12)) for id in sorted(tokens)}
-    wishes = [(id, *offering) for id in taken for offering in taken[id]]
-    rng.shuffle(wishes)
-    at_once(lambda wish: call(tokens[wish[0]], "POST", f"/students/{wish[0]}/enrollments",
-                              {"term": wish[1], "course": wish[2]}), wishes)
+    students = [Student(*person, rules) for person in sorted(at_once(add_person, ["student"] * 120))]
 
+    def register(count):
+        wishes = []
+        for student in students:
+            offerings = [key for key in itertools.product(TERMS, COURSES) if key not in student.past]
+            for key in rng.sample(offerings, count):
+                student.enroll(key)
+                wishes.append((student, *key))
+        rng.shuffle(wishes)
+        at_once(lambda wish: call(wish[0].token, "POST", f"/students/{wish[0].id}/enrollments",
+                                  {"term": wish[1], "course": wish[2]}), wishes)
+
+    def post_grades(term, share):
+        """Grades that share of the term's enrollments, or corrects them."""
+        sheets = {course: [] for course in COURSES}
+        for student in students:
+            for (when, course), grades in student.past.items():
+                if when == term and rng.random() < share:
+                    grades.append(rng.choice(GRADES[:8]))
+                    sheets[course].append({"student_id": student.id, "grade": grades[-1]})
+        at_once(lambda course: call(instructor, "POST", f"/terms/{term}/courses/{course}/grades",
+                                    {"grades": sheets[course]}), COURSES)
+
+    register(12)
     _, adviser = add_person("adviser")
-    every_id = [id for each in rules.values() for id, _ in each]
-    waived = {id: rng.sample(every_id, 2) for id in taken}
-    at_once(lambda id: [
-        call(adviser, "POST", f"/students/{id}/waivers", {"requirement_id": each, "reason": "why"})
-        for each in waived[id]
-    ], taken)
+    for student in students:
+        student.waived = rng.sample([id for each in rules.values() for id, _ in each], 2)
+    at_once(lambda student: [
+        call(adviser, "POST", f"/students/{student.id}/waivers",
+             {"requirement_id": each, "reason": "why"})
+        for each in student.waived
+    ], students)
 
-    def compare():
-        blocked, seen = set(), set()
-        for id in taken:
-            certain, possible = (survivors(taken[id], rules, waived[id], g) for g in ["F", "A+"])
-            expected = {
-                key: None if grade else
-                "cleared" if key in certain else "provisional" if key in possible else "blocked"
-                for key, grade in taken[id].items()
-            }
-            shown = call(tokens[id], "GET", f"/students/{id}/enrollments")["items"]
-            assert {(e["term"], e["course"]): e["status"] for e in shown} == expected, id
-            blocked |= {(id, *key) for key in expected if expected[key] == "blocked"}
-            seen |= set(expected.values())
-        assert seen >= {"cleared", "provisional", "blocked"}
-        listed = {(e["student_id"], e["term"], e["course"]): e for e in audit()}
-        assert set(listed) == blocked
-        return listed
+    before = compare(students)
+    post_grades(TERMS[0], share=1)
+    after = compare(students)
+    fallen = set(after) - set(before)
+    assert fallen and all(after[key]["is_lost_to_grades"] for key in fallen)
 
-    before = compare()
-    sheets = {course: [] for course in COURSES}
-    for id, term, course in wishes:
-        if term == TERMS[0]:
-            taken[id][term, course] = rng.choice(GRADES[:8])
-            sheets[course].append({"student_id": id, "grade": taken[id][term, course]})
-    at_once(lambda course: call(instructor, "POST", f"/terms/{TERMS[0]}/courses/{course}/grades",
-                                {"grades": sheets[course]}), COURSES)
-
-    after = compare()
+    # Late registrations come between corrections, and some of the next term's grades arrive.
+    post_grades(TERMS[0], share=0.3)
+    register(3)
+    before = compare(students)
+    post_grades(TERMS[0], share=0.3)
+    post_grades(TERMS[1], share=0.3)
+    after = compare(students)
     fallen = set(after) - set(before)
     assert fallen and all(after[key]["is_lost_to_grades"] for key in fallen)
 
 
-def largest_file(department, add_course):
+def largest_file(department, instructor, add_course):
     """40 courses, each with 20 rules of 50 parts. Each needs the next, and the last is blocked."""
     chain = [f"X{i:02}" for i in range(41)]
     for course in chain:
-        add_course(course, 1, TERMS[-1:])
+        add_course(course, 1, TERMS[-2:])
     filler = {"type": "all_of", "rules": [{"type": "credits", "at_least": 0}] * 49}
     for course, following in zip(chain, chain[1:]):
         for i in range(20):
@@ -160,11 +249,23 @@ def largest_file(department, add_course):
             call(department, "PUT", f"/courses/{course}/requirements/r{i:02}", {"rule": rule})
 
     id, token = add_person("student")
+
+    def enroll(term, course):
+        call(token, "POST", f"/students/{id}/enrollments", {"term": term, "course": course})
+
+    # The same chain is graded in the term before, so the audit has as much again to take back.
+    for course in chain[:-2]:
+        enroll(TERMS[-1], course)
     for course in chain[:-1]:
-        call(token, "POST", f"/students/{id}/enrollments", {"term": TERMS[-1], "course": course})
+        enroll(TERMS[-2], course)
+        call(instructor, "POST", f"/terms/{TERMS[-2]}/courses/{course}/grades",
+             {"grades": [{"student_id": id, "grade": "F"}]})
+    enroll(TERMS[-1], chain[-2])
+
     found = [each for each in audit() if each["student_id"] == id]
     assert [[other["course"] for other in each["falls_with"]] for each in found] \
         == [[course] for course in chain[1:-1]] + [[]]
+    assert not any(each["is_lost_to_grades"] for each in found)
 
 
 def main():
@@ -187,7 +288,7 @@ def main():
     for code, credits in COURSES.items():
         add_course(code, credits, TERMS)
     busy_year(department, instructor)
-    largest_file(department, add_course)
+    largest_file(department, instructor, add_course)
 
 
 with open("server.log", "w") as log:
