@@ -95,8 +95,8 @@ pub fn falls_with(record: Record, statuses: [Status?], at: Size) -> List<Size> {
 
   var fallen = List<Size>()
   for other_at, other in record.enrollments {
-    is_blocked = statuses[other_at] == :blocked
-    if is_blocked and lost.any(each => would_help(actual, other, each, enrollment.term)) {
+    if statuses[other_at] != :blocked { continue }
+    if lost.any(each => would_help(record, actual, other, each, enrollment.term)) {
       fallen.push(other_at)
     }
   }
@@ -105,13 +105,20 @@ pub fn falls_with(record: Record, statuses: [Status?], at: Size) -> List<Size> {
 }
 
 // Whether `other`, if it stood, would count toward a condition of an enrollment in `term`.
-fn would_help(progress: Progress, other: Enrollment, condition: Rule, term: Int) -> Bool {
+fn would_help(
+  record: Record,
+  progress: Progress,
+  other: Enrollment,
+  condition: Rule,
+  term: Int,
+) -> Bool {
   match condition {
     :all_of(_) | :any_of(_) => false
     :course(wanted) => other.course == wanted.course and other.term < term
     :together(wanted) => other.course == wanted.course and other.term == term
-    :credits(wanted) =>
-      other.term < term and not progress.has_passed(other.course, wanted.min_grade)
+    :credits(wanted) => other.term < term
+      and record.credits.get(other.course) != 0
+      and not progress.has_passed(other.course, wanted.min_grade)
   }
 }
 

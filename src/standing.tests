@@ -122,6 +122,13 @@ test "an enrollment that needs credits falls with the courses that would have ad
   expect dragged([finished("A", 1, :c), repeat, fresh, taking("C", 3, [credits(8)])])[3] == [2]
 }
 
+test "an enrollment that needs credits doesn't fall with a course that's worth none" {
+  (lecture, lab) = (taking("A", 1, [passed("Z")]), taking("LAB", 1, [passed("Z")]))
+  var record = record_of([lecture, lab, taking("C", 2, [credits(4)])])
+  record.credits["LAB"] = 0
+  expect falls_with(record, statuses(record), 2) == [0]
+}
+
 // ## Generated records
 // There are few courses and terms, so that enrollments often rely on one another.
 
