@@ -35,7 +35,8 @@ data Finding {
 }
 
 // A student who belongs on the list.
-data Case { student: Named, file: File, statuses: List<Status?> }
+type Case { student: Named, file: File, statuses: List<Status?> }
+  claim standing.are_statuses(@file.record, @statuses)
 
 fn audit(registrar: Registrar, edit tx: Tx, wanted: Wanted) -> Report {
   if wanted.term is some(term) { _ = catalog.find_term(edit tx, term) }

@@ -101,6 +101,8 @@ pub fn File.views(self) -> List<EnrollmentView> {
 
 // Returns a view of one entry, given the record's `statuses`.
 pub fn File.view(self, statuses: [Status?], at: Size) -> EnrollmentView {
+  proved require standing.are_statuses(@record, statuses)
+
   (entry, required) = (@entries[at], @record.enrollments[at].requirements)
   met = standing.requirement_statuses(@record, statuses, at)
   EnrollmentView {

@@ -24,16 +24,7 @@ data Basis { outlook: Outlook, stands: List<Bool> }
 
 // Returns a status for each of the record's enrollments, or none for one that has its grade.
 pub fn statuses(record: Record) -> List<Status?> {
-  claim result.size == record.enrollments.size
-  claim every at in 0..result.size {
-    if record.enrollments[at].grade is none {
-      result[at] is some(status)
-        and (status is :cleared) == can_stand(record, :posted_grades, at)
-        and (status is :blocked) == not can_stand(record, :best_case, at)
-    } else {
-      result[at] is none
-    }
-  }
+  claim are_statuses(record, result)
 
   prove every at in 0..record.enrollments.size {
     if can_stand(record, :posted_grades, at) { can_stand(record, :best_case, at) }
@@ -69,25 +60,89 @@ pub proof fn grades_never_undo_a_clearance(record: Record, later: Record, at: Si
 
 // Returns a status for each requirement of the enrollment at `at`, given the record's `statuses`.
 pub fn requirement_statuses(record: Record, statuses: [Status?], at: Size) -> List<Status> {
+  proved require are_statuses(record, statuses)
+  claim result.size == record.enrollments[at].requirements.size
+  claim every i, requirement in record.enrollments[at].requirements {
+    is_requirement_status(record, requirement, record.enrollments[at].term, result[i])
+  }
+
   enrollment = record.enrollments[at]
   if enrollment.requirements.is_empty() { return [] }
-  certain = progress_at(record, basis_of(statuses, :posted_grades), enrollment.term)
-  possible = progress_at(record, basis_of(statuses, :best_case), enrollment.term)
+  certain = progress_given(record, statuses, :posted_grades, enrollment.term)
+  possible = progress_given(record, statuses, :best_case, enrollment.term)
+  prove every each in enrollment.requirements {
+    holds_by(certain, each.rule)
+        == holds(settled(record, :posted_grades), each.rule, enrollment.term)
+      and holds_by(possible, each.rule)
+        == holds(settled(record, :best_case), each.rule, enrollment.term)
+      and if is_met(record, :posted_grades, each, enrollment.term) {
+        is_met(record, :best_case, each, enrollment.term)
+      }
+  } by {
+    progress_decides(certain, settled(record, :posted_grades), each.rule, enrollment.term)
+    progress_decides(possible, settled(record, :best_case), each.rule, enrollment.term)
+    still_met(record, record, :best_case, each, enrollment.term)
+  }
+
   enrollment.requirements.map(each => {
     status_of(is_satisfied(record, certain, each), is_satisfied(record, possible, each))
   })
 }
 
+// A requirement that's shown as cleared relies on no unfinished course: whatever grades arrive, it
+// can't be shown as anything else.
+pub proof fn grades_never_undo_a_cleared_requirement(
+  record: Record,
+  later: Record,
+  requirement: Requirement,
+  term: Int,
+  status: Status,
+) {
+  require is_after_grading(record, later)
+  require is_requirement_status(record, requirement, term, :cleared)
+  claim is_requirement_status(later, requirement, term, status) == (status is :cleared)
+
+  still_met(record, later, :posted_grades, requirement, term)
+  still_met(record, later, :best_case, requirement, term)
+}
+
+// An enrollment is never shown as better or worse than its worst requirement.
+pub proof fn requirements_agree_with_their_enrollment(
+  record: Record,
+  at: Size,
+  status: Status,
+  parts: [Status],
+) {
+  require is_status(record, at, status), parts.size == record.enrollments[at].requirements.size
+  require every i, requirement in record.enrollments[at].requirements {
+    is_requirement_status(record, requirement, record.enrollments[at].term, parts[i])
+  }
+
+  claim (status is :cleared) == every part in parts { part is :cleared }
+  claim (status is :blocked) == any part in parts { part is :blocked }
+
+  stands_if_supported(record, :posted_grades, at)
+  stands_if_supported(record, :best_case, at)
+}
+
 // If an enrollment is blocked only because others are, returns the positions of those that it
 // relies on directly. Otherwise the list is empty.
 pub fn falls_with(record: Record, statuses: [Status?], at: Size) -> List<Size> {
+  proved require are_statuses(record, statuses)
+  claim result.is_empty() or statuses[at] == :blocked
+  claim every other_at in result {
+    other_at < statuses.size
+      and statuses[other_at] == :blocked
+      and record.enrollments[other_at].term <= record.enrollments[at].term
+  }
+
   if statuses[at] != :blocked { return [] }
   enrollment = record.enrollments[at]
   unfallen = progress_at(record, all_standing(record, :best_case), enrollment.term)
   if not enrollment.requirements.all(each => is_satisfied(record, unfallen, each)) { return [] }
 
   // These are the conditions that would be met if nothing had fallen.
-  actual = progress_at(record, basis_of(statuses, :best_case), enrollment.term)
+  actual = progress_given(record, statuses, :best_case, enrollment.term)
   lost = enrollment.requirements.flat_map(each => {
     if record.is_waived(each) { return [] }
     each.rule.conditions_where(part => unfallen.meets(part) and not actual.meets(part))
@@ -126,15 +181,23 @@ fn all_standing(record: Record, outlook: Outlook) -> Basis {
   Basis { outlook, stands: List.filled(record.enrollments.size, true) }
 }
 
-// Recovers what `settle` found.
-fn basis_of(statuses: [Status?], outlook: Outlook) -> Basis {
+// Recovers what `settle` found, and sums it up for a term.
+fn progress_given(record: Record, statuses: [Status?], outlook: Outlook, term: Int) -> Progress {
+  proved require are_statuses(record, statuses)
+  claim describes(result, settled(record, outlook), term)
+
   stands = statuses.map(status => match status {
     none | some(:cleared) => true
     some(:provisional) => outlook is :best_case
     some(:blocked) => false
   })
 
-  Basis { outlook, stands }
+  prove every at in 0..stands.size { stands[at] == can_stand(record, outlook, at) } by {
+    graded_stands(record, outlook, at)
+  }
+
+  prove stands == settled(record, outlook).group
+  progress_at(record, Basis { outlook, stands }, term)
 }
 
 table status_of(is_certain: Bool, is_possible: Bool) -> Status {

@@ -92,6 +92,77 @@ proof fn still_stands(record: Record, later: Record, outlook: Outlook, at: Int) 
   }
 }
 
+// The same goes for a single requirement.
+proof fn still_met(
+  record: Record,
+  later: Record,
+  outlook: Outlook,
+  requirement: Requirement,
+  term: Int,
+) {
+  require is_after_grading(record, later)
+  claim if is_met(record, :posted_grades, requirement, term) {
+    is_met(later, outlook, requirement, term)
+  }
+
+  prove every at in 0..record.enrollments.size {
+    if can_stand(record, :posted_grades, at) { can_stand(later, outlook, at) }
+  } by {
+    still_stands(record, later, outlook, at)
+  }
+
+  still_holds(settled(record, :posted_grades), settled(later, outlook), requirement.rule, term)
+}
+
+// An enrollment that has its grade is a group by itself.
+proof fn graded_stands(record: Record, outlook: Outlook, at: Int) {
+  require 0 <= at < record.enrollments.size
+  claim if record.enrollments[at].grade is not none { can_stand(record, outlook, at) }
+
+  group = record.enrollments.map(enrollment => enrollment.grade is not none)
+  prove supports_itself(View { record, outlook, group })
+}
+
+// Those that can stand support one another, and no other.
+proof fn stands_if_supported(record: Record, outlook: Outlook, at: Int) {
+  require 0 <= at < record.enrollments.size
+  claim can_stand(record, outlook, at)
+    == is_supported(settled(record, outlook), record.enrollments[at])
+
+  view = settled(record, outlook)
+  prove every i in 0..view.group.size {
+    if view.group[i] { is_supported(view, record.enrollments[i]) }
+  } by {
+    supported_if_stands(record, outlook, i)
+  }
+
+  if is_supported(view, record.enrollments[at]) {
+    wider = View { record, outlook, group: view.group.with_item_at(at, true) }
+    prove every i in 0..wider.group.size {
+      if wider.group[i] { is_supported(wider, record.enrollments[i]) }
+    } by {
+      still_supported(view, wider, i)
+    }
+
+    prove supports_itself(wider) and is_in(wider.group, at)
+  }
+}
+
+proof fn supported_if_stands(record: Record, outlook: Outlook, at: Int) {
+  require 0 <= at < record.enrollments.size
+  claim if can_stand(record, outlook, at) {
+    is_supported(settled(record, outlook), record.enrollments[at])
+  }
+
+  prove every group: List<Bool> {
+    if supports_itself(View { record, outlook, group }) and is_in(group, at) {
+      is_supported(settled(record, outlook), record.enrollments[at])
+    }
+  } by {
+    still_supported(View { record, outlook, group }, settled(record, outlook), at)
+  }
+}
+
 // What `holds` comes to, when it's read from a Progress.
 spec fn holds_by(progress: Progress, rule: Rule) -> Bool {
   match rule {

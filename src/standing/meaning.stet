@@ -75,6 +75,43 @@ spec fn can_stand(record: Record, outlook: Outlook, at: Int) -> Bool {
   }
 }
 
+// An enrollment that has its grade has no status.
+pub spec fn is_status(record: Record, at: Int, status: Status?) -> Bool {
+  0 <= at < record.enrollments.size
+    and if record.enrollments[at].grade is none {
+      status is some(given)
+        and (given is :cleared) == can_stand(record, :posted_grades, at)
+        and (given is :blocked) == not can_stand(record, :best_case, at)
+    } else {
+      status is none
+    }
+}
+
+pub spec fn are_statuses(record: Record, statuses: [Status?]) -> Bool {
+  statuses.size == record.enrollments.size
+    and every at in 0..statuses.size { is_status(record, at, statuses[at]) }
+}
+
+// The view in which just those enrollments stand that can.
+spec fn settled(record: Record, outlook: Outlook) -> View {
+  group = range_list(0, record.enrollments.size).map(at => can_stand(record, outlook, at))
+  View { record, outlook, group }
+}
+
+spec fn is_met(record: Record, outlook: Outlook, requirement: Requirement, term: Int) -> Bool {
+  is_excused(record, requirement) or holds(settled(record, outlook), requirement.rule, term)
+}
+
+pub spec fn is_requirement_status(
+  record: Record,
+  requirement: Requirement,
+  term: Int,
+  status: Status,
+) -> Bool {
+  (status is :cleared) == is_met(record, :posted_grades, requirement, term)
+    and (status is :blocked) == not is_met(record, :best_case, requirement, term)
+}
+
 // `later` is the same record, but any of its unfinished courses may have been given any grade.
 spec fn is_after_grading(record: Record, later: Record) -> Bool {
   later.student_id == record.student_id
