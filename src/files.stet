@@ -8,14 +8,27 @@ import ./catalog { Credits }
 import ./grades { Grade }
 import ./record { Enrollment, Record, Waiver }
 import ./requirements
+import ./rules { Requirement }
 import ./standing { Status }
 
 // For a route that works out statuses. A real file takes well under a millisecond, but the largest
 // that the quotas allow comes near the default limit.
 pub const cpu_limit = 5s
 
-// `entries` and the record's enrollments go together, item by item.
-pub data File { record: Record, entries: List<Entry> = [] }
+pub type File { pub readonly record: Record, pub readonly entries: List<Entry> = [] }
+  // `entries` and the record's enrollments go together, item by item.
+  claim @entries.size == @record.enrollments.size
+  claim every at, entry in @entries {
+    entry.student_id == @record.student_id
+      and entry.course == @record.enrollments[at].course
+      and entry.term_order == @record.enrollments[at].term
+      and entry.grade == @record.enrollments[at].grade
+  }
+  // The record says what each of their courses is worth, as the catalog did.
+  claim every entry in @entries { @record.credits.has(entry.course) }
+  claim every course, credits in @record.credits {
+    any entry in @entries { entry.course == course and entry.credits == credits }
+  }
 
 // What's stored about an enrollment.
 pub data Entry is Row {
@@ -36,6 +49,10 @@ pub fn Entry.is_graded_since(self, moment: Moment) -> Bool {
 
 // Returns the file of each student in the cabinet who has any enrollment, in order of their ids.
 pub fn read_all(edit tx: Tx, cabinet: Cabinet) -> Map<Int, File> {
+  claim if succeeds {
+    every id, file in result { file.record.student_id == id }
+  }
+
   entries = tx.all<Entry>("""
     select enrollment.id, student_id, term, term.starts_on - date '2000-01-01' as term_order,
       course, credits, grade, graded_at,
@@ -48,34 +65,81 @@ pub fn read_all(edit tx: Tx, cabinet: Cabinet) -> Map<Int, File> {
 
   unfinished = Set.of(entries.filter(entry => entry.grade is none).map(entry => entry.course))
   required = requirements.of_courses(edit tx, unfinished.keys())
+  waivers = tx.all<Waiver>("select student_id, requirement_id from {cabinet.waivers}")
+  assemble(entries, required, waivers)
+}
 
-  var files = Map<Int, File>()
-  for entry in take entries {
-    edit file = files.get_or_insert(entry.student_id, empty_file(entry.student_id))
-    file.record.credits[entry.course] = entry.credits
-    file.record.enrollments.push(Enrollment {
-      course: entry.course,
-      term: entry.term_order,
-      grade: entry.grade,
-      requirements: if entry.grade is none { required.get(entry.course) else [] } else { [] },
-    })
-
-    file.entries.push(entry)
+// Sorts rows into their students' files.
+fn assemble(
+  take entries: List<Entry>,
+  required: Map<Text, List<Requirement>>,
+  waivers: [Waiver],
+) -> Map<Int, File> {
+  // Each file has all of its student's rows, and nobody else's.
+  claim every entry in old entries { result.has(entry.student_id) }
+  claim every id, file in result {
+    file.record.student_id == id
+      and file.entries == (old entries).filter(entry => entry.student_id == id)
+      and file.record.waivers == waivers.filter(waiver => waiver.student_id == id)
+      and has_requirements(file.record, required)
   }
 
-  for waiver in tx.all<Waiver>("select student_id, requirement_id from {cabinet.waivers}") {
-    if edit files.get(waiver.student_id) is some(file) { file.record.waivers.push(waiver) }
+  var files = Map<Int, File>()
+  for at, entry in take entries {
+    invariant every earlier in (old entries)[..at] { files.has(earlier.student_id) }
+    invariant every id, file in files {
+      file.record.student_id == id
+        and file.entries == (old entries)[..at].filter(earlier => earlier.student_id == id)
+        and file.record.waivers == waivers.filter(waiver => waiver.student_id == id)
+        and has_requirements(file.record, required)
+    }
+
+    id = entry.student_id
+    edit file = files.get_or_insert_by(id, () => File {
+      record: Record { student_id: id, waivers: waivers.filter(waiver => waiver.student_id == id) },
+    })
+
+    file.add(entry, required)
   }
 
   files
 }
 
-pub fn read_one(edit tx: Tx, reader: Reader) -> File {
-  var files = read_all(edit tx, access.file_of(reader))
-  files.swap_remove(reader.student_id) else empty_file(reader.student_id)
+// Each unfinished enrollment has all of its course's requirements.
+spec fn has_requirements(record: Record, required: Map<Text, List<Requirement>>) -> Bool {
+  every enrollment in record.enrollments {
+    if enrollment.grade is none and required.get(enrollment.course) is some(needed) {
+      identical(enrollment.requirements, needed)
+    } else {
+      enrollment.requirements.size == 0
+    }
+  }
 }
 
-fn empty_file(student_id: Int) -> File { File { record: Record { student_id } } }
+fn File.add(edit self, take entry: Entry, required: Map<Text, List<Requirement>>) {
+  proved require entry.student_id == @record.student_id
+  claim @entries == old @entries + [old entry]
+  claim @record.student_id == old @record.student_id and @record.waivers == old @record.waivers
+  claim if has_requirements(old @record, required) { has_requirements(@record, required) }
+
+  @record.credits[entry.course] = entry.credits
+  @record.enrollments.push(Enrollment {
+    course: entry.course,
+    term: entry.term_order,
+    grade: entry.grade,
+    requirements: if entry.grade is none { required.get(entry.course) else [] } else { [] },
+  })
+
+  @entries.push(entry)
+}
+
+pub fn read_one(edit tx: Tx, reader: Reader) -> File {
+  claim if succeeds { result.record.student_id == reader.student_id }
+
+  var files = read_all(edit tx, access.file_of(reader))
+  files.swap_remove(reader.student_id)
+    else File { record: Record { student_id: reader.student_id } }
+}
 
 // An enrollment has a status until it has a grade.
 pub data EnrollmentView {
