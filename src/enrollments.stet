@@ -23,6 +23,12 @@ const max_unfinished = 40
 data Listing is Json { items: List<EnrollmentView> }
 
 fn list_enrollments(reader: Reader, edit tx: Tx) -> Listing {
+  claim if succeeds {
+    any files.read_one(_, _) returned file {
+      file.record.student_id == reader.student_id and files.shows_all(result.items, file)
+    }
+  }
+
   Listing { items: files.read_one(edit tx, reader).views() }
 }
 
@@ -31,6 +37,13 @@ data NewEnrollment is Json { term: Code, course: Code }
 // A blocked enrollment is saved like any other. It may only be waiting for its companion, which has
 // to be added second, or for a waiver.
 fn enroll(enroller: Enroller, edit tx: Tx, new: NewEnrollment) -> Created<EnrollmentView> {
+  claim if succeeds {
+    any files.read_one(_, _) returned file {
+      file.record.student_id == enroller.reader.student_id
+        and any at in 0..file.entries.size { files.shows(result.value, file, at) }
+    }
+  }
+
   _ = catalog.find_offering(edit tx, new.term, new.course)
   check_open(edit tx, enroller, new.term)
 

@@ -157,8 +157,43 @@ pub EnrollmentView is Json { writes_null = true }
 pub data RequirementView { id: Int, name: Text, status: Status, is_waived: Bool }
 pub data Fallen { id: Int, term: Text, course: Text }
 
+// The view is of the entry at `at`, and has that enrollment's own status, and its requirements'.
+pub spec fn shows(view: EnrollmentView, file: File, at: Int) -> Bool {
+  if not 0 <= at < file.entries.size { return false }
+  (entry, required) = (file.entries[at], file.record.enrollments[at].requirements)
+  view.id == entry.id
+    and view.term == entry.term
+    and view.course == entry.course
+    and view.grade == entry.grade
+    and standing.is_status(file.record, at, view.status)
+    and view.requirements.size == required.size
+    and (every i, shown in view.requirements {
+      shown.id == required[i].id
+        and shown.name == required[i].name
+        and shown.is_waived == standing.is_excused(file.record, required[i])
+        and standing.is_requirement_status(file.record, required[i], entry.term_order, shown.status)
+    })
+    and (view.falls_with.size == 0 or view.status == :blocked)
+    and every fallen in view.falls_with { is_blocked_in(fallen, file) }
+}
+
+spec fn is_blocked_in(fallen: Fallen, file: File) -> Bool {
+  any at, entry in file.entries {
+    fallen.id == entry.id
+      and fallen.term == entry.term
+      and fallen.course == entry.course
+      and standing.is_status(file.record, at, :blocked)
+  }
+}
+
+pub spec fn shows_all(views: [EnrollmentView], file: File) -> Bool {
+  views.size == file.entries.size and every at, view in views { shows(view, file, at) }
+}
+
 // Returns a view of each of the entries, in their order.
 pub fn File.views(self) -> List<EnrollmentView> {
+  claim shows_all(result, self)
+
   statuses = standing.statuses(@record)
   List.filled_by(@entries.size, at => @view(statuses, at))
 }
@@ -166,6 +201,7 @@ pub fn File.views(self) -> List<EnrollmentView> {
 // Returns a view of one entry, given the record's `statuses`.
 pub fn File.view(self, statuses: [Status?], at: Size) -> EnrollmentView {
   proved require standing.are_statuses(@record, statuses)
+  claim shows(result, self, at)
 
   (entry, required) = (@entries[at], @record.enrollments[at].requirements)
   met = standing.requirement_statuses(@record, statuses, at)

@@ -14,6 +14,12 @@ pub fn add_routes(edit router: http.Router<Text>) {
 }
 
 fn show_transcript(reader: Reader, edit tx: Tx) -> Transcript {
+  claim if succeeds {
+    any files.read_one(_, _) returned file {
+      file.record.student_id == reader.student_id and is_transcript(result, file.record)
+    }
+  }
+
   transcript_of(files.read_one(edit tx, reader).record)
 }
 
@@ -21,12 +27,24 @@ data Transcript is Json { credits: Int, courses: List<Line> }
 data Line { course: Text, best_grade: Grade, credits: Int }
 
 fn transcript_of(record: Record) -> Transcript {
-  claim result.credits == credits_earned(record)
-  claim every line in result.courses { is_best(record, line.course, line.best_grade) }
+  proved require every attempt in record.enrollments { record.credits.has(attempt.course) }
+  claim is_transcript(result, record)
 
   var courses = List<Line>()
   taken = record.credits.entry_list()
-  for course in taken {
+  for at, course in taken {
+    invariant every line in courses {
+      any i in 0..at { taken[i].key == line.course }
+    }
+
+    invariant every i in 0..at {
+      every attempt in record.enrollments {
+        if attempt.course == taken[i].key and attempt.grade is not none {
+          courses.count(line => line.course == taken[i].key) == 1
+        }
+      }
+    }
+
     best_grade = best_grade_in(record, course.key) else continue
     credits = if best_grade is :f { 0 } else { course.value }
     courses.push(Line { course: course.key, best_grade, credits })
@@ -50,6 +68,23 @@ fn best_grade_in(record: Record, course: Str) -> Grade? {
   }
 
   best
+}
+
+spec fn is_transcript(transcript: Transcript, record: Record) -> Bool {
+  lines = transcript.courses
+  transcript.credits == credits_earned(record)
+    and transcript.credits == lines.sum(line => line.credits)
+    and (every line in lines { is_line(line, record) })
+    and every attempt in record.enrollments {
+      if attempt.grade is not none { lines.count(line => line.course == attempt.course) == 1 }
+    }
+}
+
+// A line has its course's best grade, and all of its credits unless it was never passed.
+spec fn is_line(line: Line, record: Record) -> Bool {
+  is_best(record, line.course, line.best_grade)
+    and record.credits.get(line.course) is some(worth)
+    and line.credits == if is_passed(record, line.course) { worth } else { 0 }
 }
 
 // Some attempt at the course got this grade, and none got a better one.

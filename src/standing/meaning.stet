@@ -50,7 +50,7 @@ spec fn holds(view: View, rule: Rule, term: Int) -> Bool {
 }
 
 // A waiver names both this student and this requirement.
-spec fn is_excused(record: Record, requirement: Requirement) -> Bool {
+pub spec fn is_excused(record: Record, requirement: Requirement) -> Bool {
   any waiver in record.waivers {
     waiver.student_id == record.student_id and waiver.requirement_id == requirement.id
   }
