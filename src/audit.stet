@@ -1,4 +1,6 @@
 // The registrar's list of the enrollments that don't stand.
+part audit/meaning
+
 import format
 import json { Json }
 import server/db { Tx }
@@ -34,40 +36,176 @@ data Finding {
   enrollment: format.Flat<EnrollmentView>,
 }
 
-// A student who belongs on the list.
+// A student who has an unfinished course.
 type Case { student: Named, file: File, statuses: List<Status?> }
+  claim @student.id == @file.record.student_id
   claim standing.are_statuses(@file.record, @statuses)
 
 fn audit(registrar: Registrar, edit tx: Tx, wanted: Wanted) -> Report {
+  // A page lists every blocked enrollment of each student up to `next`.
+  claim if succeeds {
+    every read_batch(_, _, _, _) returned batch {
+      every case in batch {
+        if is_on_page(case, result.next) { lists_all(result.items, case, wanted.term) }
+      }
+    }
+  }
+
+  // It lists no other.
+  claim if succeeds {
+    every finding in result.items {
+      any read_batch(_, _, _, _) returned batch {
+        any case in batch {
+          is_on_page(case, result.next) and is_from(finding, case, wanted.term)
+        }
+      }
+    }
+  }
+
+  // Each batch starts where the last one ended.
+  claim before read_batch(_, _, term, from) {
+    term == wanted.term
+      and if last read_batch(_, _, _, _) returned batch {
+        batch.last() is some(case) and from == case.student.id
+      } else {
+        from == wanted.after
+      }
+  }
+
+  // The next page starts after a student who was read, and the list only ends when none is left.
+  claim if succeeds {
+    if result.next is some(next) {
+      next > wanted.after and any read_batch(_, _, _, _) returned batch { has_student(batch, next) }
+    } else {
+      last read_batch(_, _, _, _) returned batch and batch.size == 0
+    }
+  }
+
   if wanted.term is some(term) { _ = catalog.find_term(edit tx, term) }
 
   (cases, next) = find_cases(edit tx, registrar, wanted)
   past = history.read(edit tx, registrar, cases.map(case => case.file))
-  Report { items: cases.flat_map(case => case.findings(wanted.term, past)), next }
+  Report { items: findings_of(cases, wanted.term, past), next }
 }
 
-// Returns one page's students, and where the next page starts if there is one.
+// Returns the students who belong on one page, and where the next page starts if there is one.
 fn find_cases(edit tx: Tx, registrar: Registrar, wanted: Wanted) -> (List<Case>, Int?) {
+  claim if succeeds {
+    if result.1 is some(next) {
+      next > wanted.after and any read_batch(_, _, _, _) returned batch { has_student(batch, next) }
+    } else {
+      last read_batch(_, _, _, _) returned batch and batch.size == 0
+    }
+  }
+
+  claim if succeeds {
+    every read_batch(_, _, _, _) returned batch {
+      every case in batch {
+        if is_on_page(case, result.1) and has_any_due(case, wanted.term) {
+          is_among(case, result.0)
+        }
+      }
+    }
+  }
+
+  claim if succeeds {
+    every case in result.0 {
+      is_on_page(case, result.1)
+        and any read_batch(_, _, _, _) returned batch { is_among(case, batch) }
+    }
+  }
+
   var cases = List<Case>(), after = wanted.after
   loop {
-    students = students_after(edit tx, registrar, wanted.term, after)
-    if students.is_empty() { return (cases, none) }
+    invariant if after == wanted.after {
+      cases.is_empty()
+    } else {
+      after > wanted.after and any read_batch(_, _, _, _) returned seen { has_student(seen, after) }
+    }
 
-    var batch = files.read_all(edit tx, access.files_of(registrar, students.map(each => each.id)))
-    for student in students {
-      file = batch.swap_remove(student.id) else panic("they have an enrollment in this snapshot")
-      case = Case { student, statuses: standing.statuses(file.record), file }
+    invariant every case in cases {
+      case.student.id <= after and any read_batch(_, _, _, _) returned seen { is_among(case, seen) }
+    }
+
+    invariant every read_batch(_, _, _, _) returned seen {
+      is_covered(seen, after, cases, wanted.term)
+    }
+
+    batch = read_batch(edit tx, registrar, wanted.term, after)
+    if batch.is_empty() { return (cases, none) }
+
+    spec whole = batch
+    spec start = after
+    for at, case in take batch {
+      invariant if after == wanted.after {
+        cases.is_empty()
+      } else {
+        after > wanted.after
+          and any read_batch(_, _, _, _) returned seen { has_student(seen, after) }
+      }
+
+      invariant after == if at == 0 { start } else { whole[at - 1].student.id }
+      invariant every kept in cases {
+        kept.student.id <= after
+          and any read_batch(_, _, _, _) returned seen { is_among(kept, seen) }
+      }
+
+      invariant is_covered(whole[..at], after, cases, wanted.term)
+      invariant every read_batch(_, _, _, _) returned seen {
+        identical(seen, whole) or is_covered(seen, after, cases, wanted.term)
+      }
+
+      id = case.student.id
       if not case.blocked_in(wanted.term).is_empty() {
         if cases.size == wanted.limit { return (cases, after) }
         cases.push(case)
       }
 
-      after = student.id
+      after = id
     }
   }
 }
 
-// The next students who have an unfinished course.
+// Reads the files of the next students who have an unfinished course.
+fn read_batch(edit tx: Tx, registrar: Registrar, term: Code?, after: Int) -> List<Case> {
+  claim if succeeds { is_rising(result, after) }
+  claim if succeeds {
+    any students_after(_, _, asked, from) returned students {
+      asked == term
+        and from == after
+        and result.size == students.size
+        and every i, case in result { case.student == students[i] }
+    }
+  }
+
+  claim if succeeds {
+    every case in result {
+      any files.read_all(_, _) returned found {
+        found.get(case.student.id) is some(file) and identical(file, case.file)
+      }
+    }
+  }
+
+  students = students_after(edit tx, registrar, term, after)
+  if students.is_empty() { return [] }
+
+  var batch = files.read_all(edit tx, access.files_of(registrar, students.map(each => each.id)))
+  var cases = List<Case>(), previous = after
+  for at, student in students {
+    invariant cases.size == at and every i in 0..at { cases[i].student == students[i] }
+    invariant is_rising(cases, after)
+      and previous >= after
+      and every case in cases { case.student.id <= previous }
+
+    if student.id <= previous { panic("the query puts them in order") }
+    previous = student.id
+    file = batch.swap_remove(student.id) else panic("they have an enrollment in this snapshot")
+    cases.push(Case { student, statuses: standing.statuses(file.record), file })
+  }
+
+  cases
+}
+
 fn students_after(edit tx: Tx, registrar: Registrar, term: Code?, after: Int) -> List<Named> {
   var unfinished = access.enrollments(registrar).where("grade is null and student_id > {after}")
   if term is some(code) { unfinished = unfinished.where("term = {code}") }
@@ -81,6 +219,10 @@ fn students_after(edit tx: Tx, registrar: Registrar, term: Code?, after: Int) ->
 
 // The positions of the blocked enrollments in a term, or in every term.
 fn Case.blocked_in(self, term: Code?) -> List<Size> {
+  claim every at in 0..@file.entries.size { result.has(at) == is_due(self, at, term) }
+  claim every at in result { is_due(self, at, term) }
+  claim result.is_empty() == not has_any_due(self, term)
+
   var blocked = List<Size>()
   for at, entry in @file.entries {
     if @statuses[at] == :blocked and (term is none or term == entry.term) { blocked.push(at) }
@@ -89,7 +231,19 @@ fn Case.blocked_in(self, term: Code?) -> List<Size> {
   blocked
 }
 
+fn findings_of(cases: [Case], term: Code?, past: History) -> List<Finding> {
+  claim every case in cases { lists_all(result, case, term) }
+  claim every finding in result {
+    any case in cases { is_from(finding, case, term) }
+  }
+
+  cases.flat_map(case => case.findings(term, past))
+}
+
 fn Case.findings(self, term: Code?, past: History) -> List<Finding> {
+  claim lists_all(result, self, term)
+  claim every finding in result { is_from(finding, self, term) }
+
   @blocked_in(term).map(at => Finding {
     student_id: @student.id,
     student_name: @student.name,

@@ -135,6 +135,15 @@ fn File.add(edit self, take entry: Entry, required: Map<Text, List<Requirement>>
 
 pub fn read_one(edit tx: Tx, reader: Reader) -> File {
   claim if succeeds { result.record.student_id == reader.student_id }
+  claim if succeeds {
+    any read_all(_, _) returned found {
+      if found.get(reader.student_id) is some(file) {
+        identical(result, file)
+      } else {
+        result.entries.size == 0
+      }
+    }
+  }
 
   var files = read_all(edit tx, access.file_of(reader))
   files.swap_remove(reader.student_id)

@@ -1,0 +1,58 @@
+// The terms that audit.stet's claims use.
+part of audit
+
+// The enrollment at `at` belongs on the list.
+spec fn is_due(case: Case, at: Int, term: Code?) -> Bool {
+  0 <= at < case.file.entries.size
+    and standing.is_status(case.file.record, at, :blocked)
+    and if term is some(code) { case.file.entries[at].term == code }
+}
+
+spec fn has_any_due(case: Case, term: Code?) -> Bool {
+  opaque
+  any at in 0..case.file.entries.size { is_due(case, at, term) }
+}
+
+spec fn is_about(finding: Finding, case: Case, at: Int) -> Bool {
+  opaque
+  finding.student_id == case.student.id
+    and finding.student_name == case.student.name
+    and files.shows(finding.enrollment.value, case.file, at)
+}
+
+spec fn lists_all(findings: [Finding], case: Case, term: Code?) -> Bool {
+  every at in 0..case.file.entries.size {
+    if is_due(case, at, term) {
+      any finding in findings { is_about(finding, case, at) }
+    }
+  }
+}
+
+spec fn is_from(finding: Finding, case: Case, term: Code?) -> Bool {
+  any at in 0..case.file.entries.size { is_due(case, at, term) and is_about(finding, case, at) }
+}
+
+spec fn is_on_page(case: Case, next: Int?) -> Bool {
+  if next is some(last_id) { case.student.id <= last_id }
+}
+
+spec fn is_among(case: Case, cases: [Case]) -> Bool {
+  any other in cases { identical(other, case) }
+}
+
+spec fn is_rising(cases: [Case], after: Int) -> Bool {
+  every i, case in cases {
+    after < case.student.id and every j in 0..i { cases[j].student.id < case.student.id }
+  }
+}
+
+// These have all been looked at, and those who belong on the list are among `kept`.
+spec fn is_covered(seen: [Case], after: Int, kept: [Case], term: Code?) -> Bool {
+  every case in seen {
+    case.student.id <= after and if has_any_due(case, term) { is_among(case, kept) }
+  }
+}
+
+spec fn has_student(cases: [Case], id: Int) -> Bool {
+  any case in cases { case.student.id == id }
+}
