@@ -27,6 +27,9 @@ pub check Department { pub id: Int }
 pub Department is verbs.Caller<Text> {
   checks = ["department"]
   fn admit(take by: SignedIn<Text>, _given: (), edit _tx: NoDatabase) -> Department {
+    claim succeeds == acts_as(old by, :department)
+    claim if succeeds { is_account(old by, :department, result.id) }
+
     Department { id: id_in_role(by, :department) }
   }
 }
@@ -39,6 +42,15 @@ pub check Grader { pub id: Int, term: Code, course: Code }
 pub Grader is verbs.Caller<Text> {
   checks = ["the offering's instructor"]
   fn admit(take by: SignedIn<Text>, given: OfferingPath, edit tx: Tx) -> Grader {
+    claim if succeeds {
+      result.term == given.term
+        and result.course == given.course
+        and is_account(old by, :instructor, result.id)
+        and any catalog.find_offering(_, term, course) returned offering {
+          term == given.term and course == given.course and offering.instructor_id == result.id
+        }
+    }
+
     id = id_in_role(by, :instructor)
     if catalog.find_offering(edit tx, given.term, given.course).instructor_id != id {
       fail error.forbidden("That's another instructor's class.")
@@ -57,6 +69,15 @@ pub check Reader { pub student_id: Int }
 pub Reader is verbs.Caller<Text> {
   checks = ["the student, an adviser or a registrar"]
   fn admit(take by: SignedIn<Text>, given: StudentPath, edit tx: Tx) -> Reader {
+    claim if succeeds {
+      result.student_id == given.student
+        and (is_account(old by, :student, given.student)
+          or acts_as(old by, :adviser)
+          or acts_as(old by, :registrar))
+    }
+
+    claim if is_account(old by, :student, given.student) { succeeds }
+
     open_file(edit tx, by, given.student, staff: [:adviser, :registrar])
   }
 }
@@ -67,6 +88,14 @@ pub check Enroller { pub reader: Reader, pub is_registrar: Bool }
 pub Enroller is verbs.Caller<Text> {
   checks = ["the student or a registrar"]
   fn admit(take by: SignedIn<Text>, given: StudentPath, edit tx: Tx) -> Enroller {
+    claim if succeeds {
+      result.reader.student_id == given.student
+        and result.is_registrar == acts_as(old by, :registrar)
+        and (result.is_registrar or is_account(old by, :student, given.student))
+    }
+
+    claim if is_account(old by, :student, given.student) { succeeds }
+
     reader = open_file(edit tx, by, given.student, staff: [:registrar])
     Enroller { reader, is_registrar: is_in_role(by, :registrar) }
   }
@@ -78,9 +107,19 @@ pub check Adviser { pub id: Int, pub reader: Reader }
 pub Adviser is verbs.Caller<Text> {
   checks = ["adviser"]
   fn admit(take by: SignedIn<Text>, given: StudentPath, edit tx: Tx) -> Adviser {
+    claim if succeeds {
+      result.reader.student_id == given.student and is_account(old by, :adviser, result.id)
+    }
+
     id = id_in_role(by, :adviser)
     Adviser { id, reader: open_file(edit tx, by, given.student, staff: [:adviser]) }
   }
+}
+
+spec fn acts_as(caller: SignedIn<Text>, role: Role) -> Bool { caller.role == Int(role) }
+
+spec fn is_account(caller: SignedIn<Text>, role: Role, id: Int) -> Bool {
+  acts_as(caller, role) and caller.id.to_int() == id
 }
 
 // A file is open to its own student, and to the roles in `staff`.

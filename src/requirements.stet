@@ -2,7 +2,7 @@
 import error
 import json { Json }
 import sql { Row }
-import server/db { Tx }
+import server/db { Db, Tx }
 import server/http { SignedIn }
 import server/row
 import server/verbs { Verbs }
@@ -63,6 +63,12 @@ fn write_requirement(
   name: Name,
   wording: Wording,
 ) -> Written {
+  claim before Db.write {
+    any catalog.find_course(_, code) returned found {
+      code == course and found.department_id == department.id
+    }
+  }
+
   check_owner(edit tx, department, course)
   check_rule(edit tx, course, wording.rule)
 
@@ -82,6 +88,12 @@ fn write_requirement(
 }
 
 fn remove_requirement(department: Department, edit tx: Tx, course: Code, name: Name) {
+  claim before Db.write {
+    any catalog.find_course(_, code) returned found {
+      code == course and found.department_id == department.id
+    }
+  }
+
   check_owner(edit tx, department, course)
   retire(edit tx, course, name)
 }
