@@ -114,5 +114,14 @@ pub Migrations is db.Schema {
         """,
     ),
     db.step("record_grades_seen", "alter table enrollment add grades_seen_until timestamptz"),
+    // A waiver names a requirement by its id, so an edit would make it cover another rule.
+    db_rules.on_update(
+      "requirement_is_only_retired",
+      "requirement",
+      """
+        old.retired_at is null and new.course = old.course and new.name = old.name
+          and new.rule::text = old.rule::text
+        """,
+    ),
   ]
 }

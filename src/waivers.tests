@@ -52,6 +52,20 @@ test "a waiver ends when its requirement is reworded" {
   })
 }
 
+test "the database refuses to change what a waiver is of" {
+  with_campus(_ => {
+    (adviser, ann) = (add_person("ada", :adviser), add_chemist("ann"))
+    _ = waive(adviser, ann, campus.intro_id)
+    expect campus.run_sql("update requirement set course = 'MATH1' where name = 'intro'") fails _
+    expect campus.run_sql("update requirement set name = 'other' where name = 'intro'") fails _
+    expect campus.run_sql("update requirement set rule = 'null' where name = 'intro'") fails _
+    expect standings(ann) == "CHEM1 cleared, CHEM2 cleared, LAB2 cleared"
+
+    campus.run_sql("update requirement set retired_at = now() where name = 'intro'")
+    expect campus.run_sql("update requirement set retired_at = null where name = 'intro'") fails _
+  })
+}
+
 test "only an adviser grants or revokes a waiver" {
   with_campus(_ => {
     (adviser, ann) = (add_person("ada", :adviser), add_chemist("ann"))
