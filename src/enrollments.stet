@@ -52,7 +52,7 @@ fn enroll(enroller: Enroller, edit tx: Tx, new: NewEnrollment) -> Created<Enroll
   id = tx.execute_one<Int>("""
     insert into {access.enrollments_of(enroller)} (student_id, term, course, grades_seen_until)
     values ({enroller.reader.student_id}, {new.term}, {new.course}, (
-      select coalesce(max(graded_at), 'epoch') from {access.file_of(enroller.reader).enrollments}))
+      select coalesce(max(graded_at), 'epoch') from {access.enrollments_of(enroller)}))
     on conflict (student_id, term, course) do nothing returning id
     """)
     else fail error.conflict("The student is already enrolled.", code: "already_enrolled")
