@@ -123,27 +123,12 @@ fn find_cases(edit tx: Tx, registrar: Registrar, wanted: Wanted) -> (List<Case>,
       after > wanted.after and any read_batch(_, _, _, _) returned seen { has_student(seen, after) }
     }
 
-    invariant every case in cases {
-      case.student.id <= after and any read_batch(_, _, _, _) returned seen { is_among(case, seen) }
-    }
-
-    invariant every read_batch(_, _, _, _) returned seen {
-      is_covered(seen, after, cases, wanted.term)
-    }
-
     batch = read_batch(edit tx, registrar, wanted.term, after)
     if batch.is_empty() { return (cases, none) }
 
     spec whole = batch
     spec start = after
     for at, case in take batch {
-      invariant if after == wanted.after {
-        cases.is_empty()
-      } else {
-        after > wanted.after
-          and any read_batch(_, _, _, _) returned seen { has_student(seen, after) }
-      }
-
       invariant after == if at == 0 { start } else { whole[at - 1].student.id }
       invariant every kept in cases {
         kept.student.id <= after

@@ -80,6 +80,8 @@ pub fn requirement_statuses(record: Record, statuses: [Status?], at: Size) -> Li
       }
   } by {
     progress_decides(certain, settled(record, :posted_grades), each.rule, enrollment.term)
+
+    // The best case is read from its own Progress in the same way.
     progress_decides(possible, settled(record, :best_case), each.rule, enrollment.term)
     still_met(record, record, :best_case, each, enrollment.term)
   }
@@ -103,6 +105,8 @@ pub proof fn grades_never_undo_a_cleared_requirement(
   claim is_requirement_status(later, requirement, term, status) == (status is :cleared)
 
   still_met(record, later, :posted_grades, requirement, term)
+
+  // So it's met in the best case too, and isn't blocked.
   still_met(record, later, :best_case, requirement, term)
 }
 
@@ -122,6 +126,8 @@ pub proof fn requirements_agree_with_their_enrollment(
   claim (status is :blocked) == any part in parts { part is :blocked }
 
   stands_if_supported(record, :posted_grades, at)
+
+  // That was for the first claim, and this is for the second.
   stands_if_supported(record, :best_case, at)
 }
 
@@ -196,7 +202,6 @@ fn progress_given(record: Record, statuses: [Status?], outlook: Outlook, term: I
     graded_stands(record, outlook, at)
   }
 
-  prove stands == settled(record, outlook).group
   progress_at(record, Basis { outlook, stands }, term)
 }
 

@@ -143,8 +143,6 @@ proof fn stands_if_supported(record: Record, outlook: Outlook, at: Int) {
     } by {
       still_supported(view, wider, i)
     }
-
-    prove supports_itself(wider) and is_in(wider.group, at)
   }
 }
 
