@@ -9,6 +9,10 @@
   A department that accepts an earlier pass can say so with an any-of group.
 - **Does a waiver outlast a change to its requirement?** We assume that it doesn't, since the adviser
   never saw the new rule.
+- **When is an enrollment lost to grades?** We assume that it's when the enrollment would stand if some
+  of the grades and corrections posted since it was made were taken back. So correcting a D to an F
+  loses nothing that needed a C, and nor does failing a course that was already blocked. On another
+  reading, it's whenever a better grade would have done. The audit lists it either way.
 
 ## Rules that must always hold
 1. An enrollment that relies on an unfinished course is never shown as cleared. So no grade that is
@@ -31,12 +35,9 @@
   course is one with no grade yet.
 - Posting a grade again corrects it, and a correction can block what was cleared. A sheet is saved
   whole or not at all, and needn't have the whole class.
-- `is_lost_to_grades` asks whether the enrollment would stand if some of the grades and corrections
-  posted since it was made were taken back, under today's requirements and waivers. So correcting a D
-  to an F loses nothing that needed a C, and nor does failing a course that was already blocked.
-  A correction from before the service kept earlier grades counts as a first grade. A grade that's still
-  being saved during a registration counts as posted since, unless another grade of that student's
-  began later and was saved in time. The enrollment is listed either way.
+- `is_lost_to_grades` goes by today's requirements, waivers and enrollments. A correction from before
+  the service kept earlier grades counts as a first grade. A grade that's still being saved during a
+  registration counts as posted since, unless another of that student's began later and was saved first.
 - A change of requirements applies at once, to every unfinished enrollment in the course.
 - A waiver lasts for all terms, until an adviser revokes it or its requirement is reworded or removed.
   It gives no credits, and meets no other course's requirement. Any adviser may act for any student.
@@ -51,5 +52,6 @@
 - The quotas are 20 requirements for a course, 50 parts for a rule, 40 unfinished enrollments for a
   student, and 64 KiB for a request, which is about 1,800 grades.
 - An audit page has all the findings of up to `limit` students, 200 by default, as of one moment.
+- Enrollments are numbered in one sequence, so their ids tell a student how many others have made.
 - There are no idempotency keys. Repeating a write changes nothing more, except that it adds another
   account or issues another token.

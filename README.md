@@ -89,20 +89,52 @@ The audit lists every blocked enrollment, with the status of each of its require
 - `falls_with`, the blocked companions or prerequisites that it needs, if it lacks nothing else.
 
 ## What's proved, and what's only tested
-These are proved, for any student's record once it has been read from the database:
+**Proved,** for any student's record:
 - An enrollment is cleared exactly when its requirements are met without counting on a pass in any
   unfinished course. No grade that's then posted for another unfinished course can undo that.
 - It's blocked exactly when it can't stand even if every unfinished course goes well. That covers
   companions that require each other, and chains over several terms.
-- A course meets a minimum grade if any earlier attempt did, and adds its credits once. A transcript's
-  total counts each passed course once, and each of its lines has that course's best grade.
-- A requirement is excused only by a waiver that names both it and the student.
+- The same holds of each single requirement, and an enrollment has the status of its worst one.
+- A requirement is excused, and shown as waived, exactly when a waiver names both it and the student.
+- A course meets a minimum grade if any earlier attempt did, and adds its credits once. A transcript
+  has exactly one line for each finished course, with its best grade, and its credits unless it was
+  never passed. The total is the sum of the lines.
+- A student's list shows each of their enrollments once, with its own status and its requirements'.
+  The reply to a registration shows one of theirs in the same way.
+- Only a blocked enrollment falls with others, and those are the same student's, and blocked.
 
-The rest is only tested: the order of the letter grades, reading records from the database, turning
-statuses into replies, the status of each single requirement, that the audit lists every blocked
-enrollment, `falls_with`, `is_lost_to_grades`, that a transcript has one line for each finished
-course, and who may call what. The tests include writes that race, and crashes while grades are
-posted. test/semester.py compares the built server with a separate model, on random rules. The
-database itself refuses a second enrollment in one offering, and the deletion of a grade.
+**Proved,** of the rows that the database returns:
+- A student's file has all of their enrollments and waivers and nobody else's, and each unfinished
+  enrollment has all of its course's requirements.
+- A page of the audit has every blocked enrollment in the term asked for, of each student who was read
+  up to its `next`, and no other. Each batch of students starts where the last one ended, `next` is a
+  student who was read, and it's null only once a batch comes back empty.
+- `is_lost_to_grades` is false unless one of the student's grades counts as posted since registering.
+
+**Proved,** of a caller who has signed in:
+- The check for reading a file admits only its student, an adviser or a registrar. The one for adding
+  and dropping admits only the student or a registrar, and neither refuses the student. The one for
+  waivers admits only an adviser, and the one for grades only the offering's instructor.
+- The two routes that change requirements write nothing unless the course is the caller's department's.
+
+**Checked at run time.** The database refuses a second enrollment in one offering, the deletion of an
+enrollment that has its grade, and any change to a requirement but retiring it. The audit fails with
+500 if its students come back out of order.
+
+**Only tested.** The proofs start after the SQL, and stop before the JSON. So these are only tested:
+- That each query returns the right rows, including that the audit's finds every student who has an
+  unfinished course, and that terms are ordered by date. That each write saves the right rows.
+- The order of the letter grades, and turning a reply into JSON.
+- That a registration's reply is of the new enrollment, and that the audit keeps to its `limit` and
+  lists nothing twice.
+- Which enrollments are in `falls_with`, and the rest of `is_lost_to_grades`.
+- Signing in, which check each route uses, and that no reply to another student, a department or
+  another instructor depends on a student's courses, grades or waivers.
+
+The tests include writes that race, and crashes while grades are posted. test/semester.py compares
+the built server's statuses, transcripts and audit with a separate model, on random rules, over a year
+with corrections and late registrations. For `is_lost_to_grades`, that model tries every way of taking
+grades back.
 
 On four cores with 50,000 students and 2.5 million enrollments, a whole audit took about 20 seconds.
+Reading corrected grades has since added about a tenth, as measured on a fifth of that data.
