@@ -104,8 +104,8 @@ The audit lists every blocked enrollment, with the status of each of its require
 - Only a blocked enrollment falls with others, and those are the same student's, and blocked.
 
 **Proved,** of the rows that the database returns:
-- A student's file has all of their enrollments and waivers and nobody else's, and each unfinished
-  enrollment has all of its course's requirements.
+- When rows are sorted into files, a student's gets all of their enrollments and waivers and nobody
+  else's, and each unfinished enrollment gets all the requirements that were found for its course.
 - A page of the audit has every blocked enrollment in the term asked for, of each student who was read
   up to its `next`, and no other. Each batch of students starts where the last one ended, `next` is a
   student who was read, and it's null only once a batch comes back empty.
@@ -124,6 +124,7 @@ enrollment that has its grade, and any change to a requirement but retiring it. 
 **Only tested.** The proofs start after the SQL, and stop before the JSON. So these are only tested:
 - That each query returns the right rows, including that the audit's finds every student who has an
   unfinished course, and that terms are ordered by date. That each write saves the right rows.
+- Finding each course's requirements, and handing the rows on to be sorted into files.
 - The order of the letter grades, and turning a reply into JSON.
 - That a registration's reply is of the new enrollment, and that the audit keeps to its `limit` and
   lists nothing twice.
