@@ -1,6 +1,7 @@
 import keys { KeyChecks }
-import server/scenarios { anonymous }
-import ./campus { add_person, registrar, with_server }
+import tasks
+import server/scenarios { Reply, anonymous }
+import ./campus { Person, add_person, registrar, with_server }
 
 with scenarios, Keys, KeyChecks = campus.test_keys()
 
@@ -25,5 +26,27 @@ test "a new token ends the last one" {
     expect registrar().post("/accounts/{rita.id}/token", "").status() == 201
     expect rita.client.get("/accounts").status() == 401
     expect registrar().post("/accounts/99/token", "").status() == 404
+  })
+}
+
+// Sends a request so slowly that the sender's token is replaced before its body has arrived.
+fn send_across_replacement(sender: Person, method: Str, path: Str, body: Str) -> Reply {
+  replies = tasks.map_index(2, i => {
+    if i == 0 {
+      return sender.client.with_slow_body(2s).call(method, path, body)
+    }
+
+    _ = tasks.sleep(1s)
+    registrar().post("/accounts/{sender.id}/token", "")
+  })
+
+  expect replies[1].status() == 201
+  replies[0]
+}
+
+test "a stolen token that has been replaced can't get itself another" {
+  with_server(() => {
+    rita = add_person("rita", :registrar)
+    expect send_across_replacement(rita, "POST", "/accounts/{rita.id}/token", `{}`).status() == 401
   })
 }
