@@ -50,3 +50,29 @@ test "a stolen token that has been replaced can't get itself another" {
     expect send_across_replacement(rita, "POST", "/accounts/{rita.id}/token", `{}`).status() == 401
   })
 }
+
+test "a token that's replaced while a request is arriving is refused, whoever's it is" {
+  campus.with_campus(staff => {
+    ann = campus.add_chemist("ann")
+    (ada, rita) = (add_person("ada", :adviser), add_person("rita", :registrar))
+    file = "/students/{ann.id}"
+    sheet = "\{\"grades\":[\{\"student_id\":{ann.id},\"grade\":\"F\"}]}"
+    requests: List<(Person, Text, Text, Text)> = [
+      (rita, "POST", "/accounts", `{"name":"eve","role":"registrar"}`),
+      (rita, "GET", "/accounts", `{}`),
+      (rita, "GET", "/audit", `{}`),
+      (rita, "DELETE", "{file}/enrollments/1", `{}`),
+      (staff.science, "DELETE", "/courses/CHEM2/requirements/intro", `{}`),
+      (staff.instructor, "POST", "/terms/FALL/courses/CHEM1/grades", sheet),
+      (ada, "POST", "{file}/waivers", `{"requirement_id":1,"reason":"None"}`),
+      (ada, "GET", "{file}/transcript", `{}`),
+      (ann, "POST", "{file}/enrollments", `{"term":"FALL","course":"MATH1"}`),
+      (ann, "GET", "/courses", `{}`),
+    ]
+
+    (sender, method, path, body) = requests[each(0..requests.size)]
+    before = registrar().get("{file}/enrollments").body
+    expect send_across_replacement(sender, method, path, body).status() == 401
+    expect registrar().get("{file}/enrollments").body == before
+  })
+}
