@@ -7,29 +7,57 @@ import keys
 import sql { Row }
 import server/auth
 import server/db { Tx }
-import server/http { SignedIn, Staff }
+import server/http { SignedIn }
 import server/tables
-import server/verbs { NoDatabase }
+import server/verbs
 import ./catalog { Code }
 
 // ## Callers
 
-// The library knows a role by its number, and the last one is its staff.
+// The library knows a role by its number.
 pub type Role = student | instructor | adviser | department | registrar
 pub Role is Json
 pub Role is Row
 
-pub type Registrar = Staff<Text>
+// An account, and the stored token that a request came with. The first registrar's isn't stored.
+pub type Login { account_id: Int, token_hash: [u8; 32]? }
+
+// Anyone who has an account.
+pub check Member {}
+
+pub Member is verbs.Caller<Login> {
+  checks = ["any account"]
+  fn admit(take by: SignedIn<Login>, _given: (), edit tx: Tx) -> Member {
+    claim succeeds == check_token(_, old by.id) returned _
+
+    check_token(edit tx, by.id)
+    Member {}
+  }
+}
+
+pub check Registrar {}
+
+pub Registrar is verbs.Caller<Login> {
+  checks = ["registrar"]
+  fn admit(take by: SignedIn<Login>, _given: (), edit tx: Tx) -> Registrar {
+    claim succeeds == (acts_as(old by, :registrar) and check_token(_, old by.id) returned _)
+
+    check_token(edit tx, by.id)
+    _ = id_in_role(by, :registrar)
+    Registrar {}
+  }
+}
 
 // A department's own account, which its courses belong to.
 pub check Department { pub id: Int }
 
-pub Department is verbs.Caller<Text> {
+pub Department is verbs.Caller<Login> {
   checks = ["department"]
-  fn admit(take by: SignedIn<Text>, _given: (), edit _tx: NoDatabase) -> Department {
-    claim succeeds == acts_as(old by, :department)
+  fn admit(take by: SignedIn<Login>, _given: (), edit tx: Tx) -> Department {
+    claim succeeds == (acts_as(old by, :department) and check_token(_, old by.id) returned _)
     claim if succeeds { is_account(old by, :department, result.id) }
 
+    check_token(edit tx, by.id)
     Department { id: id_in_role(by, :department) }
   }
 }
@@ -39,9 +67,10 @@ data OfferingPath { term: Code, course: Code }
 // The instructor of the offering in the path.
 pub check Grader { pub id: Int, term: Code, course: Code }
 
-pub Grader is verbs.Caller<Text> {
+pub Grader is verbs.Caller<Login> {
   checks = ["the offering's instructor"]
-  fn admit(take by: SignedIn<Text>, given: OfferingPath, edit tx: Tx) -> Grader {
+  fn admit(take by: SignedIn<Login>, given: OfferingPath, edit tx: Tx) -> Grader {
+    claim if succeeds { check_token(_, old by.id) returned _ }
     claim if succeeds {
       result.term == given.term
         and result.course == given.course
@@ -51,6 +80,7 @@ pub Grader is verbs.Caller<Text> {
         }
     }
 
+    check_token(edit tx, by.id)
     id = id_in_role(by, :instructor)
     if catalog.find_offering(edit tx, given.term, given.course).instructor_id != id {
       fail error.forbidden("That's another instructor's class.")
@@ -66,9 +96,10 @@ data StudentPath { student: Int }
 // registrar.
 pub check Reader { pub student_id: Int }
 
-pub Reader is verbs.Caller<Text> {
+pub Reader is verbs.Caller<Login> {
   checks = ["the student, an adviser or a registrar"]
-  fn admit(take by: SignedIn<Text>, given: StudentPath, edit tx: Tx) -> Reader {
+  fn admit(take by: SignedIn<Login>, given: StudentPath, edit tx: Tx) -> Reader {
+    claim if succeeds { check_token(_, old by.id) returned _ }
     claim if succeeds {
       result.student_id == given.student
         and (is_account(old by, :student, given.student)
@@ -76,8 +107,9 @@ pub Reader is verbs.Caller<Text> {
           or acts_as(old by, :registrar))
     }
 
-    claim if is_account(old by, :student, given.student) { succeeds }
+    claim if is_account(old by, :student, given.student) { succeeds or check_token failed _ }
 
+    check_token(edit tx, by.id)
     open_file(edit tx, by, given.student, staff: [:adviser, :registrar])
   }
 }
@@ -85,17 +117,19 @@ pub Reader is verbs.Caller<Text> {
 // Someone who may add and drop that student's courses.
 pub check Enroller { pub reader: Reader, pub is_registrar: Bool }
 
-pub Enroller is verbs.Caller<Text> {
+pub Enroller is verbs.Caller<Login> {
   checks = ["the student or a registrar"]
-  fn admit(take by: SignedIn<Text>, given: StudentPath, edit tx: Tx) -> Enroller {
+  fn admit(take by: SignedIn<Login>, given: StudentPath, edit tx: Tx) -> Enroller {
+    claim if succeeds { check_token(_, old by.id) returned _ }
     claim if succeeds {
       result.reader.student_id == given.student
         and result.is_registrar == acts_as(old by, :registrar)
         and (result.is_registrar or is_account(old by, :student, given.student))
     }
 
-    claim if is_account(old by, :student, given.student) { succeeds }
+    claim if is_account(old by, :student, given.student) { succeeds or check_token failed _ }
 
+    check_token(edit tx, by.id)
     reader = open_file(edit tx, by, given.student, staff: [:registrar])
     Enroller { reader, is_registrar: is_in_role(by, :registrar) }
   }
@@ -104,26 +138,28 @@ pub Enroller is verbs.Caller<Text> {
 // An adviser, acting for that student.
 pub check Adviser { pub id: Int, pub reader: Reader }
 
-pub Adviser is verbs.Caller<Text> {
+pub Adviser is verbs.Caller<Login> {
   checks = ["adviser"]
-  fn admit(take by: SignedIn<Text>, given: StudentPath, edit tx: Tx) -> Adviser {
+  fn admit(take by: SignedIn<Login>, given: StudentPath, edit tx: Tx) -> Adviser {
+    claim if succeeds { check_token(_, old by.id) returned _ }
     claim if succeeds {
       result.reader.student_id == given.student and is_account(old by, :adviser, result.id)
     }
 
+    check_token(edit tx, by.id)
     id = id_in_role(by, :adviser)
     Adviser { id, reader: open_file(edit tx, by, given.student, staff: [:adviser]) }
   }
 }
 
-spec fn acts_as(caller: SignedIn<Text>, role: Role) -> Bool { caller.role == Int(role) }
+spec fn acts_as(caller: SignedIn<Login>, role: Role) -> Bool { caller.role == Int(role) }
 
-spec fn is_account(caller: SignedIn<Text>, role: Role, id: Int) -> Bool {
-  acts_as(caller, role) and caller.id.to_int() == id
+spec fn is_account(caller: SignedIn<Login>, role: Role, id: Int) -> Bool {
+  acts_as(caller, role) and caller.id.account_id == id
 }
 
 // A file is open to its own student, and to the roles in `staff`.
-fn open_file(edit tx: Tx, caller: SignedIn<Text>, student_id: Int, staff: [Role]) -> Reader {
+fn open_file(edit tx: Tx, caller: SignedIn<Login>, student_id: Int, staff: [Role]) -> Reader {
   if staff.any(role => is_in_role(caller, role)) {
     if not has_role(edit tx, student_id, :student) {
       fail error.not_found("There's no such student.")
@@ -135,37 +171,50 @@ fn open_file(edit tx: Tx, caller: SignedIn<Text>, student_id: Int, staff: [Role]
   Reader { student_id }
 }
 
-fn is_in_role(caller: SignedIn<Text>, role: Role) -> Bool { caller.role == Int(role) }
-
-fn account_id(caller: SignedIn<Text>) -> Int {
-  caller.id.to_int() else panic("sign_in names each caller by a number")
-}
+fn is_in_role(caller: SignedIn<Login>, role: Role) -> Bool { caller.role == Int(role) }
 
 // Roles aren't ranks. A registrar can't do an adviser's job, for example.
-fn id_in_role(caller: SignedIn<Text>, role: Role) -> Int {
+fn id_in_role(caller: SignedIn<Login>, role: Role) -> Int {
   if not is_in_role(caller, role) { fail error.forbidden() }
-  account_id(caller)
+  caller.id.account_id
 }
 
 // The first migration adds this account, which is a registrar's.
-const admin_id: Str = "1"
+const admin_id = 1
 
 data TokenOwner is Row { id: Int, role: Role }
 
 // The first registrar's token is a setting. Every other is stored, as its hash.
-pub fn sign_in(request: http.SignInRequest, admin_token: keys.Key) -> auth.SignIn<Text> {
+pub fn sign_in(request: http.SignInRequest, admin_token: keys.Key) -> auth.SignIn<Login> {
   proof = auth.verify_key("ADMIN_TOKEN", request.bearer(), admin_token) catch e {
     return auth.key_unavailable(e)
   }
 
   if proof is not none {
-    return auth.by_proof_lookup(proof, _ => :found(copy admin_id, Int(Role.registrar)))
+    return auth.by_proof_lookup_with_id(
+      proof,
+      _ => :found(Login { account_id: admin_id, token_hash: none }, Int(Role.registrar)),
+      name_of,
+    )
   }
 
-  auth.by_hash(request.bearer(), hash => {
-    owner = Accounts.whole().find_by_token<TokenOwner>("token_hash", hash) else return :unknown
-    :found("{owner.id}", Int(owner.role))
-  })
+  auth.by_hash_with_id(request.bearer(), find_login, name_of)
+}
+
+fn find_login(take hash: [u8; 32]) -> auth.LookupResult<Login> {
+  owner = Accounts.whole().find_by_token<TokenOwner>("token_hash", hash) else return :unknown
+  :found(Login { account_id: owner.id, token_hash: hash }, Int(owner.role))
+}
+
+fn name_of(login: Login) -> Text { "{login.account_id}" }
+
+// `sign_in` runs as soon as a request's headers arrive, and its token may be replaced before its
+// body does. So each caller's `admit` calls this, in the handler's own transaction.
+fn check_token(edit tx: Tx, login: Login) {
+  hash = login.token_hash else return
+  if tx.one<Int>("select id from {Accounts.rows()} where token_hash = {hash}") is none {
+    fail error.new(401, code: "token_replaced")
+  }
 }
 
 // ## Tables

@@ -12,7 +12,7 @@ import ./files { EnrollmentView, File }
 import ./history { History }
 import ./standing { Status }
 
-pub fn add_routes(edit router: http.Router<Text>) {
+pub fn add_routes(edit router: http.Router<access.Login>) {
   // If few are blocked, one page reads the file of every student.
   options = http.Options { time_limit: 10m, cpu: files.cpu_limit }
   router.with(options, group => group.query("GET /audit", audit))

@@ -5,12 +5,12 @@ import json { Json }
 import sql { Row }
 import time { Date }
 import server/db { Page, Tx }
-import server/http { Created, SignedIn }
+import server/http { Created }
 import server/owned
 import server/verbs { Verbs }
-import ./access { Department, Registrar }
+import ./access { Department, Member, Registrar }
 
-pub fn add_routes(edit router: http.Router<Text>) {
+pub fn add_routes(edit router: http.Router<access.Login>) {
   router.read("GET /terms", list_terms)
   router.change("POST /terms", add_term)
   router.change("PATCH /terms/:term", set_registration)
@@ -39,7 +39,7 @@ pub fn find_term(edit tx: Tx, code: Code) -> Term {
     else fail error.not_found("There's no such term.")
 }
 
-fn list_terms(_: SignedIn<Text>, paging: Paging) -> Page<Term> {
+fn list_terms(_: Member, paging: Paging) -> Page<Term> {
   terms: sql.Rows<Term> = "select * from term"
   db.page<Term>(terms, "starts_on", paging.page())
 }
@@ -74,7 +74,7 @@ pub fn find_course(edit tx: Tx, code: Code) -> Course {
     else fail error.not_found("There's no such course.")
 }
 
-fn list_courses(_: SignedIn<Text>, paging: Paging) -> Page<Course> {
+fn list_courses(_: Member, paging: Paging) -> Page<Course> {
   courses: sql.Rows<Course> = "select * from course"
   db.page<Course>(courses, "code", paging.page())
 }
@@ -99,7 +99,7 @@ pub fn find_offering(edit tx: Tx, term: Code, course: Code) -> Offering {
     else fail error.not_found("That course isn't offered in that term.")
 }
 
-fn list_offerings(_: SignedIn<Text>, edit tx: Tx, term: Code, paging: Paging) -> Page<Offering> {
+fn list_offerings(_: Member, edit tx: Tx, term: Code, paging: Paging) -> Page<Offering> {
   _ = find_term(edit tx, term)
   offerings: sql.Rows<Offering> = "select * from offering where term = {term}"
   tx.page<Offering>(offerings, "course", paging.page())

@@ -8,7 +8,7 @@ import ./access { Enroller, Reader }
 import ./catalog { Code }
 import ./files { EnrollmentView }
 
-pub fn add_routes(edit router: http.Router<Text>) {
+pub fn add_routes(edit router: http.Router<access.Login>) {
   router.with(http.Options { cpu: files.cpu_limit }, group => {
     group.query("GET /students/:student/enrollments", list_enrollments)
     group.change("POST /students/:student/enrollments", enroll)

@@ -9,7 +9,7 @@ import ./access { Grader }
 import ./catalog { Paging }
 import ./grades { Grade }
 
-pub fn add_routes(edit router: http.Router<Text>) {
+pub fn add_routes(edit router: http.Router<access.Login>) {
   router.query("GET /terms/:term/courses/:course/grades", list_class)
   router.change("POST /terms/:term/courses/:course/grades", post_grades)
 }

@@ -3,14 +3,14 @@ import error
 import json { Json }
 import sql { Row }
 import server/db { Db, Tx }
-import server/http { SignedIn }
+import server/http
 import server/row
 import server/verbs { Verbs }
-import ./access { Department }
+import ./access { Department, Member }
 import ./catalog { Code }
 import ./rules { Requirement, Rule }
 
-pub fn add_routes(edit router: http.Router<Text>) {
+pub fn add_routes(edit router: http.Router<access.Login>) {
   router.query("GET /courses/:course/requirements", list_requirements)
   router.change("PUT /courses/:course/requirements/:name", write_requirement)
   router.change("DELETE /courses/:course/requirements/:name", remove_requirement)
@@ -47,7 +47,7 @@ pub fn of_courses(edit tx: Tx, courses: [Text]) -> Map<Text, List<Requirement>> 
 
 data Listing is Json { items: List<Written> }
 
-fn list_requirements(_: SignedIn<Text>, edit tx: Tx, course: Code) -> Listing {
+fn list_requirements(_: Member, edit tx: Tx, course: Code) -> Listing {
   _ = catalog.find_course(edit tx, course)
   Listing { items: in_force(edit tx, [course]) }
 }

@@ -9,7 +9,7 @@ import ./files
 import ./grades { Grade }
 import ./record { Enrollment, Record }
 
-pub fn add_routes(edit router: http.Router<Text>) {
+pub fn add_routes(edit router: http.Router<access.Login>) {
   router.query("GET /students/:student/transcript", show_transcript)
 }
 

@@ -9,7 +9,7 @@ import server/verbs { Verbs }
 import ./access { Adviser, Reader }
 import ./catalog { Paging }
 
-pub fn add_routes(edit router: http.Router<Text>) {
+pub fn add_routes(edit router: http.Router<access.Login>) {
   router.query("GET /students/:student/waivers", list_waivers)
   router.change("POST /students/:student/waivers", grant)
   router.change("DELETE /students/:student/waivers/:id", revoke)
