@@ -76,3 +76,11 @@ test "a token that's replaced while a request is arriving is refused, whoever's 
     expect registrar().get("{file}/enrollments").body == before
   })
 }
+
+test "the first registrar's token is a setting, so the route doesn't pretend to replace it" {
+  with_server(() => {
+    refused = registrar().post("/accounts/1/token", "")
+    expect refused.status() == 409 and refused.text_at("code") == "token_is_a_setting"
+    expect registrar().get("/accounts").status() == 200
+  })
+}
