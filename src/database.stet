@@ -123,5 +123,13 @@ pub Migrations is db.Schema {
           and new.rule::text = old.rule::text
         """,
     ),
+    // The first registrar's token is a setting, and a stored one would outlast a change of it.
+    db.step(
+      "one_token_each",
+      """
+        update account set token_hash = null where id = 1;
+        alter table account add constraint one_token_each check (id <> 1 or token_hash is null)
+        """,
+    ),
   ]
 }
