@@ -24,6 +24,8 @@
 5. A waiver covers only the named student and the named requirement.
 6. Only a course's department writes its requirements, only its instructor grades it, and only an
    adviser waives anything. A student never sees or changes another student's record.
+7. An account has one token. Once that's replaced, it's refused even for a request that was already
+   arriving. Only a transaction that had begun can still finish.
 
 ## Other rules
 - A blocked registration is saved, and nothing is ever dropped automatically. A blocked course can't

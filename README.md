@@ -68,7 +68,7 @@ as `?after=` for the next page. An error has an `error`, and may have a `code` o
 | Route | Who | Body |
 |-|-|-|
 | `GET`, `POST /accounts` | Registrar | `name`, and a `role` of `student`, `instructor`, `adviser`, `department` or `registrar` |
-| `POST /accounts/:id/token` | Registrar | None. It ends the last token |
+| `POST /accounts/:id/token` | Registrar | None. It ends the last token. For account 1, change `ADMIN_TOKEN` instead |
 | `POST /terms` | Registrar | `code`, `starts_on` |
 | `PATCH /terms/:term` | Registrar | `is_open` |
 | `PUT /terms/:term/courses/:course` | Registrar | `instructor_id` |

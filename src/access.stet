@@ -180,7 +180,7 @@ fn id_in_role(caller: SignedIn<Login>, role: Role) -> Int {
 }
 
 // The first migration adds this account, which is a registrar's.
-const admin_id = 1
+pub const admin_id = 1
 
 data TokenOwner is Row { id: Int, role: Role }
 

@@ -1,4 +1,5 @@
 // The registrar adds accounts, and hands out their tokens.
+import error
 import json { Json }
 import sql { Row }
 import server/auth
@@ -34,6 +35,10 @@ fn add_account(registrar: Registrar, edit tx: Tx, new: NewAccount) -> Created<Ad
 
 // The account's last token stops working.
 fn replace_token(registrar: Registrar, edit tx: Tx, id: Int) -> http.Response {
+  if id == access.admin_id {
+    fail error.conflict("To replace that token, change ADMIN_TOKEN.", code: "token_is_a_setting")
+  }
+
   token = auth.new_token()
   tx.must_change(
     "update {access.accounts(registrar)} set token_hash = {token.hash} where id = {id}"
