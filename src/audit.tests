@@ -1,6 +1,6 @@
 import keys { KeyChecks }
 import tasks
-import server/scenarios { Reply, wait }
+import server/scenarios { Reply, move_clock, wait }
 import ./campus { add_chemist, add_person, enroll_in, post_grade, registrar, with_campus }
 
 with scenarios, Keys, KeyChecks = campus.test_keys()
@@ -173,6 +173,22 @@ test "a registration that races a correction is lost to it only if it was cleare
 
     expect listed(registrar().get("/audit")) == "ann CHEM2, ann LAB2"
     expect replies[0].text_at("status") == if lost().has("CHEM2") { "cleared" } else { "blocked" }
+  })
+}
+
+// A sheet is dated from the start of its transaction. Setting the clock back stands in for one that
+// began before MATH1's, and was saved after Ann had registered.
+test "a slow sheet is blamed, even if a quicker one was saved before the registration" {
+  with_campus(staff => {
+    ann = add_person("ann", :student)
+    for course in ["CHEM1", "MATH1"] { _ = enroll_in(ann, "FALL", course) }
+    wait(1m)
+    _ = post_grade(staff, ann, "FALL", "MATH1", "A")
+    _ = enroll_in(ann, "SPRING", "LAB2")
+    expect enroll_in(ann, "SPRING", "CHEM2").text_at("status") == "provisional"
+    move_clock(-5s)
+    _ = post_grade(staff, ann, "FALL", "CHEM1", "F")
+    expect lost() == ["CHEM2", "LAB2"]
   })
 }
 
