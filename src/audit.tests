@@ -192,6 +192,33 @@ test "a slow sheet is blamed, even if a quicker one was saved before the registr
   })
 }
 
+test "whatever the clock says, grades are blamed for just those enrollments that once stood" {
+  set_time_limit(5m)
+  postings = [("MATH1", "A"), ("CHEM1", "B"), ("CHEM1", "D")]
+  (drift, registers_at) = (each(-1m, 1m), each(0..3))
+  with_campus(staff => {
+    for first in postings {
+      for second in postings {
+        ann = add_person("ann", :student)
+        for course in ["CHEM1", "MATH1"] { _ = enroll_in(ann, "FALL", course) }
+        _ = enroll_in(ann, "SPRING", "LAB2")
+
+        var has_stood = false
+        for at, (course, grade) in [first, second, ("CHEM1", "F")] {
+          if at == registers_at { _ = enroll_in(ann, "SPRING", "CHEM2") }
+          if not campus.standings(ann).contains("blocked") { has_stood = true }
+          move_clock(drift)
+          _ = post_grade(staff, ann, "FALL", course, grade)
+        }
+
+        page = registrar().get("/audit?after={ann.id - 1}")
+        expect listed(page) == "ann CHEM2, ann LAB2"
+        expect page.json_at("items.0.is_lost_to_grades") == "{has_stood}"
+      }
+    }
+  })
+}
+
 test "an enrollment that an earlier release made is judged by when it was made" {
   with_campus(staff => {
     ann = add_person("ann", :student)
