@@ -39,7 +39,7 @@
   whole or not at all, and needn't have the whole class.
 - `is_lost_to_grades` goes by today's requirements, waivers and enrollments. A correction from before
   the service kept earlier grades counts as a first grade. A grade that's still being saved during a
-  registration counts as posted since, unless another of that student's began later and was saved first.
+  registration counts as posted since.
 - A change of requirements applies at once, to every unfinished enrollment in the course.
 - A waiver lasts for all terms, until an adviser revokes it or its requirement is reworded or removed.
   It gives no credits, and meets no other course's requirement. Any adviser may act for any student.

@@ -8,6 +8,7 @@ import sql { Row }
 import server/auth
 import server/db { Tx }
 import server/http { SignedIn }
+import server/row
 import server/tables
 import server/verbs
 import ./catalog { Code }
@@ -287,13 +288,22 @@ pub fn class_of(grader: Grader) -> sql.Writable<Enrollments, sql.Everyone> {
   Enrollments.rows().where("term = {grader.term} and course = {grader.course}")
 }
 
-// Keeps the grades that these students have in the class, which are about to be corrected.
-pub fn keep_grades(edit tx: Tx, grader: Grader, student_ids: [Int]) {
-  tx.execute("""
-    insert into {CorrectedGrades.rows()} (student_id, enrollment_id, grade, posted_at)
-    select student_id, id, grade, graded_at from {class_of(grader)}
+// The time to give these students' next grades. It's later than any that they have, in any class,
+// which `now()` needn't be, since a transaction that began first can be saved last.
+pub fn posting_time(edit tx: Tx, student_ids: [Int]) -> Moment {
+  row.required(tx.one<Moment>("""
+    select greatest(now(), max(graded_at) + {1ms}) from {Enrollments.rows()}
     where student_id = any({student_ids})
-    on conflict (enrollment_id, grade) do update set corrected_at = now()
+    """))
+}
+
+// Keeps the grades that these students have in the class, which are about to be corrected.
+pub fn keep_grades(edit tx: Tx, grader: Grader, student_ids: [Int], corrected_at: Moment) {
+  tx.execute("""
+    insert into {CorrectedGrades.rows()} (student_id, enrollment_id, grade, posted_at, corrected_at)
+    select student_id, id, grade, graded_at, {corrected_at} from {class_of(grader)}
+    where student_id = any({student_ids})
+    on conflict (enrollment_id, grade) do update set corrected_at = excluded.corrected_at
     """)
 }
 

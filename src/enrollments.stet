@@ -47,8 +47,8 @@ fn enroll(enroller: Enroller, edit tx: Tx, new: NewEnrollment) -> Created<Enroll
   _ = catalog.find_offering(edit tx, new.term, new.course)
   check_open(edit tx, enroller, new.term)
 
-  // A grade is dated from the start of its transaction, so one that's being posted now has an
-  // earlier time than this enrollment, and is still news to it. So we save the latest that we see.
+  // A grade that's being posted now can have an earlier time than this enrollment, and is still
+  // news to it. But it's dated after the student's other grades, so we save the latest of those.
   id = tx.execute_one<Int>("""
     insert into {access.enrollments_of(enroller)} (student_id, term, course, grades_seen_until)
     values ({enroller.reader.student_id}, {new.term}, {new.course}, (

@@ -48,10 +48,11 @@ fn post_grades(grader: Grader, edit tx: Tx, sheet: GradeSheet) {
     if seat.grade is some(earlier) and earlier != mark.grade { corrected.push(mark.student_id) }
   }
 
-  if not corrected.is_empty() { access.keep_grades(edit tx, grader, corrected) }
+  posted_at = access.posting_time(edit tx, listed)
+  if not corrected.is_empty() { access.keep_grades(edit tx, grader, corrected, posted_at) }
   for grade, marks in sheet.grades.group_by(mark => mark.grade) {
     tx.execute("""
-      update {class} set grade = {grade}, graded_at = now(), graded_by = {grader.id}
+      update {class} set grade = {grade}, graded_at = {posted_at}, graded_by = {grader.id}
       where student_id = any({marks.map(mark => mark.student_id)})
         and grade is distinct from {grade}
       """)
