@@ -1,7 +1,8 @@
 #!/usr/bin/env python3
 """Runs a busy year through the built server, and compares its answers with a plain model.
 
-Then it tries the largest rules and the longest chain that the limits allow.
+Then it tries the largest rules and the longest chain that the limits allow, on one student and then
+on a whole page of them.
 """
 import itertools
 import json
@@ -45,10 +46,10 @@ def add_person(role):
     return id, call(ADMIN, "POST", f"/accounts/{id}/token")["token"]
 
 
-def audit(query=""):
+def audit(query="", limit=50):
     found, after = [], 0
     while after is not None:
-        page = call(ADMIN, "GET", f"/audit?limit=50&after={after}{query}")
+        page = call(ADMIN, "GET", f"/audit?limit={limit}&after={after}{query}")
         found, after = found + page["items"], page["next"]
     return found
 
@@ -237,17 +238,26 @@ def busy_year(department, instructor):
     assert fallen and all(after[key]["is_lost_to_grades"] for key in fallen)
 
 
-def largest_file(department, instructor, add_course):
-    """40 courses, each with 20 rules of 50 parts. Each needs the next, and the last is blocked."""
-    chain = [f"X{i:02}" for i in range(41)]
+def add_chain(letter, add_course):
+    chain = [f"{letter}{i:02}" for i in range(41)]
     for course in chain:
         add_course(course, 1, TERMS[-2:])
+    return chain
+
+
+def write_largest_rules(department, chain):
+    """Gives each course but the last 20 rules of up to 50 parts, by which it needs the next."""
     filler = {"type": "all_of", "rules": [{"type": "credits", "at_least": 0}] * 49}
     for course, following in zip(chain, chain[1:]):
         for i in range(20):
             rule = filler if i < 19 else {"type": "together", "course": following}
             call(department, "PUT", f"/courses/{course}/requirements/r{i:02}", {"rule": rule})
 
+
+def largest_file(department, instructor, add_course):
+    """A student takes all of a chain but its last course, so all 40 are blocked."""
+    chain = add_chain("X", add_course)
+    write_largest_rules(department, chain)
     id, token = add_person("student")
 
     def enroll(term, course):
@@ -266,6 +276,28 @@ def largest_file(department, instructor, add_course):
     assert [[other["course"] for other in each["falls_with"]] for each in found] \
         == [[course] for course in chain[1:-1]] + [[]]
     assert not any(each["is_lost_to_grades"] for each in found)
+
+
+def largest_page(department, instructor, add_course):
+    """200 students do the same, and the first 40 have failed the chain since they registered."""
+    chain = add_chain("Y", add_course)
+    students = sorted(at_once(add_person, ["student"] * 200))
+
+    def enroll(some, term, course):
+        at_once(lambda student: call(student[1], "POST", f"/students/{student[0]}/enrollments",
+                                     {"term": term, "course": course}), some)
+
+    for course in chain[:-2]:
+        enroll(students, TERMS[-1], course)
+    for course in chain[:-1]:
+        enroll(students[:40], TERMS[-2], course)
+        call(instructor, "POST", f"/terms/{TERMS[-2]}/courses/{course}/grades",
+             {"grades": [{"student_id": id, "grade": "F"} for id, _ in students[:40]]})
+    enroll(students, TERMS[-1], chain[-2])
+    write_largest_rules(department, chain)
+
+    found = [(e["student_id"], e["course"]) for e in audit(limit=200) if e["course"] in chain]
+    assert found == [(id, course) for id, _ in students for course in chain[:-1]]
 
 
 def main():
@@ -289,6 +321,7 @@ def main():
         add_course(code, credits, TERMS)
     busy_year(department, instructor)
     largest_file(department, instructor, add_course)
+    largest_page(department, instructor, add_course)
 
 
 with open("server.log", "w") as log:
