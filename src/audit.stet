@@ -3,6 +3,7 @@ part audit/meaning
 
 import format
 import json { Json }
+import tasks
 import server/db { Tx }
 import server/http
 import server/verbs { Verbs }
@@ -81,12 +82,20 @@ fn audit(registrar: Registrar, edit tx: Tx, wanted: Wanted) -> Report {
     }
   }
 
+  // However costly the files are, it starts on no other student once its time is up.
+  claim before Case.findings {
+    after Case.findings returned _ { may_go_on returned true }
+  }
+
   if wanted.term is some(term) { _ = catalog.find_term(edit tx, term) }
 
   (cases, next) = find_cases(edit tx, registrar, wanted)
   past = history.read(edit tx, registrar, cases.map(case => case.file))
   Report { items: findings_of(cases, wanted.term, past), next }
 }
+
+// Gives other requests a turn, and says whether this one has time left.
+fn may_go_on(deadline: MonotonicTime) -> Bool { tasks.yield_now() and Clock.monotonic() < deadline }
 
 // Returns the students who belong on one page, and where the next page starts if there is one.
 fn find_cases(edit tx: Tx, registrar: Registrar, wanted: Wanted) -> (List<Case>, Int?) {
