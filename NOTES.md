@@ -54,6 +54,7 @@
 - The quotas are 20 requirements for a course, 50 parts for a rule, 40 unfinished enrollments for a
   student, and 64 KiB for a request, which is about 1,800 grades.
 - An audit page has all the findings of up to `limit` students, 200 by default, as of one moment.
+  It ends early after about 2 seconds' work.
 - Enrollments are numbered in one sequence, so their ids tell a student how many others have made.
 - There are no idempotency keys. Repeating a write changes nothing more, except that it adds another
   account or issues another token.

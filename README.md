@@ -88,6 +88,8 @@ The audit lists every blocked enrollment, with the status of each of its require
 - `is_lost_to_grades`, which is true if it would stand but for grades posted since it was made.
 - `falls_with`, the blocked companions or prerequisites that it needs, if it lacks nothing else.
 
+A page of the audit that runs out of time is short, or even empty. Keep going until `next` is null.
+
 ## What's proved, and what's only tested
 **Proved,** for any student's record:
 - An enrollment is cleared exactly when its requirements are met without counting on a pass in any

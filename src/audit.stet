@@ -14,13 +14,16 @@ import ./history { History }
 import ./standing { Status }
 
 pub fn add_routes(edit router: http.Router<access.Login>) {
-  // If few are blocked, one page reads the file of every student.
   options = http.Options { time_limit: 10m, cpu: files.cpu_limit }
   router.with(options, group => group.query("GET /audit", audit))
 }
 
 // How many students' files are read at a time.
 const batch_size = 100
+
+// A page ends early after this long, which is well within what the server lets a request compute
+// for.
+const page_time = 2s
 
 type StudentCount = Int where 1 <= it <= 200
 
@@ -38,9 +41,8 @@ data Finding {
 }
 
 // A student who has an unfinished course.
-type Case { student: Named, file: File, statuses: List<Status?> }
+type Case { student: Named, file: File }
   claim @student.id == @file.record.student_id
-  claim standing.are_statuses(@file.record, @statuses)
 
 fn audit(registrar: Registrar, edit tx: Tx, wanted: Wanted) -> Report {
   // A page lists every blocked enrollment of each student up to `next`.
@@ -89,76 +91,59 @@ fn audit(registrar: Registrar, edit tx: Tx, wanted: Wanted) -> Report {
 
   if wanted.term is some(term) { _ = catalog.find_term(edit tx, term) }
 
-  (cases, next) = find_cases(edit tx, registrar, wanted)
-  past = history.read(edit tx, registrar, cases.map(case => case.file))
-  Report { items: findings_of(cases, wanted.term, past), next }
-}
-
-// Gives other requests a turn, and says whether this one has time left.
-fn may_go_on(deadline: MonotonicTime) -> Bool { tasks.yield_now() and Clock.monotonic() < deadline }
-
-// Returns the students who belong on one page, and where the next page starts if there is one.
-fn find_cases(edit tx: Tx, registrar: Registrar, wanted: Wanted) -> (List<Case>, Int?) {
-  claim if succeeds {
-    if result.1 is some(next) {
-      next > wanted.after and any read_batch(_, _, _, _) returned batch { has_student(batch, next) }
-    } else {
-      last read_batch(_, _, _, _) returned batch and batch.size == 0
-    }
-  }
-
-  claim if succeeds {
-    every read_batch(_, _, _, _) returned batch {
-      every case in batch {
-        if is_on_page(case, result.1) and has_any_due(case, wanted.term) {
-          is_among(case, result.0)
-        }
-      }
-    }
-  }
-
-  claim if succeeds {
-    every case in result.0 {
-      is_on_page(case, result.1)
-        and any read_batch(_, _, _, _) returned batch { is_among(case, batch) }
-    }
-  }
-
-  var cases = List<Case>(), after = wanted.after
+  var items = List<Finding>(), students_listed = 0, after = wanted.after
+  var deadline: MonotonicTime? = none
   loop {
     invariant if after == wanted.after {
-      cases.is_empty()
+      students_listed == 0
     } else {
       after > wanted.after and any read_batch(_, _, _, _) returned seen { has_student(seen, after) }
     }
 
+    invariant if last read_batch(_, _, _, _) returned seen {
+      seen.last() is some(case) and after == case.student.id
+    } else {
+      after == wanted.after
+    }
+
+    invariant are_found(items, after, wanted.term)
+    invariant every read_batch(_, _, _, _) returned seen {
+      is_covered(seen, after, items, wanted.term)
+    }
+
     batch = read_batch(edit tx, registrar, wanted.term, after)
-    if batch.is_empty() { return (cases, none) }
+    if batch.is_empty() { return Report { items, next: none } }
+    past = history.read(edit tx, registrar, batch.map(case => case.file))
 
-    spec whole = batch
+    // The first reads aren't counted, or a slow database would leave time for only one student.
+    ends_at = deadline else (Clock.monotonic() + page_time)
+    deadline = ends_at
+
     spec start = after
-    for at, case in take batch {
-      invariant after == if at == 0 { start } else { whole[at - 1].student.id }
-      invariant every kept in cases {
-        kept.student.id <= after
-          and any read_batch(_, _, _, _) returned seen { is_among(kept, seen) }
-      }
-
-      invariant is_covered(whole[..at], after, cases, wanted.term)
+    for at, case in batch {
+      invariant after == if at == 0 { start } else { batch[at - 1].student.id }
+      invariant after > wanted.after or students_listed == 0
+      invariant are_found(items, after, wanted.term)
+      invariant is_covered(batch[..at], after, items, wanted.term)
       invariant every read_batch(_, _, _, _) returned seen {
-        identical(seen, whole) or is_covered(seen, after, cases, wanted.term)
+        identical(seen, batch) or is_covered(seen, after, items, wanted.term)
       }
 
-      id = case.student.id
-      if not case.blocked_in(wanted.term).is_empty() {
-        if cases.size == wanted.limit { return (cases, after) }
-        cases.push(case)
+      findings = case.findings(wanted.term, past)
+      if not findings.is_empty() {
+        if students_listed == wanted.limit { return Report { items, next: after } }
+        students_listed += 1
       }
 
-      after = id
+      items.append(findings)
+      after = case.student.id
+      if not may_go_on(ends_at) { return Report { items, next: after } }
     }
   }
 }
+
+// Gives other requests a turn, and says whether this one has time left.
+fn may_go_on(deadline: MonotonicTime) -> Bool { tasks.yield_now() and Clock.monotonic() < deadline }
 
 // Reads the files of the next students who have an unfinished course.
 fn read_batch(edit tx: Tx, registrar: Registrar, term: Code?, after: Int) -> List<Case> {
@@ -194,7 +179,7 @@ fn read_batch(edit tx: Tx, registrar: Registrar, term: Code?, after: Int) -> Lis
     if student.id <= previous { panic("the query puts them in order") }
     previous = student.id
     file = batch.swap_remove(student.id) else panic("they have an enrollment in this snapshot")
-    cases.push(Case { student, statuses: standing.statuses(file.record), file })
+    cases.push(Case { student, file })
   }
 
   cases
@@ -212,36 +197,28 @@ fn students_after(edit tx: Tx, registrar: Registrar, term: Code?, after: Int) ->
 }
 
 // The positions of the blocked enrollments in a term, or in every term.
-fn Case.blocked_in(self, term: Code?) -> List<Size> {
+fn Case.blocked_in(self, statuses: [Status?], term: Code?) -> List<Size> {
+  proved require standing.are_statuses(@file.record, statuses)
   claim every at in 0..@file.entries.size { result.has(at) == is_due(self, at, term) }
   claim every at in result { is_due(self, at, term) }
-  claim result.is_empty() == not has_any_due(self, term)
 
   var blocked = List<Size>()
   for at, entry in @file.entries {
-    if @statuses[at] == :blocked and (term is none or term == entry.term) { blocked.push(at) }
+    if statuses[at] == :blocked and (term is none or term == entry.term) { blocked.push(at) }
   }
 
   blocked
-}
-
-fn findings_of(cases: [Case], term: Code?, past: History) -> List<Finding> {
-  claim every case in cases { lists_all(result, case, term) }
-  claim every finding in result {
-    any case in cases { is_from(finding, case, term) }
-  }
-
-  cases.flat_map(case => case.findings(term, past))
 }
 
 fn Case.findings(self, term: Code?, past: History) -> List<Finding> {
   claim lists_all(result, self, term)
   claim every finding in result { is_from(finding, self, term) }
 
-  @blocked_in(term).map(at => Finding {
+  statuses = standing.statuses(@file.record)
+  @blocked_in(statuses, term).map(at => Finding {
     student_id: @student.id,
     student_name: @student.name,
     is_lost_to_grades: past.is_lost_to_grades(@file, at),
-    enrollment: format.Flat(@file.view(@statuses, at)),
+    enrollment: format.Flat(@file.view(statuses, at)),
   })
 }

@@ -1,6 +1,6 @@
 import keys { KeyChecks }
 import tasks
-import server/scenarios { Reply, move_clock, wait }
+import server/scenarios { Reply, move_clock, set_peer, wait }
 import ./campus { add_chemist, add_person, enroll_in, post_grade, registrar, with_campus }
 
 with scenarios, Keys, KeyChecks = campus.test_keys()
@@ -141,6 +141,19 @@ test "pages miss nobody, and keep a student's courses together" {
     expect listed(first) == "ann CHEM2, ann LAB2, bo CHEM2, bo LAB2"
     second = registrar().get("/audit?limit=1&after={first.int_at("next")}")
     expect listed(second) == "cy CHEM2, cy LAB2" and second.json_at("next") == "null"
+  })
+}
+
+test "a page that runs out of time says where to go on from, even if it's empty" {
+  with_campus(staff => {
+    for i in 0..=batch_size { _ = enroll_in(add_person("s{i}", :student), "FALL", "MATH1") }
+    _ = post_grade(staff, add_chemist("ann"), "FALL", "CHEM1", "F")
+    set_peer("sql", :slow(1s))
+
+    first = registrar().get("/audit")
+    expect listed(first) == ""
+    second = registrar().get("/audit?after={first.int_at("next")}")
+    expect listed(second) == "ann CHEM2, ann LAB2" and second.json_at("next") == "null"
   })
 }
 

@@ -38,7 +38,12 @@ fn in_force(edit tx: Tx, courses: [Text]) -> List<Written> {
 pub fn of_courses(edit tx: Tx, courses: [Text]) -> Map<Text, List<Requirement>> {
   var found = Map<Text, List<Requirement>>()
   for written in in_force(edit tx, courses) {
-    requirement = Requirement { id: written.id, name: written.name, rule: written.read_rule() }
+    requirement = Requirement {
+      id: written.id,
+      name: written.name,
+      rule: Frozen.of(written.read_rule()),
+    }
+
     found.get_or_insert(written.course, []).push(requirement)
   }
 

@@ -28,8 +28,8 @@ pub data Companion { course: Code }
 pub data CreditTotal { at_least: Credits, min_grade: PassingGrade = grades.lowest_pass }
 
 // An enrollment needs all of the requirements of its course. A requirement is also the unit that
-// an adviser can waive.
-pub data Requirement { id: Int, name: Text, rule: Rule }
+// an adviser can waive. Its copies, one in each student's file, share their rule.
+pub data Requirement { id: Int, name: Text, rule: Frozen<Rule> }
 
 // Every group and every condition is a part. No real rule comes near this.
 pub const max_parts = 50

@@ -9,7 +9,7 @@ fn finished(course: Str, term: Int, grade: Grade) -> Enrollment {
 // The requirements are numbered from 100 times the term.
 fn taking(course: Str, term: Int, needs: [Rule] = []) -> Enrollment {
   requirements = List.filled_by(needs.size, i => {
-    Requirement { id: 100 * term + i, name: "r{i}", rule: needs[i] }
+    Requirement { id: 100 * term + i, name: "r{i}", rule: Frozen.of(needs[i]) }
   })
 
   Enrollment { course, term, grade: none, requirements }

@@ -8,11 +8,6 @@ spec fn is_due(case: Case, at: Int, term: Code?) -> Bool {
     and if term is some(code) { case.file.entries[at].term == code }
 }
 
-spec fn has_any_due(case: Case, term: Code?) -> Bool {
-  opaque
-  any at in 0..case.file.entries.size { is_due(case, at, term) }
-}
-
 spec fn is_about(finding: Finding, case: Case, at: Int) -> Bool {
   opaque
   finding.student_id == case.student.id
@@ -36,20 +31,23 @@ spec fn is_on_page(case: Case, next: Int?) -> Bool {
   if next is some(last_id) { case.student.id <= last_id }
 }
 
-spec fn is_among(case: Case, cases: [Case]) -> Bool {
-  any other in cases { identical(other, case) }
-}
-
 spec fn is_rising(cases: [Case], after: Int) -> Bool {
   every i, case in cases {
     after < case.student.id and every j in 0..i { cases[j].student.id < case.student.id }
   }
 }
 
-// These have all been looked at, and those who belong on the list are among `kept`.
-spec fn is_covered(seen: [Case], after: Int, kept: [Case], term: Code?) -> Bool {
-  every case in seen {
-    case.student.id <= after and if has_any_due(case, term) { is_among(case, kept) }
+// These have all been looked at, and their blocked enrollments are among `findings`.
+spec fn is_covered(seen: [Case], after: Int, findings: [Finding], term: Code?) -> Bool {
+  every case in seen { case.student.id <= after and lists_all(findings, case, term) }
+}
+
+// Each is a blocked enrollment of a student who has been read, up to `after`.
+spec fn are_found(findings: [Finding], after: Int, term: Code?) -> Bool {
+  every finding in findings {
+    any read_batch(_, _, _, _) returned batch {
+      any case in batch { case.student.id <= after and is_from(finding, case, term) }
+    }
   }
 }
 
