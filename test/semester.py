@@ -4,14 +4,14 @@
 Then it tries the largest rules and the longest chain that the limits allow, on one student and then
 on a whole page of them.
 """
+import http.client
 import itertools
 import json
 import os
 import random
 import subprocess
+import threading
 import time
-import urllib.error
-import urllib.request
 from concurrent.futures import ThreadPoolExecutor
 
 ADMIN = "a-token-that-only-this-script-uses"
@@ -19,21 +19,24 @@ GRADES = "F D- D D+ C- C C+ B- B B+ A- A A+".split()
 TERMS = ["WINTER", "AUTUMN", "SPRING"]  # From the earliest, which isn't the order of their codes.
 COURSES = {f"C{i}": 1 + i % 4 for i in range(8)}
 rng = random.Random(1)
-opener = urllib.request.build_opener(urllib.request.ProxyHandler({}))
+this_thread = threading.local()
 
 
 def call(token, method, path, body=None):
-    request = urllib.request.Request(
-        os.environ["URL"] + path,
-        method=method,
-        data=None if body is None else json.dumps(body).encode(),
+    if not hasattr(this_thread, "connection"):
+        connection = http.client.HTTPConnection("127.0.0.1", int(os.environ["PORT"]), timeout=120)
+        connection.connect()
+        this_thread.connection = connection
+    this_thread.connection.request(
+        method,
+        path,
+        body=None if body is None else json.dumps(body).encode(),
         headers={"authorization": f"Bearer {token}", "content-type": "application/json"},
     )
-    try:
-        with opener.open(request, timeout=120) as reply:
-            return json.loads(reply.read() or "null")
-    except urllib.error.HTTPError as e:
-        raise AssertionError(f"{method} {path}: {e.code} {e.read()}")
+    reply = this_thread.connection.getresponse()
+    text = reply.read()
+    assert reply.status < 300, f"{method} {path}: {reply.status} {text}"
+    return json.loads(text or "null")
 
 
 def at_once(job, items):
@@ -305,7 +308,7 @@ def main():
         try:
             call(ADMIN, "GET", "/terms")
             break
-        except urllib.error.URLError:
+        except ConnectionRefusedError:
             time.sleep(0.1)
 
     (_, department), (instructor_id, instructor) = add_person("department"), add_person("instructor")
