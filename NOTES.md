@@ -13,6 +13,14 @@
   of the grades and corrections posted since it was made were taken back. So correcting a D to an F
   loses nothing that needed a C, and nor does failing a course that was already blocked. On another
   reading, it's whenever a better grade would have done. The audit lists it either way.
+- **Should a grade in a blocked course count?** We assume so. A lab that fell with its lecture then
+  stands again once the lecture has any grade, even an F, and leaves the audit. Or it could stay blocked.
+- **May a grade be posted before its term starts?** We allow it, so such a grade can clear a later
+  course. Refusing it would make the service depend on today's date.
+- **Is the number of enrollments or waivers private?** We assume not. Each is numbered in one sequence,
+  so their ids tell a student how many others have been made. Random ids would hide that.
+- **Are staff trusted not to overload the service?** We assume so. Nothing limits a department's courses
+  or rewordings, and thousands of courses with the largest rules could be too much for the audit.
 
 ## Rules that must always hold
 1. An enrollment that relies on an unfinished course is never shown as cleared. So no grade that is
@@ -55,6 +63,5 @@
   student, and 64 KiB for a request, which is about 1,800 grades.
 - An audit page has all the findings of up to `limit` students, 200 by default, as of one moment.
   It ends early after about 2 seconds' work.
-- Enrollments are numbered in one sequence, so their ids tell a student how many others have made.
 - There are no idempotency keys. Repeating a write changes nothing more, except that it adds another
   account or issues another token.

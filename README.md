@@ -110,26 +110,30 @@ A page of the audit that runs out of time is short, or even empty. Keep going un
   else's, and each unfinished enrollment gets all the requirements that were found for its course.
 - A page of the audit has every blocked enrollment in the term asked for, of each student who was read
   up to its `next`, and no other. Each batch of students starts where the last one ended, `next` is a
-  student who was read, and it's null only once a batch comes back empty.
+  student who was read, and it's null only once a batch comes back empty. It asks whether it has
+  time left between any two students.
 - `is_lost_to_grades` is false unless one of the student's grades counts as posted since registering.
 
 **Proved,** of a caller who has signed in:
 - The check for reading a file admits only its student, an adviser or a registrar. The one for adding
-  and dropping admits only the student or a registrar, and neither refuses the student. The one for
-  waivers admits only an adviser, and the one for grades only the offering's instructor.
+  and dropping admits only the student or a registrar, and neither refuses the student unless their
+  token's check fails. The one for waivers admits only an adviser, the one for grades only the
+  offering's instructor, and the registrar's only a registrar.
+- Each of them admits nobody without a second check of their token. That check itself is only tested.
 - The two routes that change requirements write nothing unless the course is the caller's department's.
 
 **Checked at run time.** The database refuses a second enrollment in one offering, the deletion of an
-enrollment that has its grade, and any change to a requirement but retiring it. The audit fails with
+enrollment that has its grade, a change to a requirement's course, name or rule, the return of a
+retired one, and a stored token for the first registrar. The audit fails with
 500 if its students come back out of order.
 
 **Only tested.** The proofs start after the SQL, and stop before the JSON. So these are only tested:
 - That each query returns the right rows, including that the audit's finds every student who has an
   unfinished course, and that terms are ordered by date. That each write saves the right rows.
 - Finding each course's requirements, and handing the rows on to be sorted into files.
-- The order of the letter grades, and turning a reply into JSON.
+- The order in which grades were posted, the order of the letter grades, and turning a reply into JSON.
 - That a registration's reply is of the new enrollment, and that the audit keeps to its `limit` and
-  lists nothing twice.
+  its time, and lists nothing twice.
 - Which enrollments are in `falls_with`, and the rest of `is_lost_to_grades`.
 - Signing in, which check each route uses, and that no reply to another student, a department or
   another instructor depends on a student's courses, grades or waivers.
@@ -139,5 +143,4 @@ the built server's statuses, transcripts and audit with a separate model, on ran
 with corrections and late registrations. For `is_lost_to_grades`, that model tries every way of taking
 grades back.
 
-On four cores with 50,000 students and 2.5 million enrollments, a whole audit took about 20 seconds.
-Reading corrected grades has since added about a tenth, as measured on a fifth of that data.
+On four cores with 10,000 students and 500,000 enrollments, a whole audit takes about 2.6 seconds.
