@@ -102,7 +102,7 @@ A page of the audit that runs out of time is short, or even empty. Keep going un
   has exactly one line for each finished course, with its best grade, and its credits unless it was
   never passed. The total is the sum of the lines.
 - A student's list shows each of their enrollments once, with its own status and its requirements'.
-  The reply to a registration shows one of theirs in the same way.
+  The reply to a registration shows the one that was asked for in the same way.
 - Only a blocked enrollment falls with others, and those are the same student's, and blocked.
 
 **Proved,** of the rows that the database returns:
@@ -132,8 +132,7 @@ retired one, and a stored token for the first registrar. The audit fails with
   unfinished course, and that terms are ordered by date. That each write saves the right rows.
 - Finding each course's requirements, and handing the rows on to be sorted into files.
 - The order in which grades were posted, the order of the letter grades, and turning a reply into JSON.
-- That a registration's reply is of the new enrollment, and that the audit keeps to its `limit` and
-  its time, and lists nothing twice.
+- That the audit keeps to its `limit` and its time, and lists nothing twice.
 - Which enrollments are in `falls_with`, and the rest of `is_lost_to_grades`.
 - Signing in, which check each route uses, and that no reply to another student, a department or
   another instructor depends on a student's courses, grades or waivers.

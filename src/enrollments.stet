@@ -38,6 +38,10 @@ data NewEnrollment is Json { term: Code, course: Code }
 // to be added second, or for a waiver.
 fn enroll(enroller: Enroller, edit tx: Tx, new: NewEnrollment) -> Created<EnrollmentView> {
   claim if succeeds {
+    result.value.term == new.term and result.value.course == new.course
+  }
+
+  claim if succeeds {
     any files.read_one(_, _) returned file {
       file.record.student_id == enroller.reader.student_id
         and any at in 0..file.entries.size { files.shows(result.value, file, at) }
@@ -49,7 +53,7 @@ fn enroll(enroller: Enroller, edit tx: Tx, new: NewEnrollment) -> Created<Enroll
 
   // A grade that's being posted now can have an earlier time than this enrollment, and is still
   // news to it. But it's dated after the student's other grades, so we save the latest of those.
-  id = tx.execute_one<Int>("""
+  _ = tx.execute_one<Int>("""
     insert into {access.enrollments_of(enroller)} (student_id, term, course, grades_seen_until)
     values ({enroller.reader.student_id}, {new.term}, {new.course}, (
       select coalesce(max(graded_at), 'epoch') from {access.enrollments_of(enroller)}))
@@ -65,7 +69,8 @@ fn enroll(enroller: Enroller, edit tx: Tx, new: NewEnrollment) -> Created<Enroll
     )
   }
 
-  Created(views.first_where(view => view.id == id) else panic("it has just been added"))
+  added = views.first_where(view => view.term == new.term and view.course == new.course)
+  Created(added else panic("it has just been added"))
 }
 
 // The database refuses this if the course has its grade.

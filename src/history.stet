@@ -44,16 +44,19 @@ fn graded_lately(file: File) -> List<Text> {
 // There's no need to try each way of doing that. A repeated course counts at its best, so we add
 // each state that a course has been in since then as one more attempt at it.
 pub fn History.is_lost_to_grades(self, file: File, at: Size) -> Bool {
-  claim if result {
-    any entry in file.entries {
-      entry.graded_at is some(graded_at) and graded_at > file.entries[at].grades_seen_until
-    }
-  }
+  claim if result { has_later_grade(file, at) }
 
   since = file.entries[at].grades_seen_until
   undone = file.entries.flat_map(entry => @earlier_states(entry, since))
   if undone.is_empty() { return false }
   standing.is_possible(Record { ..file.record, enrollments: file.record.enrollments + undone }, at)
+}
+
+// One of the student's grades was posted after the enrollment at `at` was made.
+pub spec fn has_later_grade(file: File, at: Int) -> Bool {
+  0 <= at < file.entries.size and any entry in file.entries {
+    entry.graded_at is some(graded_at) and graded_at > file.entries[at].grades_seen_until
+  }
 }
 
 // What an enrollment was before each of the grades that it's been given since a moment.
