@@ -1,53 +1,56 @@
 # Notes
 
 ## Open questions
-- **Is a companion in the same term "an unfinished course"?** We assume that it isn't, since the
-  rule asks only that the student takes it, and no grade in it can change that. So a lecture and its
-  lab are cleared once the prerequisites of both are finished, and provisional while either one waits
-  for an earlier term's grade. On the other reading, they would be provisional until they were over.
-- **Does last year's pass stand in for a companion?** We assume that "together" means the same term.
-  A department that accepts an earlier pass can say so with an any-of group.
-- **Does a waiver outlast a change to its requirement?** We assume that it doesn't, since the adviser
-  never saw the new rule.
-- **When is an enrollment lost to grades?** We assume that it's when the enrollment would stand if some
-  of the grades and corrections posted since it was made were taken back. So correcting a D to an F
-  loses nothing that needed a C, and nor does failing a course that was already blocked. On another
-  reading, it's whenever a better grade would have done. The audit lists it either way.
-- **Should a grade in a blocked course count?** We assume so. A lab that fell with its lecture then
-  stands again once the lecture has any grade, even an F, and leaves the audit. Or it could stay blocked.
-- **May a grade be posted before its term starts?** We allow it, so such a grade can clear a later
-  course. Refusing it would make the service depend on today's date.
-- **Is the number of enrollments or waivers private?** We assume not. Each is numbered in one sequence,
-  so their ids tell a student how many others have been made. Random ids would hide that.
-- **Are staff trusted not to overload the service?** We assume so. Nothing limits a department's courses
-  or rewordings, and thousands of courses with the largest rules could be too much for the audit.
+None.
 
 ## Rules that must always hold
 1. An enrollment that relies on an unfinished course is never shown as cleared. So no grade that is
-   still to come can take away a clearance.
+   still to come, `P` and `NP` included, can take away a clearance.
 2. Nobody is blocked who could still qualify, even where two courses each require the other.
 3. The registrar's list has every enrollment that no longer stands, including the companions and
    later courses that fall with it.
-4. A repeated course contributes its credits once, at its best grade.
+4. A course contributes its credits once, at its best grade, wherever its attempts were made.
 5. A waiver covers only the named student and the named requirement.
 6. Only a course's department writes its requirements, only its instructor grades it, and only an
    adviser waives anything. A student never sees or changes another student's record.
 7. An account has one token. Once that's replaced, it's refused even for a request that was already
    arriving. Only a transaction that had begun can still finish.
+8. A withdrawn enrollment never earns a credit or helps another to stand, and never gets a grade while
+   it's withdrawn.
 
 ## Other rules
+- A companion in the same term isn't "an unfinished course", since no grade in it can matter. So a
+  lecture and its lab are cleared once the prerequisites of both are finished, and provisional while
+  either one waits for an earlier term's grade.
+- `together` means the same term, so an earlier pass doesn't stand in for a companion. It works one
+  way. For two courses that each need the other, write it on both.
 - A blocked registration is saved, and nothing is ever dropped automatically. A blocked course can't
   be relied on as a companion or a prerequisite until it stands again or has its grade.
 - An enrollment that has its grade has no status, and can't be dropped. Its grade counts even if it
-  was blocked. A companion counts whatever its grade.
-- `together` works one way. For two courses that each need the other, write it on both.
-- An F earns no credits. There are no pass/fail, withdrawn or transfer grades, and an incomplete
-  course is one with no grade yet.
+  was blocked, and a companion counts whatever grade was posted. So a lab that fell with its lecture
+  stands again, and leaves the audit, once the lecture is graded, even with an F.
+- A sheet may give `P` or `NP` in any class. `P` earns the credits, and meets a `min_grade` of C or
+  lower. F and `NP` earn none. An incomplete course is one with no grade yet.
+- A grade may be posted before its term starts, and can then clear a later course.
 - Posting a grade again corrects it, and a correction can block what was cleared. A sheet is saved
   whole or not at all, and needn't have the whole class.
-- `is_lost_to_grades` goes by today's requirements, waivers and enrollments. A correction from before
-  the service kept earlier grades counts as a first grade. A grade that's still being saved during a
-  registration counts as posted since.
+- Only a registrar withdraws a student or undoes that, whether the term is open or closed. A graded
+  enrollment can't be withdrawn. A withdrawn one shows `W`, and counts as dropped for statuses, the audit
+  and the quota, so it can take away a clearance. It can't be dropped, or registered for again in that
+  term. A sheet can't give a `W`, or name a withdrawn student.
+- Undoing a withdrawal needs room in the quota. The enrollment still dates from its registration.
+- Only a registrar records or removes a transfer, and a student has at most one for each course. It's a
+  finished attempt, worth the catalog's credits, for every term that starts after its `finished_on`,
+  whatever today's date. It's never a companion, and the student may still take the course here.
+- A transcript has a line for each course with any grade, withdrawal or transfer. Its best grade goes by
+  this order: W, F, NP, D- up to C-, P, C up to A+. `is_transfer` is true only if no attempt here has
+  that grade. Lines go by their first enrollment, and then those with none go by `finished_on`.
+- An enrollment is lost to grades when it would stand if some of the grades and corrections posted since
+  it was made, `P` and `NP` included, were taken back. So correcting a D to an F loses nothing that
+  needed a C, and nor does failing a course that was already blocked.
+- `is_lost_to_grades` goes by today's requirements, waivers, enrollments, withdrawals and transfers, and
+  never takes those back. A correction from before the service kept earlier grades counts as a first
+  grade. A grade that's still being saved during a registration counts as posted since.
 - A change of requirements applies at once, to every unfinished enrollment in the course.
 - A waiver lasts for all terms, until an adviser revokes it or its requirement is reworded or removed.
   It gives no credits, and meets no other course's requirement. Any adviser may act for any student.
@@ -61,6 +64,9 @@
 - A rule is refused if it has an empty group, or names its own course or one that doesn't exist.
 - The quotas are 20 requirements for a course, 50 parts for a rule, 40 unfinished enrollments for a
   student, and 64 KiB for a request, which is about 1,800 grades.
+- Staff are trusted not to overload the service. Nothing limits a department's courses or rewordings,
+  or how many courses a registrar transfers or withdraws a student from.
+- The number of enrollments, waivers or transfers isn't private. Each kind is numbered in one sequence.
 - An audit page has all the findings of up to `limit` students, 200 by default, as of one moment.
   It ends early after about 2 seconds' work.
 - There are no idempotency keys. Repeating a write changes nothing more, except that it adds another
