@@ -9,7 +9,7 @@ prerequisites, and gives the registrar a list of those that no longer stand once
 | `provisional` | Met only if an earlier term's unfinished courses go well |
 | `blocked` | Not met however those courses go |
 
-NOTES.md has the open questions and the finer rules.
+NOTES.md has the finer rules.
 
 ## Running it
 Postgres 14 or later has to be installed. `ADMIN_TOKEN` is the first registrar's token.
@@ -60,6 +60,15 @@ Grades run from `F` and `D-` to `A+`, and `min_grade` is `D-` if it's left out.
 | `{"type":"course","course":"CHEM1","min_grade":"C"}` | That course, in an earlier term |
 | `{"type":"together","course":"LAB2"}` | That course, in the same term |
 | `{"type":"credits","at_least":30,"min_grade":"C"}` | That many credits from earlier terms |
+
+`together` isn't met by an earlier pass. So if CHEM2 needs LAB2 together, a student who has passed the
+lab and retakes only the lecture is blocked. To accept that pass, give CHEM2 this rule instead:
+
+```json
+{"type":"any_of","rules":[
+  {"type":"together","course":"LAB2"},
+  {"type":"course","course":"LAB2","min_grade":"C"}]}
+```
 
 ## Routes
 A caller sends `Authorization: Bearer TOKEN`. A list has `items`, and if it has a `next`, pass that

@@ -65,6 +65,21 @@ test "a change of requirements applies to those who are already enrolled" {
   })
 }
 
+test "an any-of group accepts an earlier pass in place of a companion" {
+  with_campus(staff => {
+    (ann, bo) = (campus.add_chemist("ann"), campus.add_chemist("bo"))
+    _ = campus.post_grade(staff, ann, "FALL", "CHEM1", "B")
+    _ = campus.post_grade(staff, ann, "SPRING", "CHEM2", "F")
+    _ = campus.post_grade(staff, ann, "SPRING", "LAB2", "C")
+    expect enroll_in(ann, "SUMMER", "CHEM2").text_at("status") == "blocked"
+
+    either = rules.any_of([rules.together("LAB2"), passed("LAB2", :c)])
+    _ = campus.require_that(staff.science, "CHEM2", "lab", either)
+    expect standings(ann) == "CHEM1 B, CHEM2 F, LAB2 C, CHEM2 cleared"
+    expect standings(bo) == "CHEM1 cleared, CHEM2 provisional, LAB2 provisional"
+  })
+}
+
 test "only the registrar adds and drops in a term that's closed" {
   with_campus(_ => {
     ann = add_person("ann", :student)
