@@ -51,7 +51,8 @@ api $ADMIN_TOKEN GET /audit           # CHEM2 is blocked, and LAB2 falls with it
 
 ## Rules
 A course has named requirements, and an enrollment needs them all. Each has one rule, and groups nest.
-Grades run from `F` and `D-` to `A+`, and `min_grade` is `D-` if it's left out.
+Letter grades run from `F` and `D-` to `A+`. `min_grade` is a passing letter, and `D-` if it's left out.
+`P` meets a `min_grade` of C or lower, and `NP` acts as an F does.
 
 | Rule | It's met by |
 |-|-|

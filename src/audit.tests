@@ -92,6 +92,9 @@ test "a correction is blamed only if an earlier grade would have done" {
     ("D", "B D", true),
     ("B D", "F", false),
     ("B D", "B F", true),
+    ("P", "C-", true),
+    ("C-", "NP", false),
+    ("NP", "P NP", true),
   )
 
   with_campus(staff => {

@@ -88,6 +88,20 @@ pub fn open_campus() -> Faculty {
 
 pub fn with_campus(scene: fn(Faculty)) { with_server(() => scene(open_campus())) }
 
+// The same, but CHEM2 doesn't need its lab. HONORS needs a C+ in CHEM1, and SEMINAR 8 credits.
+pub fn with_honors_campus(scene: fn(Faculty)) {
+  with_campus(staff => {
+    _ = staff.science.client.delete("/courses/CHEM2/requirements/lab")
+    for (course, rule) in [("HONORS", passed("CHEM1", :c_plus)), ("SEMINAR", rules.credits(8))] {
+      _ = add_course(staff.science, course)
+      _ = require_that(staff.science, course, "entry", rule)
+      for term in ["FALL", "SPRING"] { _ = offer(term, course, staff.instructor) }
+    }
+
+    scene(staff)
+  })
+}
+
 pub fn enroll_in(student: Person, term: Str, course: Str) -> Reply {
   body = json.object().put("term", term).put("course", course).finish()
   student.client.post("/students/{student.id}/enrollments", body)
@@ -102,6 +116,36 @@ pub fn standings(student: Person) -> Text {
   })
 
   lines.join(", ")
+}
+
+// The audit's findings about one student, as in "CHEM2 lost, LAB2 lost with CHEM2, MATH1 not lost".
+pub fn findings(student: Person) -> Text {
+  page = registrar().get("/audit")
+  var lines = List<Text>()
+  for i in 0..page.int_at("items.size") {
+    if page.int_at("items.{i}.student_id") != student.id { continue }
+    is_lost = page.json_at("items.{i}.is_lost_to_grades") == "true"
+    var line = page.text_at("items.{i}.course") + if is_lost { " lost" } else { " not lost" }
+    for j in 0..page.int_at("items.{i}.falls_with.size") {
+      line.add(" with {page.text_at("items.{i}.falls_with.{j}.course")}")
+    }
+
+    lines.push(line)
+  }
+
+  lines.join(", ")
+}
+
+// The total, and then each line, as in "4 credits, CHEM1 B+ 4, MATH1 F 0".
+pub fn transcript(student: Person) -> Text {
+  reply = student.client.get("/students/{student.id}/transcript")
+  var text = "{reply.int_at("credits")} credits"
+  for i in 0..reply.int_at("courses.size") {
+    (course, grade) = (reply.text_at("courses.{i}.course"), reply.text_at("courses.{i}.best_grade"))
+    text.add(", {course} {grade} {reply.int_at("courses.{i}.credits")}")
+  }
+
+  text
 }
 
 // A student who takes CHEM1 in the fall, and has registered for CHEM2 and LAB2 in the spring.

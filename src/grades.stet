@@ -2,10 +2,12 @@
 
 pub table Grade | letter: Str {
   f             | "F"
+  np            | "NP"
   d_minus       | "D-"
   d             | "D"
   d_plus        | "D+"
   c_minus       | "C-"
+  p             | "P"
   c             | "C"
   c_plus        | "C+"
   b_minus       | "B-"
@@ -17,13 +19,20 @@ pub table Grade | letter: Str {
 }
 
 pub Grade is Shown, FromText {
-  misfit = "must be a letter grade from F to A+"
+  misfit = "must be a grade, such as B+"
   fn text(self) -> Text { @letter }
   fn read(text: Str) -> Grade? { Grade.all.first_where(grade => grade.letter == text) }
 }
 
-pub type PassingGrade = Grade where it is not :f, "must be a passing grade"
+pub type PassingLetter = Grade where it.is_pass() and it is not :p, "must be a passing letter"
 
-pub const lowest_pass: PassingGrade = :d_minus
+pub const lowest_pass: PassingLetter = :d_minus
 
 pub fn Grade.is_at_least(self, minimum: Grade) -> Bool { Int(self) >= Int(minimum) }
+
+pub fn Grade.is_pass(self) -> Bool { @is_at_least(:d_minus) }
+
+// P ranks just below C, but does as well in a rule.
+pub fn Grade.meets(self, minimum: Grade) -> Bool {
+  @is_at_least(minimum) or (self is :p and minimum is :c)
+}

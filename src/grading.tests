@@ -19,6 +19,21 @@ test "a grade clears or blocks what waited for it, and so does a correction" {
   })
 }
 
+test "P clears what needs a C, and correcting it to NP loses that too" {
+  campus.with_honors_campus(staff => {
+    ann = add_chemist("ann")
+    _ = campus.enroll_in(ann, "SPRING", "HONORS")
+    expect post_grade(staff, ann, "FALL", "CHEM1", "P").status() == 204
+    expect standings(ann) == "CHEM1 P, CHEM2 cleared, HONORS blocked, LAB2 cleared"
+    expect campus.findings(ann) == "HONORS lost"
+    expect campus.transcript(ann) == "4 credits, CHEM1 P 4"
+
+    expect post_grade(staff, ann, "FALL", "CHEM1", "NP").status() == 204
+    expect campus.findings(ann) == "CHEM2 lost, HONORS lost, LAB2 lost with CHEM2"
+    expect campus.transcript(ann) == "0 credits, CHEM1 NP 0"
+  })
+}
+
 test "a sheet is saved whole or not at all" {
   with_campus(staff => {
     (ann, bo, cy) = (add_chemist("ann"), add_chemist("bo"), add_person("cy", :student))

@@ -80,3 +80,11 @@ test "writes at the same time can't take a course past its quota" {
     expect require_that(science, "CHEM2", "r1", credits(99)).status() == 200
   })
 }
+
+test "a minimum of P is refused" {
+  campus.with_campus(staff => {
+    body = `{"rule":{"type":"course","course":"CHEM1","min_grade":"P"}}`
+    refused = staff.science.client.put("/courses/MATH1/requirements/intro", body)
+    expect refused.status() == 400 and refused.text_at("field") == "rule.min_grade"
+  })
+}

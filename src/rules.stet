@@ -1,7 +1,7 @@
 // The language that departments write prerequisites in.
 import json { Json }
 import ./catalog { Code, Credits }
-import ./grades { PassingGrade }
+import ./grades { PassingLetter }
 
 pub type Rule =
   | all_of(Group)
@@ -19,13 +19,13 @@ pub Rule is Json {
 pub data Group { rules: List<Rule> }
 
 // A course that's passed in an earlier term.
-pub data Prerequisite { course: Code, min_grade: PassingGrade = grades.lowest_pass }
+pub data Prerequisite { course: Code, min_grade: PassingLetter = grades.lowest_pass }
 
 // A course that's taken in the same term.
 pub data Companion { course: Code }
 
 // The credits of the courses that are passed in earlier terms.
-pub data CreditTotal { at_least: Credits, min_grade: PassingGrade = grades.lowest_pass }
+pub data CreditTotal { at_least: Credits, min_grade: PassingLetter = grades.lowest_pass }
 
 // An enrollment needs all of the requirements of its course. A requirement is also the unit that
 // an adviser can waive. Its copies, one in each student's file, share their rule.

@@ -5,11 +5,11 @@ pub fn all_of(take rules: List<Rule>) -> Rule { :all_of(Group { rules }) }
 pub fn any_of(take rules: List<Rule>) -> Rule { :any_of(Group { rules }) }
 pub fn together(course: Code) -> Rule { :together(Companion { course }) }
 
-pub fn passed(course: Code, min_grade: PassingGrade = grades.lowest_pass) -> Rule {
+pub fn passed(course: Code, min_grade: PassingLetter = grades.lowest_pass) -> Rule {
   :course(Prerequisite { course, min_grade })
 }
 
-pub fn credits(at_least: Credits, min_grade: PassingGrade = grades.lowest_pass) -> Rule {
+pub fn credits(at_least: Credits, min_grade: PassingLetter = grades.lowest_pass) -> Rule {
   :credits(CreditTotal { at_least, min_grade })
 }
 
@@ -26,7 +26,16 @@ test "a nested rule is read from JSON, and any pass is the default minimum" {
   expect json.decode<Rule>(text) == all_of([math, together("LAB2"), credits(30, :d_minus)])
 }
 
-test "a minimum has to be a passing grade" {
+test "a minimum has to be a passing letter" {
+  (kind, grade) =
+    (each(`"course","course":"MATH1"`, `"credits","at_least":3`), each(grades.Grade.all))
+  rule = json.try_decode<Rule>("\{\"type\":{kind},\"min_grade\":\"{grade}\"}")
+  if "D- D D+ C- C C+ B- B B+ A- A A+".words().has(grade.letter) {
+    expect rule == passed("MATH1", grade) or rule == credits(3, grade)
+  } else {
+    expect rule is none
+  }
+
   expect json.try_decode<Rule>(`{"type":"course","course":"MATH1","min_grade":"F"}`) is none
   expect json.try_decode<Rule>(`{"type":"credits","at_least":3,"min_grade":"Z"}`) is none
 }

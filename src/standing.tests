@@ -63,6 +63,20 @@ test "a repeated course gives its credits once, and a failed one gives none" {
   expect judged([taking("X", 4, [credits(5)])] + history)[0] == :blocked
 }
 
+test "P does as well as a C in course and credits rules, and NP as an F" {
+  (pass, like) = each((Grade.p, Grade.c), (Grade.np, Grade.f))
+  minimum = grades.PassingLetter.of(each(Grade.all)) else return
+  next = taking("B", 2, [each(passed("A", minimum), credits(4, minimum))])
+  expect judged([next, finished("A", 1, pass)]) == judged([next, finished("A", 1, like)])
+}
+
+test "a P and a C- in one course meet a C, whichever came first" {
+  (first, second) = each((Grade.p, Grade.c_minus), (Grade.c_minus, Grade.p))
+  history = [finished("A", 1, first), finished("A", 2, second)]
+  expect judged([taking("B", 3, [passed("A", :c), credits(4, :c)])] + history) == [:cleared]
+  expect judged([taking("B", 3, [credits(5)])] + history) == [:blocked]
+}
+
 test "courses that require each other stand and fall together" {
   pair = [taking("LAB", 2, [together("B")]), taking("B", 2, [together("LAB"), passed("A")])]
   expect judged(pair + [finished("A", 1, :c)]) == [:cleared, :cleared]
@@ -72,7 +86,7 @@ test "courses that require each other stand and fall together" {
 
 test "a companion has to be in the same term, where its grade doesn't matter" {
   lab = taking("LAB", 2, [together("B")])
-  expect judged([lab, finished("B", 2, :f)]) == [:cleared]
+  expect judged([lab, finished("B", 2, each(:f, :np))]) == [:cleared]
   expect judged([lab, each(finished("B", 1, :a), taking("B", 3))])[0] == :blocked
 }
 

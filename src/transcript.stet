@@ -46,7 +46,7 @@ fn transcript_of(record: Record) -> Transcript {
     }
 
     best_grade = best_grade_in(record, course.key) else continue
-    credits = if best_grade is :f { 0 } else { course.value }
+    credits = if best_grade.is_pass() { course.value } else { 0 }
     courses.push(Line { course: course.key, best_grade, credits })
   }
 
@@ -97,7 +97,7 @@ spec fn is_best(record: Record, course: Str, grade: Grade) -> Bool {
 
 spec fn is_passed(record: Record, course: Str) -> Bool {
   any attempt in record.enrollments {
-    attempt.course == course and attempt.grade is some(grade) and grade is not :f
+    attempt.course == course and attempt.grade is some(grade) and grade is not :f | :np
   }
 }
 

@@ -11,6 +11,11 @@ spec fn view_of(record: Record, basis: Basis) -> View {
 
 spec fn is_in(group: [Bool], at: Int) -> Bool { 0 <= at < group.size and group[at] }
 
+// P meets a minimum of C or lower.
+spec fn is_good_enough(grade: Grade, minimum: Grade) -> Bool {
+  Int(minimum) <= if grade is :p { Int(Grade.c) } else { Int(grade) }
+}
+
 // Some attempt in an earlier term has a grade that's good enough. One with no grade yet counts only
 // in the best case, and then only if it stands.
 spec fn passes(view: View, course: Str, minimum: Grade, term: Int) -> Bool {
@@ -19,7 +24,7 @@ spec fn passes(view: View, course: Str, minimum: Grade, term: Int) -> Bool {
     attempts[at].course == course
       and attempts[at].term < term
       and if attempts[at].grade is some(grade) {
-        Int(grade) >= Int(minimum)
+        is_good_enough(grade, minimum)
       } else {
         view.outlook is :best_case and is_in(view.group, at)
       }

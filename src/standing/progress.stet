@@ -76,9 +76,7 @@ fn courses_in(record: Record, basis: Basis, term: Int) -> Set<Text> {
   courses
 }
 
-fn reaches(grade: Grade?, minimum: Grade) -> Bool {
-  grade is some(given) and given.is_at_least(minimum)
-}
+fn reaches(grade: Grade?, minimum: Grade) -> Bool { grade is some(given) and given.meets(minimum) }
 
 fn CourseResult.credits_at(self, minimum: Grade) -> Credits {
   if reaches(@best_grade, minimum) { @credits } else { 0 }
