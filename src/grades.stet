@@ -1,6 +1,7 @@
 // Final grades, from the worst to the best. JSON and the database both spell one by its letter.
 
 pub table Grade | letter: Str {
+  w             | "W"
   f             | "F"
   np            | "NP"
   d_minus       | "D-"
@@ -23,6 +24,9 @@ pub Grade is Shown, FromText {
   fn text(self) -> Text { @letter }
   fn read(text: Str) -> Grade? { Grade.all.first_where(grade => grade.letter == text) }
 }
+
+// What an instructor may give. W stands for a withdrawal, which is the registrar's to record.
+pub type PostedGrade = Grade where it is not :w, "can't be W, since only a registrar withdraws"
 
 pub type PassingLetter = Grade where it.is_pass() and it is not :p, "must be a passing letter"
 

@@ -1,5 +1,5 @@
 test "grades rank in the usual order, and read back from their letters" {
-  letters = "F NP D- D D+ C- P C C+ B- B B+ A- A A+".words().list()
+  letters = "W F NP D- D D+ C- P C C+ B- B B+ A- A A+".words().list()
   (i, j) = (each(0..letters.size), each(0..letters.size))
   grade = Grade.read(letters[i]) else panic("it's a grade")
   minimum = Grade.read(letters[j]) else panic("it's a grade")
@@ -16,5 +16,5 @@ test "P meets a minimum of C or lower, and NP meets none" {
 }
 
 test "other text isn't a grade" {
-  expect Grade.read(each("", "a", "E", "F+", "A ", "W")) is none
+  expect Grade.read(each("", "a", "E", "F+", "A ", "WF")) is none
 }

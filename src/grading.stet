@@ -7,7 +7,7 @@ import server/http
 import server/verbs { Verbs }
 import ./access { Grader }
 import ./catalog { Paging }
-import ./grades { Grade }
+import ./grades { Grade, PostedGrade }
 
 pub fn add_routes(edit router: http.Router<access.Login>) {
   router.query("GET /terms/:term/courses/:course/grades", list_class)
@@ -25,7 +25,7 @@ fn list_class(grader: Grader, edit tx: Tx, paging: Paging) -> Page<Classmate> {
   tx.page<Classmate>(class, "student_id", paging.page())
 }
 
-data Mark { student_id: Int, grade: Grade }
+data Mark { student_id: Int, grade: PostedGrade }
 data GradeSheet is Json { grades: List<Mark> }
 data Seat is Row { student_id: Int, grade: Grade? }
 

@@ -44,6 +44,7 @@ test "a sheet is saved whole or not at all" {
     }
 
     expect post_grade(staff, ann, "FALL", "CHEM1", "E").status() == 400
+    expect post_grade(staff, ann, "FALL", "CHEM1", "W").text_at("field") == "grades[0].grade"
     expect teacher.get(class_path).json_at("items.0.grade") == "null"
 
     _ = teacher.post(class_path, sheet_of([first, Mark { student_id: bo.id, grade: :d_plus }]))

@@ -14,7 +14,7 @@ pub data Record {
 pub data Enrollment {
   course: Text,
   term: Int,      // A later term has a larger number.
-  grade: Grade?,  // The course is unfinished until it has one.
+  grade: Grade?,  // The course is unfinished until it has one. It's W while withdrawn.
   requirements: List<Requirement> = [],
 }
 

@@ -90,6 +90,17 @@ test "a companion has to be in the same term, where its grade doesn't matter" {
   expect judged([lab, each(finished("B", 1, :a), taking("B", 3))])[0] == :blocked
 }
 
+test "a withdrawal meets nothing, and is nobody's companion" {
+  next = taking("B", 2, [each(passed("A"), credits(1), together("A"))])
+  expect judged([next, finished("A", 1, :w), finished("A", 2, :w)]) == [:blocked]
+  expect dragged([next, finished("A", 1, :w), finished("A", 2, :w)]) == [[], [], []]
+}
+
+test "a withdrawal from a repeat doesn't undo a pass" {
+  history = [finished("A", 1, :c), finished("A", 2, :w)]
+  expect judged([taking("B", 3, [passed("A", :c), credits(4)])] + history) == [:cleared]
+}
+
 test "a blocked course can't be relied on in a later term" {
   chain = [taking("C", 3, [passed("B")]), taking("B", 2, [passed("A")])]
   expect judged(chain + [finished("A", 1, :a)]) == [:provisional, :cleared]
@@ -184,6 +195,15 @@ test "nothing is provisional once the earlier terms are graded" (samples: List<S
   for at, status in statuses(record) {
     is_waiting = samples.any(other => other.term < samples[at].term and other.grade is none)
     expect is_waiting or status != :provisional
+  }
+}
+
+test "withdrawing has the same effect on other courses as dropping" (samples: List<Sample>) {
+  enrollments = samples.map(sample => sample.enrollment())
+  for at, leaving in enrollments {
+    (before, after) = (copy enrollments[..at], copy enrollments[at + 1..])
+    expect judged(before + [finished(leaving.course, leaving.term, :w)] + after)
+      == judged(before + after)
   }
 }
 

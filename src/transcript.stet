@@ -97,7 +97,7 @@ spec fn is_best(record: Record, course: Str, grade: Grade) -> Bool {
 
 spec fn is_passed(record: Record, course: Str) -> Bool {
   any attempt in record.enrollments {
-    attempt.course == course and attempt.grade is some(grade) and grade is not :f | :np
+    attempt.course == course and attempt.grade is some(grade) and grade is not :w | :f | :np
   }
 }
 

@@ -31,10 +31,14 @@ spec fn passes(view: View, course: Str, minimum: Grade, term: Int) -> Bool {
   }
 }
 
+// A companion counts whatever grade was posted, but not if the student has withdrawn from it.
 spec fn takes(view: View, course: Str, term: Int) -> Bool {
   others = view.record.enrollments
   any at in 0..others.size {
-    others[at].course == course and others[at].term == term and is_in(view.group, at)
+    others[at].course == course
+      and others[at].term == term
+      and others[at].grade != :w
+      and is_in(view.group, at)
   }
 }
 
@@ -117,7 +121,8 @@ pub spec fn is_requirement_status(
     and (status is :blocked) == not is_met(record, :best_case, requirement, term)
 }
 
-// `later` is the same record, but any of its unfinished courses may have been given any grade.
+// `later` is the same record, but any of its unfinished courses may have been given any grade
+// that a sheet can have.
 spec fn is_after_grading(record: Record, later: Record) -> Bool {
   later.student_id == record.student_id
     and later.waivers == record.waivers
@@ -131,6 +136,6 @@ spec fn is_after_grading(record: Record, later: Record) -> Bool {
 spec fn is_same_or_graded(before: Enrollment, after: Enrollment) -> Bool {
   after.course == before.course
     and after.term == before.term
-    and (before.grade is none or after.grade == before.grade)
+    and (after.grade == before.grade or (before.grade is none and after.grade != :w))
     and (after.grade is not none or identical(after.requirements, before.requirements))
 }

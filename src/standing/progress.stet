@@ -70,7 +70,7 @@ fn courses_in(record: Record, basis: Basis, term: Int) -> Set<Text> {
 
   var courses = Set<Text>()
   for at, other in record.enrollments {
-    if other.term == term and basis.stands[at] { courses.add(other.course) }
+    if other.term == term and basis.stands[at] and other.grade != :w { courses.add(other.course) }
   }
 
   courses
