@@ -87,6 +87,7 @@ as `?after=` for the next page. An error has an `error`, and may have a `code` o
 | `GET /terms`, `/terms/:term/courses`, `/courses`, `/courses/:course/requirements` | Any account | |
 | `POST /students/:id/enrollments` | The student, registrar | `term`, `course` |
 | `DELETE /students/:id/enrollments/:id` | The student, registrar | |
+| `PUT`, `DELETE /students/:id/enrollments/:id/withdrawal` | Registrar | None. It shows as the grade `W` until it's deleted |
 | `GET /students/:id/enrollments`, `/transcript`, `/waivers` | The student, adviser, registrar | |
 | `POST /students/:id/waivers` | Adviser | `requirement_id`, `reason` |
 | `DELETE /students/:id/waivers/:id` | Adviser | |

@@ -136,6 +136,24 @@ pub Enroller is verbs.Caller<Login> {
   }
 }
 
+// A registrar, changing that student's record.
+pub check Recorder { pub enroller: Enroller }
+
+pub Recorder is verbs.Caller<Login> {
+  checks = ["registrar"]
+  fn admit(take by: SignedIn<Login>, given: StudentPath, edit tx: Tx) -> Recorder {
+    claim if succeeds { check_token(_, old by.id) returned _ }
+    claim if succeeds {
+      result.enroller.reader.student_id == given.student and acts_as(old by, :registrar)
+    }
+
+    check_token(edit tx, by.id)
+    _ = id_in_role(by, :registrar)
+    reader = open_file(edit tx, by, given.student, staff: [:registrar])
+    Recorder { enroller: Enroller { reader, is_registrar: true } }
+  }
+}
+
 // An adviser, acting for that student.
 pub check Adviser { pub id: Int, pub reader: Reader }
 

@@ -33,6 +33,8 @@ fn set_up_student(name: Str) -> Customer {
   dropped = student.client.get("/students/{student.id}/enrollments").int_at("items.1.id")
   _ = student.client.delete("/students/{student.id}/enrollments/{dropped}")
   _ = campus.enroll_in(student, "FALL", second)
+  _ = campus.withdraw_from(student, second)
+  _ = campus.reinstate_in(student, second)
 
   _ = campus.post_grade(staff, student, "FALL", first, "B")
   requirement = campus.require_that(staff.science, second, "intro", rules.passed(first))
@@ -54,6 +56,7 @@ fn set_up_student(name: Str) -> Customer {
       "POST PUT PATCH DELETE /terms/*",
       "POST PUT PATCH DELETE /courses/*",
       "/terms/:term/courses/:course/grades",
+      "/students/:student/enrollments/:id/withdrawal",
       "POST /students/:student/waivers",
       "DELETE /students/:student/waivers/:id",
     ],

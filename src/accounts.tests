@@ -62,6 +62,7 @@ test "a token that's replaced while a request is arriving is refused, whoever's 
       (rita, "GET", "/accounts", `{}`),
       (rita, "GET", "/audit", `{}`),
       (rita, "DELETE", "{file}/enrollments/1", `{}`),
+      (rita, "PUT", "{file}/enrollments/1/withdrawal", `{}`),
       (staff.science, "DELETE", "/courses/CHEM2/requirements/intro", `{}`),
       (staff.instructor, "POST", "/terms/FALL/courses/CHEM1/grades", sheet),
       (ada, "POST", "{file}/waivers", `{"requirement_id":1,"reason":"None"}`),

@@ -163,6 +163,27 @@ pub fn post_grade(staff: Faculty, student: Person, term: Str, course: Str, grade
   staff.instructor.client.post("/terms/{term}/courses/{course}/grades", "\{\"grades\":[{mark}]}")
 }
 
+// For the student's first enrollment in the course.
+fn withdrawal_path(student: Person, course: Str) -> Text {
+  path = "/students/{student.id}/enrollments"
+  reply = student.client.get(path)
+  for i in 0..reply.int_at("items.size") {
+    if reply.text_at("items.{i}.course") == course {
+      return "{path}/{reply.int_at("items.{i}.id")}/withdrawal"
+    }
+  }
+
+  panic("the student has registered for it")
+}
+
+pub fn withdraw_from(student: Person, course: Str) -> Reply {
+  registrar().put(withdrawal_path(student, course), "")
+}
+
+pub fn reinstate_in(student: Person, course: Str) -> Reply {
+  registrar().delete(withdrawal_path(student, course))
+}
+
 // The id of CHEM2's requirement of a C in CHEM1.
 pub const intro_id = 1
 

@@ -131,5 +131,20 @@ pub Migrations is db.Schema {
         alter table account add constraint one_token_each check (id <> 1 or token_hash is null)
         """,
     ),
+    // A withdrawal is stored as the grade W, which no instructor has posted.
+    db.step(
+      "allow_withdrawals",
+      """
+        alter table enrollment
+          drop constraint grade_is_signed,
+          add constraint grade_is_signed
+            check (num_nulls(nullif(grade, 'W'), graded_at, graded_by) in (0, 3))
+        """,
+    ),
+    db_rules.on_update(
+      "withdrawn_or_graded",
+      "enrollment",
+      "old.grade is null or new.grade is null or (old.grade = 'W') = (new.grade = 'W')",
+    ),
   ]
 }

@@ -20,6 +20,16 @@ pub fn add_routes(edit router: http.Router<access.Login>) {
 // For each student, over all terms.
 const max_unfinished = 40
 
+// Refuses a change that has left a student with this many unfinished courses, if that's too many.
+pub fn check_quota(unfinished: Int) {
+  if unfinished > max_unfinished {
+    fail error.conflict(
+      "A student can have {max_unfinished} unfinished courses.",
+      code: "over_quota",
+    )
+  }
+}
+
 data Listing is Json { items: List<EnrollmentView> }
 
 fn list_enrollments(reader: Reader, edit tx: Tx) -> Listing {
@@ -62,18 +72,13 @@ fn enroll(enroller: Enroller, edit tx: Tx, new: NewEnrollment) -> Created<Enroll
     else fail error.conflict("The student is already enrolled.", code: "already_enrolled")
 
   views = files.read_one(edit tx, enroller.reader).views()
-  if views.count(view => view.grade is none) > max_unfinished {
-    fail error.conflict(
-      "A student can have {max_unfinished} unfinished courses.",
-      code: "over_quota",
-    )
-  }
+  check_quota(views.count(view => view.grade is none))
 
   added = views.first_where(view => view.term == new.term and view.course == new.course)
   Created(added else panic("it has just been added"))
 }
 
-// The database refuses this if the course has its grade.
+// The database refuses this if the course has its grade, even a W.
 fn drop(enroller: Enroller, edit tx: Tx, id: Int) {
   enrollments = access.enrollments_of(enroller)
   term = error.found(tx.one<Code>("select term from {enrollments} where id = {id}"))

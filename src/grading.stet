@@ -40,11 +40,9 @@ fn post_grades(grader: Grader, edit tx: Tx, sheet: GradeSheet) {
   )
   var corrected = List<Int>()
   for at, mark in sheet.grades {
-    seat = unmarked.swap_remove(mark.student_id) else {
-      refusal = error.bad_request("isn't in this class, or is listed twice")
-      fail error.with_field(refusal, "grades[{at}].student_id")
-    }
-
+    seat = unmarked.swap_remove(mark.student_id)
+      else fail bad_student(at, "isn't in this class, or is listed twice")
+    if seat.grade == :w { fail bad_student(at, "has withdrawn from this class") }
     if seat.grade is some(earlier) and earlier != mark.grade { corrected.push(mark.student_id) }
   }
 
@@ -57,4 +55,8 @@ fn post_grades(grader: Grader, edit tx: Tx, sheet: GradeSheet) {
         and grade is distinct from {grade}
       """)
   }
+}
+
+fn bad_student(at: Int, take reason: error.Sentence) -> error.Error {
+  error.with_field(error.bad_request(reason), "grades[{at}].student_id")
 }

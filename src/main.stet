@@ -18,6 +18,7 @@ import ./grading
 import ./requirements
 import ./transcript
 import ./waivers
+import ./withdrawals
 
 fn add_routes(edit router: http.Router<access.Login>) {
   // Unique keys make a repeated write harmless, and a stored reply could show a status that's no
@@ -28,6 +29,7 @@ fn add_routes(edit router: http.Router<access.Login>) {
   catalog.add_routes(edit router)
   requirements.add_routes(edit router)
   enrollments.add_routes(edit router)
+  withdrawals.add_routes(edit router)
   grading.add_routes(edit router)
   transcript.add_routes(edit router)
   waivers.add_routes(edit router)
