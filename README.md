@@ -88,9 +88,11 @@ as `?after=` for the next page. An error has an `error`, and may have a `code` o
 | `POST /students/:id/enrollments` | The student, registrar | `term`, `course` |
 | `DELETE /students/:id/enrollments/:id` | The student, registrar | |
 | `PUT`, `DELETE /students/:id/enrollments/:id/withdrawal` | Registrar | None. It shows as the grade `W` until it's deleted |
-| `GET /students/:id/enrollments`, `/transcript`, `/waivers` | The student, adviser, registrar | |
+| `GET /students/:id/enrollments`, `/transcript`, `/waivers`, `/transfers` | The student, adviser, registrar | |
 | `POST /students/:id/waivers` | Adviser | `requirement_id`, `reason` |
 | `DELETE /students/:id/waivers/:id` | Adviser | |
+| `POST /students/:id/transfers` | Registrar | `course`, `grade` (a passing letter or `P`), `institution`, `finished_on` |
+| `DELETE /students/:id/transfers/:id` | Registrar | |
 | `GET`, `POST /terms/:term/courses/:course/grades` | Its instructor | `grades`, each with a `student_id` and a `grade` |
 | `GET /audit`, `/audit?term=SPRING` | Registrar | |
 | `GET /healthz` | Anyone | |

@@ -271,6 +271,13 @@ Waivers is tables.Shared {
   fixed = ["student_id", "requirement_id"]
 }
 
+pub type Transfers {}
+
+Transfers is tables.Shared {
+  name = "transfer"
+  fixed = ["student_id", "course"]
+}
+
 pub type CorrectedGrades {}
 
 CorrectedGrades is tables.Shared {
@@ -279,12 +286,17 @@ CorrectedGrades is tables.Shared {
 }
 
 // The rows of some students' files.
-pub data Cabinet { enrollments: sql.Rows<Enrollments>, waivers: sql.Rows<Waivers> }
+pub data Cabinet {
+  enrollments: sql.Rows<Enrollments>,
+  waivers: sql.Rows<Waivers>,
+  transfers: sql.Rows<Transfers>,
+}
 
 fn cabinet_of(student_ids: [Int]) -> Cabinet {
   Cabinet {
     enrollments: Enrollments.rows().where("student_id = any({student_ids})").read_only(),
     waivers: Waivers.rows().where("student_id = any({student_ids})").read_only(),
+    transfers: Transfers.rows().where("student_id = any({student_ids})").read_only(),
   }
 }
 
@@ -327,4 +339,8 @@ pub fn keep_grades(edit tx: Tx, grader: Grader, student_ids: [Int], corrected_at
 
 pub fn waivers_of(adviser: Adviser) -> sql.Writable<Waivers, sql.Everyone> {
   Waivers.rows().restrict_to("student_id = {adviser.reader.student_id}")
+}
+
+pub fn transfers_of(recorder: Recorder) -> sql.Writable<Transfers, sql.Everyone> {
+  Transfers.rows().restrict_to("student_id = {recorder.enroller.reader.student_id}")
 }

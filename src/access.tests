@@ -15,7 +15,7 @@ fn with_term(scene: fn()) {
   })
 }
 
-// Each student has a class and a waiver of their own.
+// Each student has a class, a waiver and a transfer of their own.
 fn set_up_student(name: Str) -> Customer {
   (student, adviser) = (add_person(name, :student), add_person("adviser", :adviser))
   staff = Faculty {
@@ -39,6 +39,7 @@ fn set_up_student(name: Str) -> Customer {
   _ = campus.post_grade(staff, student, "FALL", first, "B")
   requirement = campus.require_that(staff.science, second, "intro", rules.passed(first))
   _ = campus.waive(adviser, student, requirement.int_at("id"))
+  _ = campus.transfer(student, first, "P", institution: "{name}'s college")
 
   // The test can't make up a term or a cursor, so it copies these.
   _ = campus.add_term("TERM{student.id}", "{2100 + student.id}-01-10")
@@ -57,11 +58,14 @@ fn set_up_student(name: Str) -> Customer {
       "POST PUT PATCH DELETE /courses/*",
       "/terms/:term/courses/:course/grades",
       "/students/:student/enrollments/:id/withdrawal",
+      "POST /students/:student/transfers",
+      "DELETE /students/:student/transfers/:id",
       "POST /students/:student/waivers",
       "DELETE /students/:student/waivers/:id",
     ],
     never_changes: [
       ([student.client], "select * from waiver"),
+      ([student.client], "select * from transfer"),
       ([student.client], "select * from requirement"),
       ([student.client], "select * from enrollment where grade is not null"),
     ],
@@ -86,7 +90,7 @@ test "each route keeps students apart" {
 // A record can leak through a count, an order or a refusal. So this is played twice, and every
 // reply to an outsider has to be the same. Enrollments are numbered in one sequence, so it's no
 // secret how many there are, and Ann has two in each world.
-test "no outsider can tell a student's courses, grades, statuses or waivers" {
+test "no outsider can tell a student's courses, grades, statuses, waivers or transfers" {
   set_time_limit(10m)
   two_worlds.run(with_term, worlds => {
     (ann, bo) = (add_person("ann", :student), add_person("bo", :student))
@@ -108,10 +112,12 @@ test "no outsider can tell a student's courses, grades, statuses or waivers" {
       outsiders: [bo.client, staff.science.client, other_instructor.client],
       () => {
         _ = campus.waive(adviser, ann, lab)
+        _ = campus.transfer(ann, "MATH1", "B")
         _ = campus.enroll_in(ann, "FALL", "LAB2")
         campus.post_grade(staff, ann, "FALL", "LAB2", "A")
       },
       () => {
+        _ = campus.withdraw_from(ann, "CHEM2")
         _ = campus.enroll_in(ann, "FALL", "MATH1")
         campus.post_grade(staff, ann, "FALL", "MATH1", "F")
       },

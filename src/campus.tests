@@ -184,6 +184,18 @@ pub fn reinstate_in(student: Person, course: Str) -> Reply {
   registrar().delete(withdrawal_path(student, course))
 }
 
+pub fn transfer(
+  student: Person,
+  course: Str,
+  grade: Str,
+  finished_on: Str = "2027-06-01",
+  institution: Str = "Hill College",
+) -> Reply {
+  body = json.object().put("course", course).put("grade", grade).put("institution", institution)
+  registrar()
+    .post("/students/{student.id}/transfers", body.put("finished_on", finished_on).finish())
+}
+
 // The id of CHEM2's requirement of a C in CHEM1.
 pub const intro_id = 1
 

@@ -146,5 +146,18 @@ pub Migrations is db.Schema {
       "enrollment",
       "old.grade is null or new.grade is null or (old.grade = 'W') = (new.grade = 'W')",
     ),
+    db.step(
+      "create_transfer",
+      """
+        create table transfer (
+          id bigserial primary key,
+          student_id bigint not null references account,
+          course text not null references course,
+          grade text not null,
+          institution text not null,
+          finished_on date not null,
+          constraint transferred_once unique (student_id, course))
+        """,
+    ),
   ]
 }

@@ -28,6 +28,7 @@ pub Grade is Shown, FromText {
 // What an instructor may give. W stands for a withdrawal, which is the registrar's to record.
 pub type PostedGrade = Grade where it is not :w, "can't be W, since only a registrar withdraws"
 
+pub type PassingGrade = Grade where it.is_pass(), "must be a passing letter or P"
 pub type PassingLetter = Grade where it.is_pass() and it is not :p, "must be a passing letter"
 
 pub const lowest_pass: PassingLetter = :d_minus

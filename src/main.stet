@@ -17,6 +17,7 @@ import ./enrollments
 import ./grading
 import ./requirements
 import ./transcript
+import ./transfers
 import ./waivers
 import ./withdrawals
 
@@ -32,6 +33,7 @@ fn add_routes(edit router: http.Router<access.Login>) {
   withdrawals.add_routes(edit router)
   grading.add_routes(edit router)
   transcript.add_routes(edit router)
+  transfers.add_routes(edit router)
   waivers.add_routes(edit router)
   audit.add_routes(edit router)
   router.health("/healthz", () => true)

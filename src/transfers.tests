@@ -1,0 +1,86 @@
+import keys { KeyChecks }
+import tasks
+import server/scenarios
+import ./campus { add_person, registrar, transfer, with_honors_campus }
+
+with scenarios, Keys, KeyChecks = campus.test_keys()
+
+test "transfers are recorded, listed in pages and removed" {
+  with_honors_campus(staff => {
+    ann = add_person("ann", :student)
+    path = "/students/{ann.id}/transfers"
+    _ = campus.add_course(staff.science, "NEVER-OFFERED")
+    added = transfer(ann, "NEVER-OFFERED", "B")
+    expect added.status() == 201
+      and added.body
+        == `{"id":1,"course":"NEVER-OFFERED","grade":"B","institution":"Hill College",`
+          + `"finished_on":"2027-06-01"}`
+    expect transfer(ann, "CHEM1", "P").text_at("grade") == "P"
+
+    first = ann.client.get("{path}?limit=1")
+    expect first.json_at("items") == "[{added.body}]"
+    expect ann.client.get("{path}?after={first.text_at("next")}").text_at("items.0.course")
+      == "CHEM1"
+
+    expect registrar().delete("{path}/1").status() == 204
+    expect registrar().delete("{path}/1").status() == 404
+    expect ann.client.get(path).int_at("items.size") == 1
+    expect transfer(ann, "NEVER-OFFERED", "A").status() == 201
+  })
+}
+
+test "a transfer needs a known course, a pass, an institution and a date" {
+  with_honors_campus(_ => {
+    ann = add_person("ann", :student)
+    for grade in ["F", "NP", "W", "E"] {
+      refused = transfer(ann, "CHEM1", grade)
+      expect refused.status() == 400 and refused.text_at("field") == "grade"
+    }
+
+    for date in ["2027-02-30", "soon", "", "0000-01-01"] {
+      expect transfer(ann, "CHEM1", "B", date).status() == 400
+    }
+
+    for institution in ["", "é".repeat(201), "a\0b"] {
+      expect transfer(ann, "CHEM1", "B", institution: institution).status() == 400
+    }
+
+    expect transfer(ann, "NOPE", "B").status() == 404
+    expect transfer(ann, "CHEM1", "D-", "0001-01-01", "é".repeat(200)).status() == 201
+    expect transfer(ann, "CHEM2", "A+", "9999-12-31", "X").status() == 201
+    expect ann.client.get("/students/{ann.id}/transfers").int_at("items.size") == 2
+  })
+}
+
+test "a student transfers a course once, even if it's sent twice at the same time" {
+  with_honors_campus(_ => {
+    (ann, bo) = (add_person("ann", :student), add_person("bo", :student))
+    statuses =
+      simulate(only: [], () => tasks.map_index(2, _ => transfer(ann, "CHEM1", "B").status()))
+    expect statuses.sorted() == [201, 409]
+    expect transfer(ann, "CHEM1", "A").text_at("code") == "already_transferred"
+    expect transfer(bo, "CHEM1", "A").status() == 201
+  })
+}
+
+test "the student and advisers read transfers, and only a registrar changes them" {
+  with_honors_campus(_ => {
+    (ann, bo) = (add_person("ann", :student), add_person("bo", :student))
+    path = "/students/{ann.id}/transfers"
+    added = transfer(ann, "CHEM1", "B")
+    body = `{"course":"MATH1","grade":"A","institution":"Home","finished_on":"2027-06-01"}`
+    for role in access.Role.all.filter(role => role is not :registrar) {
+      other = add_person(role.name, role)
+      expect other.client.get(path).status() == if role is :adviser { 200 } else { 403 }
+      for client in [other.client, ann.client] {
+        expect client.post(path, body).status() == 403
+        expect client.delete("{path}/1").status() == 403
+      }
+    }
+
+    expect registrar().delete("/students/{bo.id}/transfers/1").status() == 404
+    expect registrar().post("/students/1/transfers", body).status() == 404
+    expect registrar().get(path).json_at("items") == "[{added.body}]"
+    expect bo.client.get("/students/{bo.id}/transfers").json_at("items") == "[]"
+  })
+}
