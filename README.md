@@ -52,15 +52,16 @@ api $ADMIN_TOKEN GET /audit           # CHEM2 is blocked, and LAB2 falls with it
 ## Rules
 A course has named requirements, and an enrollment needs them all. Each has one rule, and groups nest.
 Letter grades run from `F` and `D-` to `A+`. `min_grade` is a passing letter, and `D-` if it's left out.
-`P` meets a `min_grade` of C or lower, and `NP` acts as an F does.
+`P` meets a `min_grade` of C or lower, and `NP` acts as an F does. A withdrawal meets nothing, and a
+transfer counts in each term that starts after its `finished_on`.
 
 | Rule | It's met by |
 |-|-|
 | `{"type":"all_of","rules":[…]}` | Every one of its rules |
 | `{"type":"any_of","rules":[…]}` | At least one of them |
-| `{"type":"course","course":"CHEM1","min_grade":"C"}` | That course, in an earlier term |
+| `{"type":"course","course":"CHEM1","min_grade":"C"}` | That course, in an earlier term or by a transfer |
 | `{"type":"together","course":"LAB2"}` | That course, in the same term |
-| `{"type":"credits","at_least":30,"min_grade":"C"}` | That many credits from earlier terms |
+| `{"type":"credits","at_least":30,"min_grade":"C"}` | That many credits from earlier terms and transfers |
 
 `together` isn't met by an earlier pass. So if CHEM2 needs LAB2 together, a student who has passed the
 lab and retakes only the lecture is blocked. To accept that pass, give CHEM2 this rule instead:

@@ -6,7 +6,7 @@ import server/db { Tx }
 import ./access { Cabinet, Reader }
 import ./catalog { Credits }
 import ./grades { Grade }
-import ./record { Enrollment, Record, Waiver }
+import ./record { Enrollment, Record, Transfer, Waiver }
 import ./requirements
 import ./rules { Requirement }
 import ./standing { Status }
@@ -14,6 +14,9 @@ import ./standing { Status }
 // For a route that works out statuses. A real file takes well under a millisecond, but the largest
 // that the quotas allow comes near the default limit.
 pub const cpu_limit = 5s
+
+// Terms and transfers are put in order by how many days after this they start or finish.
+const day_zero: Sql = "date '2000-01-01'"
 
 pub type File { pub readonly record: Record, pub readonly entries: List<Entry> = [] }
   // `entries` and the record's enrollments go together, item by item.
@@ -26,8 +29,12 @@ pub type File { pub readonly record: Record, pub readonly entries: List<Entry> =
   }
   // The record says what each of their courses is worth, as the catalog did.
   claim every entry in @entries { @record.credits.has(entry.course) }
+  claim every transfer in @record.transfers { @record.credits.has(transfer.course) }
   claim every course, credits in @record.credits {
-    any entry in @entries { entry.course == course and entry.credits == credits }
+    (any entry in @entries { entry.course == course and entry.credits == credits })
+      or any transfer in @record.transfers {
+        transfer.course == course and transfer.credits == credits
+      }
   }
 
 // What's stored about an enrollment.
@@ -47,14 +54,14 @@ pub fn Entry.is_graded_since(self, moment: Moment) -> Bool {
   @graded_at is some(graded_at) and graded_at > moment
 }
 
-// Returns the file of each student in the cabinet who has any enrollment, in order of their ids.
+// Returns the file of each student in the cabinet who has any enrollment or transfer.
 pub fn read_all(edit tx: Tx, cabinet: Cabinet) -> Map<Int, File> {
   claim if succeeds {
     every id, file in result { file.record.student_id == id }
   }
 
   entries = tx.all<Entry>("""
-    select enrollment.id, student_id, term, term.starts_on - date '2000-01-01' as term_order,
+    select enrollment.id, student_id, term, term.starts_on - {day_zero} as term_order,
       course, credits, grade, graded_at,
       coalesce(grades_seen_until, registered_at) as grades_seen_until
     from {cabinet.enrollments}
@@ -63,46 +70,62 @@ pub fn read_all(edit tx: Tx, cabinet: Cabinet) -> Map<Int, File> {
     order by student_id, term.starts_on, enrollment.course
     """)
 
+  transfers = tx.all<Transfer>("""
+    select student_id, course, credits, finished_on - {day_zero} as finished, grade
+    from {cabinet.transfers} join course on course.code = transfer.course
+    order by finished_on, transfer.course
+    """)
+
   unfinished = Set.of(entries.filter(entry => entry.grade is none).map(entry => entry.course))
   required = requirements.of_courses(edit tx, unfinished.keys())
   waivers = tx.all<Waiver>("select student_id, requirement_id from {cabinet.waivers}")
-  assemble(entries, required, waivers)
+  assemble(entries, transfers, required, waivers)
 }
 
 // Sorts rows into their students' files.
 fn assemble(
   take entries: List<Entry>,
+  transfers: [Transfer],
   required: Map<Text, List<Requirement>>,
   waivers: [Waiver],
 ) -> Map<Int, File> {
-  // Each file has all of its student's rows, and nobody else's.
-  claim every entry in old entries { result.has(entry.student_id) }
-  claim every id, file in result {
-    file.record.student_id == id
-      and file.entries == (old entries).filter(entry => entry.student_id == id)
-      and file.record.waivers == waivers.filter(waiver => waiver.student_id == id)
-      and has_requirements(file.record, required)
-  }
+  claim are_sorted(result, old entries, transfers, required, waivers)
 
   var files = Map<Int, File>()
   for at, entry in take entries {
-    invariant every earlier in (old entries)[..at] { files.has(earlier.student_id) }
-    invariant every id, file in files {
-      file.record.student_id == id
-        and file.entries == (old entries)[..at].filter(earlier => earlier.student_id == id)
-        and file.record.waivers == waivers.filter(waiver => waiver.student_id == id)
-        and has_requirements(file.record, required)
-    }
+    invariant are_sorted(files, (old entries)[..at], [], required, waivers)
 
     id = entry.student_id
-    edit file = files.get_or_insert_by(id, () => File {
-      record: Record { student_id: id, waivers: waivers.filter(waiver => waiver.student_id == id) },
-    })
+    files.get_or_insert_by(id, () => new_file(id, waivers)).add(entry, required)
+  }
 
-    file.add(entry, required)
+  for at, transfer in transfers {
+    invariant are_sorted(files, old entries, transfers[..at], required, waivers)
+
+    id = transfer.student_id
+    files.get_or_insert_by(id, () => new_file(id, waivers)).add_transfer(transfer)
   }
 
   files
+}
+
+// Each file has all of its student's rows, and nobody else's.
+spec fn are_sorted(
+  files: Map<Int, File>,
+  entries: [Entry],
+  transfers: [Transfer],
+  required: Map<Text, List<Requirement>>,
+  waivers: [Waiver],
+) -> Bool {
+  (every entry in entries { files.has(entry.student_id) })
+    and (every transfer in transfers { files.has(transfer.student_id) })
+    and every id, file in files {
+      file.record.student_id == id
+        and file.entries == entries.filter(entry => entry.student_id == id)
+        and file.record.transfers == transfers.filter(transfer => transfer.student_id == id)
+        and file.record.waivers == waivers.filter(waiver => waiver.student_id == id)
+        and has_requirements(file.record, required)
+    }
 }
 
 // Each unfinished enrollment has all of its course's requirements.
@@ -116,10 +139,17 @@ spec fn has_requirements(record: Record, required: Map<Text, List<Requirement>>)
   }
 }
 
+fn new_file(id: Int, waivers: [Waiver]) -> File {
+  File {
+    record: Record { student_id: id, waivers: waivers.filter(waiver => waiver.student_id == id) },
+  }
+}
+
 fn File.add(edit self, take entry: Entry, required: Map<Text, List<Requirement>>) {
   proved require entry.student_id == @record.student_id
   claim @entries == old @entries + [old entry]
   claim @record.student_id == old @record.student_id and @record.waivers == old @record.waivers
+  claim @record.transfers == old @record.transfers
   claim if has_requirements(old @record, required) { has_requirements(@record, required) }
 
   @record.credits[entry.course] = entry.credits
@@ -133,6 +163,11 @@ fn File.add(edit self, take entry: Entry, required: Map<Text, List<Requirement>>
   @entries.push(entry)
 }
 
+fn File.add_transfer(edit self, take transfer: Transfer) {
+  @record.credits[transfer.course] = transfer.credits
+  @record.transfers.push(transfer)
+}
+
 pub fn read_one(edit tx: Tx, reader: Reader) -> File {
   claim if succeeds { result.record.student_id == reader.student_id }
   claim if succeeds {
@@ -140,7 +175,7 @@ pub fn read_one(edit tx: Tx, reader: Reader) -> File {
       if found.get(reader.student_id) is some(file) {
         identical(result, file)
       } else {
-        result.entries.size == 0
+        result.entries.size == 0 and result.record.transfers.size == 0
       }
     }
   }

@@ -1,12 +1,13 @@
 // One student's academic record, as a plain value. It has all that the rules look at.
 import sql { Row }
 import ./catalog { Credits }
-import ./grades { Grade }
+import ./grades { Grade, PassingGrade }
 import ./rules { Requirement }
 
 pub data Record {
   student_id: Int,
   enrollments: List<Enrollment> = [],
+  transfers: List<Transfer> = [],
   credits: Map<Text, Credits> = Map(),  // What each of their courses is worth, by its code.
   waivers: List<Waiver> = [],
 }
@@ -16,6 +17,15 @@ pub data Enrollment {
   term: Int,      // A later term has a larger number.
   grade: Grade?,  // The course is unfinished until it has one. It's W while withdrawn.
   requirements: List<Requirement> = [],
+}
+
+// A course that was passed elsewhere.
+pub data Transfer is Row {
+  student_id: Int,
+  course: Text,
+  credits: Credits,
+  finished: Int,  // It counts in each term that has a larger number.
+  grade: PassingGrade,
 }
 
 pub data Waiver is Row { student_id: Int, requirement_id: Int }

@@ -1,4 +1,4 @@
-import ./record { Waiver }
+import ./record { Transfer, Waiver }
 import ./rules { all_of, any_of, credits, passed, together }
 import ./catalog
 
@@ -117,6 +117,33 @@ test "a waiver covers one requirement of one student" {
   // It doesn't stand in for the course anywhere else.
   later = taking("D", 3, [any_of([passed("A"), credits(9)])])
   expect judged([later, next, finished("B", 1, :c)], [first]) == [:blocked, :cleared]
+}
+
+// The status of the first enrollment, if A was also passed elsewhere.
+fn judged_with_transfer(
+  enrollments: [Enrollment],
+  finished: Int,
+  grade: grades.PassingGrade,
+) -> Status? {
+  var record = record_of(enrollments)
+  record.transfers = [Transfer { student_id: 1, course: "A", credits: 4, finished, grade }]
+  record.credits["A"] = 4
+  statuses(record)[0]
+}
+
+test "a transfer counts in later terms, at its grade, and never as a companion" {
+  next = taking("B", 2, [each(passed("A", :c), credits(4, :c))])
+  expect judged_with_transfer([next], 1, each(:p, :c)) == :cleared
+  expect judged_with_transfer([next], 1, :c_minus) == :blocked
+  expect judged_with_transfer([next], each(2, 3), :a) == :blocked
+  expect judged_with_transfer([taking("B", 2, [together("A")])], each(1, 2, 3), :a) == :blocked
+}
+
+test "a course that's transferred and taken here counts once, at the better grade" {
+  (here, elsewhere) = each((Grade.b, Grade.d), (Grade.d, Grade.b), (Grade.w, Grade.b))
+  attempt = finished("A", 1, here)
+  expect judged_with_transfer([taking("B", 2, [credits(4, :b)]), attempt], 1, elsewhere) == :cleared
+  expect judged_with_transfer([taking("B", 2, [credits(5)]), attempt], 1, elsewhere) == :blocked
 }
 
 expect judged([]).is_empty()

@@ -1,7 +1,9 @@
 import keys { KeyChecks }
 import tasks
 import server/scenarios
-import ./campus { add_person, registrar, transfer, with_honors_campus }
+import ./campus {
+  add_person, enroll_in, findings, registrar, standings, transfer, with_honors_campus,
+}
 
 with scenarios, Keys, KeyChecks = campus.test_keys()
 
@@ -82,5 +84,62 @@ test "the student and advisers read transfers, and only a registrar changes them
     expect registrar().post("/students/1/transfers", body).status() == 404
     expect registrar().get(path).json_at("items") == "[{added.body}]"
     expect bo.client.get("/students/{bo.id}/transfers").json_at("items") == "[]"
+  })
+}
+
+test "a transfer clears a course until it's removed" {
+  with_honors_campus(_ => {
+    (ed, bo) = (add_person("ed", :student), add_person("bo", :student))
+    id = transfer(ed, "CHEM1", "B").int_at("id")
+    expect standings(ed) == ""
+    expect enroll_in(ed, "FALL", "CHEM2").text_at("status") == "cleared"
+    expect enroll_in(bo, "FALL", "CHEM2").text_at("status") == "blocked"
+    expect findings(ed) == "" and findings(bo) == "CHEM2 not lost"
+
+    _ = registrar().delete("/students/{ed.id}/transfers/{id}")
+    expect findings(ed) == "CHEM2 not lost"
+  })
+}
+
+test "a transfer counts for terms that start after it finished, and is never a companion" {
+  with_honors_campus(_ => {
+    for (finished_on, in_fall) in [("2027-08-31", "cleared"), ("2027-09-01", "blocked")] {
+      flo = add_person("flo", :student)
+      _ = transfer(flo, "CHEM1", "A", finished_on)
+      for term in ["FALL", "SPRING"] { _ = enroll_in(flo, term, "CHEM2") }
+      expect standings(flo) == "CHEM2 {in_fall}, CHEM2 cleared"
+    }
+
+    gil = add_person("gil", :student)
+    _ = transfer(gil, "CHEM2", "A", "2028-01-10")
+    expect enroll_in(gil, "SPRING", "LAB2").text_at("status") == "blocked"
+  })
+}
+
+test "a transferred course may be taken here too, and still counts once" {
+  with_honors_campus(staff => {
+    hal = add_person("hal", :student)
+    _ = transfer(hal, "CHEM1", "P")
+    expect staff.instructor.client.get("/terms/FALL/courses/CHEM1/grades").json_at("items") == "[]"
+    _ = enroll_in(hal, "FALL", "CHEM1")
+    for course in ["CHEM2", "HONORS", "SEMINAR"] { _ = enroll_in(hal, "SPRING", course) }
+    expect standings(hal) == "CHEM1 cleared, CHEM2 cleared, HONORS provisional, SEMINAR blocked"
+
+    _ = campus.post_grade(staff, hal, "FALL", "CHEM1", "C-")
+    expect findings(hal) == "HONORS lost, SEMINAR not lost"
+  })
+}
+
+test "the audit goes by today's transfers when it takes grades back" {
+  with_honors_campus(staff => {
+    ann = add_person("ann", :student)
+    _ = enroll_in(ann, "FALL", "CHEM1")
+    _ = enroll_in(ann, "SPRING", "SEMINAR")
+    _ = campus.post_grade(staff, ann, "FALL", "CHEM1", "NP")
+    expect findings(ann) == "SEMINAR not lost"
+    id = transfer(ann, "MATH1", "B").int_at("id")
+    expect findings(ann) == "SEMINAR lost"
+    _ = registrar().delete("/students/{ann.id}/transfers/{id}")
+    expect findings(ann) == "SEMINAR not lost"
   })
 }

@@ -16,9 +16,17 @@ spec fn is_good_enough(grade: Grade, minimum: Grade) -> Bool {
   Int(minimum) <= if grade is :p { Int(Grade.c) } else { Int(grade) }
 }
 
-// Some attempt in an earlier term has a grade that's good enough. One with no grade yet counts only
-// in the best case, and then only if it stands.
+// Some attempt from before the term has a grade that's good enough, here or elsewhere.
 spec fn passes(view: View, course: Str, minimum: Grade, term: Int) -> Bool {
+  passes_here(view, course, minimum, term) or any transfer in view.record.transfers {
+    transfer.course == course
+      and transfer.finished < term
+      and is_good_enough(transfer.grade, minimum)
+  }
+}
+
+// An attempt with no grade yet counts only in the best case, and then only if it stands.
+spec fn passes_here(view: View, course: Str, minimum: Grade, term: Int) -> Bool {
   attempts = view.record.enrollments
   any at in 0..attempts.size {
     attempts[at].course == course
@@ -126,6 +134,7 @@ pub spec fn is_requirement_status(
 spec fn is_after_grading(record: Record, later: Record) -> Bool {
   later.student_id == record.student_id
     and later.waivers == record.waivers
+    and later.transfers == record.transfers
     and identical(later.credits, record.credits)
     and later.enrollments.size == record.enrollments.size
     and every at in 0..record.enrollments.size {

@@ -3,7 +3,7 @@
 part of standing
 
 data Progress {
-  best_grades: Map<Text, Grade>,  // From earlier terms, by course.
+  best_grades: Map<Text, Grade>,  // From earlier terms and transfers, by course.
   credits: List<Int>,             // Those earned at each grade or better, by the grade's position.
   companions: Set<Text>,          // The courses that stand in the term itself.
 }
@@ -53,6 +53,22 @@ fn best_grades_before(record: Record, basis: Basis, term: Int) -> Map<Text, Grad
     if attempt.term >= term { continue }
     grade = counted_grade(attempt, basis.outlook, basis.stands[at]) else continue
     if not reaches(best.get(attempt.course), grade) { best[attempt.course] = grade }
+  }
+
+  for at, transfer in record.transfers {
+    invariant every course: Text, minimum: Grade {
+      reaches(best.get(course), minimum)
+        == (passes_here(view_of(record, basis), course, minimum, term) or any i in 0..at {
+          record.transfers[i].course == course
+            and record.transfers[i].finished < term
+            and is_good_enough(record.transfers[i].grade, minimum)
+        })
+    }
+
+    if transfer.finished >= term { continue }
+    if not reaches(best.get(transfer.course), transfer.grade) {
+      best[transfer.course] = transfer.grade
+    }
   }
 
   best
