@@ -98,6 +98,9 @@ as `?after=` for the next page. An error has an `error`, and may have a `code` o
 | `GET /audit`, `/audit?term=SPRING` | Registrar | |
 | `GET /healthz` | Anyone | |
 
+A transcript has one line for each course with a grade, a withdrawal or a transfer. It has the
+`best_grade`, its `credits`, and `is_transfer`, which is true if no attempt here got that grade.
+
 The audit lists every blocked enrollment, with the status of each of its requirements and:
 - `is_lost_to_grades`, which is true if it would stand but for grades posted since it was made.
 - `falls_with`, the blocked companions or prerequisites that it needs, if it lacks nothing else.

@@ -136,13 +136,14 @@ pub fn findings(student: Person) -> Text {
   lines.join(", ")
 }
 
-// The total, and then each line, as in "4 credits, CHEM1 B+ 4, MATH1 F 0".
+// The total, and then each line, as in "4 credits, MATH1 F 0, CHEM1 B+ 4 by transfer".
 pub fn transcript(student: Person) -> Text {
   reply = student.client.get("/students/{student.id}/transcript")
   var text = "{reply.int_at("credits")} credits"
   for i in 0..reply.int_at("courses.size") {
     (course, grade) = (reply.text_at("courses.{i}.course"), reply.text_at("courses.{i}.best_grade"))
     text.add(", {course} {grade} {reply.int_at("courses.{i}.credits")}")
+    if reply.json_at("courses.{i}.is_transfer") == "true" { text.add(" by transfer") }
   }
 
   text

@@ -23,8 +23,9 @@ test "a transcript has each finished course once, at its best grade" {
 
     _ = enroll_in(ann, "SUMMER", "CHEM2")
     expect ann.client.get(path).body
-      == `{"credits":4,"courses":[{"course":"CHEM1","best_grade":"B+","credits":4},`
-        + `{"course":"MATH1","best_grade":"F","credits":0}]}`
+      == `{"credits":4,"courses":[`
+        + `{"course":"CHEM1","best_grade":"B+","credits":4,"is_transfer":false},`
+        + `{"course":"MATH1","best_grade":"F","credits":0,"is_transfer":false}]}`
     expect add_person("bo", :student).client.get(path).status() == 403
   })
 }
@@ -41,5 +42,38 @@ test "a rule about credits counts a repeated course once" {
     expect enroll_in(ann, "SUMMER", "MATH1").text_at("status") == "blocked"
     _ = campus.require_that(staff.science, "MATH1", "experience", rules.credits(4, :a))
     expect campus.standings(ann) == "CHEM1 A, CHEM1 A, MATH1 cleared"
+  })
+}
+
+test "a line has the best of any two grades, and is a transfer only if that's the better one" {
+  (here, other) = (each(Grade.all), each(Grade.all))
+  attempt = Enrollment { course: "A", term: 2, grade: here }
+  var record = Record { student_id: 1, enrollments: [attempt] }
+  record.credits["A"] = 4
+  is_elsewhere = other.is_pass() and each(true, false)
+  if is_elsewhere {
+    record.transfers = [
+      Transfer { student_id: 1, course: "A", credits: 4, finished: 9, grade: other },
+    ]
+  } else {
+    record.enrollments.push(Enrollment { course: "A", term: 3, grade: other })
+  }
+
+  best_grade = if Int(other) > Int(here) { other } else { here }
+  credits = if ["W", "F", "NP"].has(best_grade.letter) { 0 } else { 4 }
+  line = Line { course: "A", best_grade, credits, is_transfer: is_elsewhere and best_grade != here }
+  expect transcript_of(record) == Transcript { credits, courses: [line] }
+}
+
+test "courses that were only transferred come last, by date, with the catalog's credits" {
+  with_campus(staff => {
+    ann = add_person("ann", :student)
+    _ = campus.add_course(staff.science, "ART", credits: 3)
+    _ = campus.transfer(ann, "ART", "A", "2999-01-01")
+    for course in ["CHEM3", "MATH1"] { _ = campus.transfer(ann, course, "C") }
+    _ = enroll_in(ann, "FALL", "MATH1")
+    _ = campus.withdraw_from(ann, "MATH1")
+    expect campus.transcript(ann)
+      == "11 credits, MATH1 C 4 by transfer, CHEM3 C 4 by transfer, ART A 3 by transfer"
   })
 }

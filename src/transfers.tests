@@ -91,13 +91,13 @@ test "a transfer clears a course until it's removed" {
   with_honors_campus(_ => {
     (ed, bo) = (add_person("ed", :student), add_person("bo", :student))
     id = transfer(ed, "CHEM1", "B").int_at("id")
-    expect standings(ed) == ""
+    expect standings(ed) == "" and campus.transcript(ed) == "4 credits, CHEM1 B 4 by transfer"
     expect enroll_in(ed, "FALL", "CHEM2").text_at("status") == "cleared"
     expect enroll_in(bo, "FALL", "CHEM2").text_at("status") == "blocked"
     expect findings(ed) == "" and findings(bo) == "CHEM2 not lost"
 
     _ = registrar().delete("/students/{ed.id}/transfers/{id}")
-    expect findings(ed) == "CHEM2 not lost"
+    expect findings(ed) == "CHEM2 not lost" and campus.transcript(ed) == "0 credits"
   })
 }
 
@@ -127,6 +127,9 @@ test "a transferred course may be taken here too, and still counts once" {
 
     _ = campus.post_grade(staff, hal, "FALL", "CHEM1", "C-")
     expect findings(hal) == "HONORS lost, SEMINAR not lost"
+    expect campus.transcript(hal) == "4 credits, CHEM1 P 4 by transfer"
+    _ = campus.post_grade(staff, hal, "FALL", "CHEM1", "C")
+    expect campus.transcript(hal) == "4 credits, CHEM1 C 4"
   })
 }
 
