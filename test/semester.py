@@ -15,8 +15,10 @@ import time
 from concurrent.futures import ThreadPoolExecutor
 
 ADMIN = "a-token-that-only-this-script-uses"
-GRADES = "F D- D D+ C- C C+ B- B B+ A- A A+".split()
+LETTERS = "F D- D D+ C- C C+ B- B B+ A- A A+".split()
+RANKS = "W F NP D- D D+ C- P C C+ B- B B+ A- A A+".split()  # A transcript's order.
 TERMS = ["WINTER", "AUTUMN", "SPRING"]  # From the earliest, which isn't the order of their codes.
+STARTS = {term: f"{2027 + i}-09-01" for i, term in enumerate(TERMS)}
 COURSES = {f"C{i}": 1 + i % 4 for i in range(8)}
 rng = random.Random(1)
 this_thread = threading.local()
@@ -59,7 +61,7 @@ def audit(query="", limit=50):
 
 def random_rule(course, depth=2):
     other = rng.choice([code for code in COURSES if code != course])
-    minimum = rng.choice(GRADES[1:7])
+    minimum = rng.choice(LETTERS[1:7])
     if depth and rng.random() < 0.7:
         parts = [random_rule(course, depth - 1) for _ in range(2)]
         return {"type": rng.choice(["all_of", "any_of", "any_of"]), "rules": parts}
@@ -70,16 +72,24 @@ def random_rule(course, depth=2):
     ])
 
 
-def holds(rule, term, standing, taken, ending):
+def meets(grade, minimum):
+    letter = {"P": "C", "NP": "F"}.get(grade, grade)
+    return LETTERS.index(letter) >= LETTERS.index(minimum)
+
+
+def holds(rule, term, standing, taken, ending, transfers):
     if rule["type"] in ("all_of", "any_of"):
-        parts = (holds(part, term, standing, taken, ending) for part in rule["rules"])
+        parts = (holds(part, term, standing, taken, ending, transfers) for part in rule["rules"])
         return all(parts) if rule["type"] == "all_of" else any(parts)
     if rule["type"] == "together":
         return (term, rule["course"]) in standing
     passed = {
         course for when, course in standing
         if TERMS.index(when) < TERMS.index(term)
-        and GRADES.index(taken[when, course] or ending) >= GRADES.index(rule["min_grade"])
+        and meets(taken[when, course] or ending, rule["min_grade"])
+    } | {
+        each["course"] for each in transfers
+        if STARTS[term] > each["finished_on"] and meets(each["grade"], rule["min_grade"])
     }
     if rule["type"] == "course":
         return rule["course"] in passed
@@ -97,16 +107,18 @@ class Student:
         self.id, self.token, self.rules, self.waived = id, token, rules, []
         self.past = {}  # Every grade that each enrollment has had, beginning with None.
         self.seen = {}  # For each enrollment, how far each of those lists went when it was made.
+        self.ids, self.withdrawn, self.transfers = {}, set(), []
 
     def enroll(self, key):
         self.seen[key] = {other: len(grades) - 1 for other, grades in self.past.items()}
         self.past[key] = [None]
 
     def taken(self):
-        return {key: grades[-1] for key, grades in self.past.items()}
+        """A withdrawn enrollment counts as dropped, so it's left out."""
+        return {key: grades[-1] for key, grades in self.past.items() if key not in self.withdrawn}
 
     def met(self, key, standing, taken, ending):
-        return [id in self.waived or holds(rule, key[0], standing, taken, ending)
+        return [id in self.waived or holds(rule, key[0], standing, taken, ending, self.transfers)
                 for id, rule in self.rules[key[1]]]
 
     def survivors(self, taken, ending):
@@ -132,20 +144,25 @@ class Student:
                 )
             ])
             for key, grade in taken.items()
-        }
+        } | {key: ("W", None, []) for key in self.withdrawn}
 
     def is_lost_to_grades(self, key):
         """Tries every way of taking back grades that were posted since the enrollment was made."""
-        choices = [set(grades[self.seen[key].get(other, 0):]) for other, grades in self.past.items()]
-        return any(key in self.survivors(dict(zip(self.past, grades)), "A+")
+        taken = self.taken()
+        choices = [set(self.past[other][self.seen[key].get(other, 0):]) for other in taken]
+        return any(key in self.survivors(dict(zip(taken, grades)), "A+")
                    for grades in itertools.product(*choices))
 
     def transcript(self):
-        ranked = sorted((GRADES.index(grade), course)
-                        for (_, course), grade in self.taken().items() if grade)
-        best = {course: GRADES[rank] for rank, course in ranked}
-        return sorted((course, grade, 0 if grade == "F" else COURSES[course])
-                      for course, grade in best.items())
+        here = [(course, grade) for (_, course), grade in self.taken().items() if grade]
+        here += [(course, "W") for _, course in self.withdrawn]
+        elsewhere = [(each["course"], each["grade"]) for each in self.transfers]
+        best = dict(sorted(here + elsewhere, key=lambda attempt: RANKS.index(attempt[1])))
+        return sorted(
+            (course, grade, 0 if grade in ("W", "F", "NP") else COURSES[course],
+             (course, grade) not in here)
+            for course, grade in best.items()
+        )
 
 
 def compare(students):
@@ -160,6 +177,7 @@ def compare(students):
             ])
             for e in shown
         }, student.id
+        student.ids = {(e["term"], e["course"]): e["id"] for e in shown}
         seen |= {e["status"] for e in shown}
         blocked |= {
             (student.id, e["term"], e["course"]): e | {
@@ -171,9 +189,10 @@ def compare(students):
         }
 
         transcript = call(student.token, "GET", f"{path}/transcript")
-        lines = [(e["course"], e["best_grade"], e["credits"]) for e in transcript["courses"]]
+        lines = [(e["course"], e["best_grade"], e["credits"], e["is_transfer"])
+                 for e in transcript["courses"]]
         assert sorted(lines) == student.transcript(), student.id
-        assert transcript["credits"] == sum(credits for _, _, credits in lines), student.id
+        assert transcript["credits"] == sum(credits for _, _, credits, _ in lines), student.id
 
     assert seen >= {"cleared", "provisional", "blocked"}
     assert audit() == list(blocked.values())
@@ -208,11 +227,40 @@ def busy_year(department, instructor):
         sheets = {course: [] for course in COURSES}
         for student in students:
             for (when, course), grades in student.past.items():
-                if when == term and rng.random() < share:
-                    grades.append(rng.choice(GRADES[:8]))
+                if when == term and (when, course) not in student.withdrawn and rng.random() < share:
+                    grades.append(rng.choice(LETTERS[:8] + ["P", "NP"]))
                     sheets[course].append({"student_id": student.id, "grade": grades[-1]})
         at_once(lambda course: call(instructor, "POST", f"/terms/{term}/courses/{course}/grades",
                                     {"grades": sheets[course]}), COURSES)
+
+    def withdraw(student, count):
+        """Withdraws the student from that many ungraded courses, or undoes it."""
+        ungraded = [key for key, grades in student.past.items() if not grades[-1]]
+        for key in rng.sample(ungraded, min(count, len(ungraded))):
+            student.withdrawn ^= {key}
+            call(ADMIN, "PUT" if key in student.withdrawn else "DELETE",
+                 f"/students/{student.id}/enrollments/{student.ids[key]}/withdrawal")
+
+    def transfer(student):
+        """Transfers a course, from a term's first day or the day before, or removes its transfer."""
+        path, course = f"/students/{student.id}/transfers", rng.choice(list(COURSES))
+        for each in student.transfers:
+            if each["course"] == course:
+                student.transfers.remove(each)
+                return call(ADMIN, "DELETE", f"{path}/{each['id']}")
+        sent = {
+            "course": course,
+            "grade": rng.choice(LETTERS[1:8] + ["P"]),
+            "institution": "Elsewhere",
+            "finished_on": rng.choice(list(STARTS.values()))[:4] + rng.choice(["-08-31", "-09-01"]),
+        }
+        student.transfers.append(sent | {"id": call(ADMIN, "POST", path, sent)["id"]})
+
+    def amend_records(withdrawals):
+        for student in students[::2]:
+            withdraw(student, withdrawals)
+        for student in students[::3] * 2:
+            transfer(student)
 
     register(12)
     _, adviser = add_person("adviser")
@@ -224,6 +272,8 @@ def busy_year(department, instructor):
         for each in student.waived
     ], students)
 
+    compare(students)
+    amend_records(withdrawals=2)
     before = compare(students)
     post_grades(TERMS[0], share=1)
     after = compare(students)
@@ -239,6 +289,10 @@ def busy_year(department, instructor):
     after = compare(students)
     fallen = set(after) - set(before)
     assert fallen and all(after[key]["is_lost_to_grades"] for key in fallen)
+
+    # Withdrawals and transfers come and go after the grades that the audit takes back.
+    amend_records(withdrawals=3)
+    compare(students)
 
 
 def add_chain(letter, add_course):
@@ -312,8 +366,8 @@ def main():
             time.sleep(0.1)
 
     (_, department), (instructor_id, instructor) = add_person("department"), add_person("instructor")
-    for i, term in reversed(list(enumerate(TERMS))):
-        call(ADMIN, "POST", "/terms", {"code": term, "starts_on": f"{2027 + i}-09-01"})
+    for term in reversed(TERMS):
+        call(ADMIN, "POST", "/terms", {"code": term, "starts_on": STARTS[term]})
 
     def add_course(code, credits, terms):
         call(department, "POST", "/courses", {"code": code, "title": code, "credits": credits})
