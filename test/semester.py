@@ -1,62 +1,14 @@
 #!/usr/bin/env python3
-"""Runs a busy year through the built server, and compares its answers with a plain model.
-
-Then it tries the largest rules and the longest chain that the limits allow, on one student and then
-on a whole page of them.
-"""
-import http.client
+"""Runs a busy year through the built server, and compares its answers with a plain model."""
 import itertools
-import json
-import os
 import random
-import subprocess
-import threading
-import time
-from concurrent.futures import ThreadPoolExecutor
 
-ADMIN = "a-token-that-only-this-script-uses"
+from service import ADMIN, STARTS, TERMS, add_person, at_once, audit, call, run
+
 LETTERS = "F D- D D+ C- C C+ B- B B+ A- A A+".split()
 RANKS = "W F NP D- D D+ C- P C C+ B- B B+ A- A A+".split()  # A transcript's order.
-TERMS = ["WINTER", "AUTUMN", "SPRING"]  # From the earliest, which isn't the order of their codes.
-STARTS = {term: f"{2027 + i}-09-01" for i, term in enumerate(TERMS)}
 COURSES = {f"C{i}": 1 + i % 4 for i in range(8)}
 rng = random.Random(1)
-this_thread = threading.local()
-
-
-def call(token, method, path, body=None):
-    if not hasattr(this_thread, "connection"):
-        connection = http.client.HTTPConnection("127.0.0.1", int(os.environ["PORT"]), timeout=120)
-        connection.connect()
-        this_thread.connection = connection
-    this_thread.connection.request(
-        method,
-        path,
-        body=None if body is None else json.dumps(body).encode(),
-        headers={"authorization": f"Bearer {token}", "content-type": "application/json"},
-    )
-    reply = this_thread.connection.getresponse()
-    text = reply.read()
-    assert reply.status < 300, f"{method} {path}: {reply.status} {text}"
-    return json.loads(text or "null")
-
-
-def at_once(job, items):
-    with ThreadPoolExecutor(8) as pool:
-        return list(pool.map(job, items))
-
-
-def add_person(role):
-    id = call(ADMIN, "POST", "/accounts", {"name": role, "role": role})["id"]
-    return id, call(ADMIN, "POST", f"/accounts/{id}/token")["token"]
-
-
-def audit(query="", limit=50):
-    found, after = [], 0
-    while after is not None:
-        page = call(ADMIN, "GET", f"/audit?limit={limit}&after={after}{query}")
-        found, after = found + page["items"], page["next"]
-    return found
 
 
 def random_rule(course, depth=2):
@@ -201,7 +153,9 @@ def compare(students):
     return blocked
 
 
-def busy_year(department, instructor):
+def busy_year(department, instructor, add_course):
+    for code, credits in COURSES.items():
+        add_course(code, credits, TERMS)
     rules = {course: [] for course in COURSES}
     for course in list(COURSES)[2:]:
         for name in ["one", "two"]:
@@ -295,97 +249,4 @@ def busy_year(department, instructor):
     compare(students)
 
 
-def add_chain(letter, add_course):
-    chain = [f"{letter}{i:02}" for i in range(41)]
-    for course in chain:
-        add_course(course, 1, TERMS[-2:])
-    return chain
-
-
-def write_largest_rules(department, chain):
-    """Gives each course but the last 20 rules of up to 50 parts, by which it needs the next."""
-    filler = {"type": "all_of", "rules": [{"type": "credits", "at_least": 0}] * 49}
-    for course, following in zip(chain, chain[1:]):
-        for i in range(20):
-            rule = filler if i < 19 else {"type": "together", "course": following}
-            call(department, "PUT", f"/courses/{course}/requirements/r{i:02}", {"rule": rule})
-
-
-def largest_file(department, instructor, add_course):
-    """A student takes all of a chain but its last course, so all 40 are blocked."""
-    chain = add_chain("X", add_course)
-    write_largest_rules(department, chain)
-    id, token = add_person("student")
-
-    def enroll(term, course):
-        call(token, "POST", f"/students/{id}/enrollments", {"term": term, "course": course})
-
-    # The same chain is graded in the term before, so the audit has as much again to take back.
-    for course in chain[:-2]:
-        enroll(TERMS[-1], course)
-    for course in chain[:-1]:
-        enroll(TERMS[-2], course)
-        call(instructor, "POST", f"/terms/{TERMS[-2]}/courses/{course}/grades",
-             {"grades": [{"student_id": id, "grade": "F"}]})
-    enroll(TERMS[-1], chain[-2])
-
-    found = [each for each in audit() if each["student_id"] == id]
-    assert [[other["course"] for other in each["falls_with"]] for each in found] \
-        == [[course] for course in chain[1:-1]] + [[]]
-    assert not any(each["is_lost_to_grades"] for each in found)
-
-
-def largest_page(department, instructor, add_course):
-    """200 students do the same, and the first 40 have failed the chain since they registered."""
-    chain = add_chain("Y", add_course)
-    students = sorted(at_once(add_person, ["student"] * 200))
-
-    def enroll(some, term, course):
-        at_once(lambda student: call(student[1], "POST", f"/students/{student[0]}/enrollments",
-                                     {"term": term, "course": course}), some)
-
-    for course in chain[:-2]:
-        enroll(students, TERMS[-1], course)
-    for course in chain[:-1]:
-        enroll(students[:40], TERMS[-2], course)
-        call(instructor, "POST", f"/terms/{TERMS[-2]}/courses/{course}/grades",
-             {"grades": [{"student_id": id, "grade": "F"} for id, _ in students[:40]]})
-    enroll(students, TERMS[-1], chain[-2])
-    write_largest_rules(department, chain)
-
-    found = [(e["student_id"], e["course"]) for e in audit(limit=200) if e["course"] in chain]
-    assert found == [(id, course) for id, _ in students for course in chain[:-1]]
-
-
-def main():
-    for _ in range(300):
-        try:
-            call(ADMIN, "GET", "/terms")
-            break
-        except ConnectionRefusedError:
-            time.sleep(0.1)
-
-    (_, department), (instructor_id, instructor) = add_person("department"), add_person("instructor")
-    for term in reversed(TERMS):
-        call(ADMIN, "POST", "/terms", {"code": term, "starts_on": STARTS[term]})
-
-    def add_course(code, credits, terms):
-        call(department, "POST", "/courses", {"code": code, "title": code, "credits": credits})
-        for term in terms:
-            call(ADMIN, "PUT", f"/terms/{term}/courses/{code}", {"instructor_id": instructor_id})
-
-    for code, credits in COURSES.items():
-        add_course(code, credits, TERMS)
-    busy_year(department, instructor)
-    largest_file(department, instructor, add_course)
-    largest_page(department, instructor, add_course)
-
-
-with open("server.log", "w") as log:
-    settings = {**os.environ, "ADMIN_TOKEN": ADMIN}
-    server = subprocess.Popen([os.environ["PROGRAM"]], env=settings, stdout=log, stderr=log)
-    try:
-        main()
-    finally:
-        server.terminate()
-        server.wait()
+run(busy_year)

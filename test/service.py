@@ -1,0 +1,82 @@
+"""What the scripts share: the built server, and the calls that they make to it."""
+import http.client
+import json
+import os
+import subprocess
+import threading
+import time
+from concurrent.futures import ThreadPoolExecutor
+
+ADMIN = "a-token-that-only-these-scripts-use"
+TERMS = ["WINTER", "AUTUMN", "SPRING"]  # From the earliest, which isn't the order of their codes.
+STARTS = {term: f"{2027 + i}-09-01" for i, term in enumerate(TERMS)}
+this_thread = threading.local()
+
+
+def call(token, method, path, body=None):
+    if not hasattr(this_thread, "connection"):
+        connection = http.client.HTTPConnection("127.0.0.1", int(os.environ["PORT"]), timeout=120)
+        connection.connect()
+        this_thread.connection = connection
+    this_thread.connection.request(
+        method,
+        path,
+        body=None if body is None else json.dumps(body).encode(),
+        headers={"authorization": f"Bearer {token}", "content-type": "application/json"},
+    )
+    reply = this_thread.connection.getresponse()
+    text = reply.read()
+    assert reply.status < 300, f"{method} {path}: {reply.status} {text}"
+    return json.loads(text or "null")
+
+
+def at_once(job, items):
+    with ThreadPoolExecutor(8) as pool:
+        return list(pool.map(job, items))
+
+
+def add_person(role):
+    id = call(ADMIN, "POST", "/accounts", {"name": role, "role": role})["id"]
+    return id, call(ADMIN, "POST", f"/accounts/{id}/token")["token"]
+
+
+def audit(query="", limit=50):
+    found, after = [], 0
+    while after is not None:
+        page = call(ADMIN, "GET", f"/audit?limit={limit}&after={after}{query}")
+        found, after = found + page["items"], page["next"]
+    return found
+
+
+def open_campus():
+    for _ in range(300):
+        try:
+            call(ADMIN, "GET", "/terms")
+            break
+        except ConnectionRefusedError:
+            time.sleep(0.1)
+
+    (_, department), (instructor_id, instructor) = add_person("department"), add_person("instructor")
+    for term in reversed(TERMS):
+        call(ADMIN, "POST", "/terms", {"code": term, "starts_on": STARTS[term]})
+
+    def add_course(code, credits, terms):
+        call(department, "POST", "/courses", {"code": code, "title": code, "credits": credits})
+        for term in terms:
+            call(ADMIN, "PUT", f"/terms/{term}/courses/{code}", {"instructor_id": instructor_id})
+
+    return department, instructor, add_course
+
+
+def run(*scenes):
+    """Starts the server, and gives each scene a department, an instructor and `add_course`."""
+    with open("server.log", "w") as log:
+        settings = {**os.environ, "ADMIN_TOKEN": ADMIN}
+        server = subprocess.Popen([os.environ["PROGRAM"]], env=settings, stdout=log, stderr=log)
+        try:
+            campus = open_campus()
+            for scene in scenes:
+                scene(*campus)
+        finally:
+            server.terminate()
+            server.wait()
