@@ -11,8 +11,8 @@ import ./requirements
 import ./rules { Requirement }
 import ./standing { Status }
 
-// For a route that works out statuses. A real file takes well under a millisecond, but the largest
-// that the quotas allow comes near the default limit.
+// For a route that works out statuses or a transcript. A real file takes well under a millisecond,
+// but one with the largest rules, or thousands of transfers, comes near the default limit.
 pub const cpu_limit = 5s
 
 // Terms and transfers are put in order by how many days after this they start or finish.

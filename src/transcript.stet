@@ -10,7 +10,8 @@ import ./grades { Grade }
 import ./record { Enrollment, Record, Transfer }
 
 pub fn add_routes(edit router: http.Router<access.Login>) {
-  router.query("GET /students/:student/transcript", show_transcript)
+  options = http.Options { cpu: files.cpu_limit }
+  router.with(options, group => group.query("GET /students/:student/transcript", show_transcript))
 }
 
 fn show_transcript(reader: Reader, edit tx: Tx) -> Transcript {
