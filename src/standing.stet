@@ -4,7 +4,7 @@
 // all stand, and strike out those whose requirements aren't met until no more fall. That's done
 // twice. What stands on the posted grades alone is cleared, and what doesn't stand even if every
 // unfinished course goes well is blocked. The rest is provisional.
-part standing/progress, standing/meaning, standing/lemmas
+part standing/progress, standing/meaning, standing/lemmas, standing/drop_lemmas
 
 import json { Json }
 import ./catalog { Credits }
@@ -56,6 +56,22 @@ pub proof fn grades_never_undo_a_clearance(record: Record, later: Record, at: Si
   }
 
   still_stands(record, later, :posted_grades, at)
+}
+
+// A withdrawn enrollment helps no other to stand, and hinders none: each has the status that it
+// would if the withdrawn one had been dropped.
+pub proof fn a_withdrawal_is_like_a_drop(
+  record: Record,
+  dropped: Record,
+  gone: Size,
+  at: Size,
+  status: Status?,
+) {
+  require drops_withdrawal(record, dropped, gone)
+  claim is_status(dropped, at, status) == is_status(record, before_drop(at, gone), status)
+
+  stands_after_drop(record, dropped, gone, :posted_grades, at)
+  stands_after_drop(record, dropped, gone, :best_case, at)
 }
 
 // Returns a status for each requirement of the enrollment at `at`, given the record's `statuses`.

@@ -151,3 +151,11 @@ pub proof fn a_transferred_repeat_changes_no_credits(
   require identical(later.transfers, record.transfers + [repeat])
   claim credits_earned(later) == credits_earned(record)
 }
+
+// A withdrawal earns nothing, in any course, and loses nothing that was earned.
+pub proof fn a_withdrawal_changes_no_credits(record: Record, later: Record, attempt: Enrollment) {
+  require attempt.grade == :w, identical(later.credits, record.credits)
+  require identical(later.enrollments, record.enrollments + [attempt])
+  require identical(later.transfers, record.transfers)
+  claim credits_earned(later) == credits_earned(record)
+}

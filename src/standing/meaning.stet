@@ -148,3 +148,19 @@ spec fn is_same_or_graded(before: Enrollment, after: Enrollment) -> Bool {
     and (after.grade == before.grade or (before.grade is none and after.grade != :w))
     and (after.grade is not none or identical(after.requirements, before.requirements))
 }
+
+// `dropped` is the same record without the enrollment at `gone`, which was withdrawn.
+spec fn drops_withdrawal(record: Record, dropped: Record, gone: Int) -> Bool {
+  0 <= gone < record.enrollments.size
+    and record.enrollments[gone].grade == :w
+    and identical(dropped, Record { ..record, enrollments: dropped.enrollments })
+    and dropped.enrollments.size == record.enrollments.size - 1
+    and every at, kept in dropped.enrollments {
+      identical(kept, record.enrollments[before_drop(at, gone)])
+    }
+}
+
+// Where the enrollment that's now at `at` was, before the one at `gone` was dropped.
+spec fn before_drop(at: Int, gone: Int) -> Int {
+  if at < gone { at } else { at + 1 }
+}
