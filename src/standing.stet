@@ -71,6 +71,8 @@ pub proof fn a_withdrawal_is_like_a_drop(
   claim is_status(dropped, at, status) == is_status(record, before_drop(at, gone), status)
 
   stands_after_drop(record, dropped, gone, :posted_grades, at)
+
+  // That settles whether it's cleared, and this whether it's blocked.
   stands_after_drop(record, dropped, gone, :best_case, at)
 }
 

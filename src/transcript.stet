@@ -39,6 +39,7 @@ fn transcript_of(record: Record) -> Transcript {
       any i in 0..at { taken[i].key == line.course }
     }
 
+    // Each course so far that's due a line has exactly one.
     invariant every i in 0..at {
       if has_any_grade(record, taken[i].key) {
         courses.count(line => line.course == taken[i].key) == 1

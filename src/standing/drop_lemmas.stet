@@ -29,9 +29,6 @@ proof fn holds_after_drop(view: View, after: View, gone: Int, rule: Rule, term: 
   claim holds(after, rule, term) == holds(view, rule, term)
 
   others_are_kept(view, after, gone)
-  prove every course: Text, minimum: grades.PassingLetter {
-    passes(after, course, minimum, term) == passes(view, course, minimum, term)
-  }
 
   if rule is :all_of(parts) | :any_of(parts) {
     prove every inner in parts.rules { holds(after, inner, term) == holds(view, inner, term) } by {
@@ -62,7 +59,6 @@ proof fn stands_after_drop(record: Record, dropped: Record, gone: Int, outlook: 
   } by {
     after = View { record: dropped, outlook, group: group[..gone] + group[gone + 1..] }
     supports_itself_after_drop(View { record, outlook, group }, after, gone)
-    prove is_in(after.group, at)
   }
 
   prove every group: List<Bool> {
@@ -72,6 +68,5 @@ proof fn stands_after_drop(record: Record, dropped: Record, gone: Int, outlook: 
   } by {
     view = View { record, outlook, group: group[..gone] + [true] + group[gone..] }
     supports_itself_after_drop(view, View { record: dropped, outlook, group }, gone)
-    prove is_in(view.group, before_drop(at, gone))
   }
 }
