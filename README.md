@@ -5,7 +5,7 @@ prerequisites, and gives the registrar a list of those that no longer stand once
 
 | An unfinished enrollment is | If its requirements are |
 |-|-|
-| `cleared` | Met by posted grades, waivers and companions that are themselves cleared |
+| `cleared` | Met by posted grades, transfers, waivers and companions that are themselves cleared |
 | `provisional` | Met only if an earlier term's unfinished courses go well |
 | `blocked` | Not met however those courses go |
 
@@ -110,21 +110,28 @@ A page of the audit that runs out of time is short, or even empty. Keep going un
 ## What's proved, and what's only tested
 **Proved,** for any student's record:
 - An enrollment is cleared exactly when its requirements are met without counting on a pass in any
-  unfinished course. No grade that's then posted for another unfinished course can undo that.
+  unfinished course. No grade that's then posted for another unfinished course can undo that, `P` and
+  `NP` included.
 - It's blocked exactly when it can't stand even if every unfinished course goes well. That covers
   companions that require each other, and chains over several terms.
 - The same holds of each single requirement, and an enrollment has the status of its worst one.
 - A requirement is excused, and shown as waived, exactly when a waiver names both it and the student.
-- A course meets a minimum grade if any earlier attempt did, and adds its credits once. A transcript
-  has exactly one line for each finished course, with its best grade, and its credits unless it was
-  never passed. The total is the sum of the lines.
+- A course meets a minimum grade if an attempt in an earlier term did, or a transfer that finished
+  before the term starts, and it adds its credits once. `P` meets a minimum of C or lower. A transfer
+  is never a companion.
+- A withdrawn enrollment earns no credits, and every other enrollment has the status that it would
+  if that one had been dropped.
+- A transcript has exactly one line for each course with a grade, a withdrawal or a transfer. It has
+  the best grade, here or elsewhere, and the course's credits unless it was never passed. `is_transfer`
+  is true exactly when no attempt here has that grade. The total is the sum of the lines.
 - A student's list shows each of their enrollments once, with its own status and its requirements'.
   The reply to a registration shows the one that was asked for in the same way.
 - Only a blocked enrollment falls with others, and those are the same student's, and blocked.
 
 **Proved,** of the rows that the database returns:
-- When rows are sorted into files, a student's gets all of their enrollments and waivers and nobody
-  else's, and each unfinished enrollment gets all the requirements that were found for its course.
+- When rows are sorted into files, a student's gets all of their enrollments, transfers and waivers
+  and nobody else's, and each unfinished enrollment gets all the requirements that were found for its
+  course.
 - A page of the audit has every blocked enrollment in the term asked for, of each student who was read
   up to its `next`, and no other. Each batch of students starts where the last one ended, `next` is a
   student who was read, and it's null only once a batch comes back empty. It asks whether it has
@@ -135,28 +142,32 @@ A page of the audit that runs out of time is short, or even empty. Keep going un
 - The check for reading a file admits only its student, an adviser or a registrar. The one for adding
   and dropping admits only the student or a registrar, and neither refuses the student unless their
   token's check fails. The one for waivers admits only an adviser, the one for grades only the
-  offering's instructor, and the registrar's only a registrar.
+  offering's instructor, and the registrar's only a registrar, as does the one for changing withdrawals
+  and transfers.
 - Each of them admits nobody without a second check of their token. That check itself is only tested.
 - The two routes that change requirements write nothing unless the course is the caller's department's.
 
-**Checked at run time.** The database refuses a second enrollment in one offering, the deletion of an
-enrollment that has its grade, a change to a requirement's course, name or rule, the return of a
-retired one, and a stored token for the first registrar. The audit fails with
-500 if its students come back out of order.
+**Checked at run time.** The database refuses a second enrollment in one offering, a student's second
+transfer of one course, the deletion of an enrollment that's graded or withdrawn, a grade for a
+withdrawn one, the withdrawal of a graded one, a change to a requirement's course, name or rule, the
+return of a retired one, and a stored token for the first registrar. The audit fails with 500 if its
+students come back out of order.
 
 **Only tested.** The proofs start after the SQL, and stop before the JSON. So these are only tested:
 - That each query returns the right rows, including that the audit's finds every student who has an
-  unfinished course, and that terms are ordered by date. That each write saves the right rows.
+  unfinished course, and that terms and transfers are ordered by date.
+- That each write saves the right rows, and that a registration or a reinstatement keeps to the quota.
 - Finding each course's requirements, and handing the rows on to be sorted into files.
-- The order in which grades were posted, the order of the letter grades, and turning a reply into JSON.
+- The order in which grades were posted, their ranking from `W` to `A+`, and turning a reply into JSON.
 - That the audit keeps to its `limit` and its time, and lists nothing twice.
 - Which enrollments are in `falls_with`, and the rest of `is_lost_to_grades`.
 - Signing in, which check each route uses, and that no reply to another student, a department or
-  another instructor depends on a student's courses, grades or waivers.
+  another instructor depends on a student's courses, grades, waivers or transfers.
 
 The tests include writes that race, and crashes while grades are posted. test/semester.py compares
 the built server's statuses, transcripts and audit with a separate model, on random rules, over a year
-with corrections and late registrations. For `is_lost_to_grades`, that model tries every way of taking
-grades back.
+with corrections, late registrations, withdrawals and transfers. For `is_lost_to_grades`, that model
+tries every way of taking grades back. test/largest.py and test/long_record.py try the largest rules,
+a sheet of 1,700 grades and a student with 5,000 transfers.
 
 On four cores with 10,000 students and 500,000 enrollments, a whole audit takes about 2.6 seconds.
