@@ -113,11 +113,18 @@ test "a registration and a reinstatement at the same time can't both have the la
 
 test "when a withdrawal races a grade or a drop, only one of them is accepted" {
   is_graded = each(true, false)
+
+  // A sheet takes more statements, so it only wins if the withdrawal starts late.
+  delay = each(0s, 1ms, 1s)
   with_honors_campus(staff => {
     ann = add_person("ann", :student)
     path = "/students/{ann.id}/enrollments/{enroll_in(ann, "FALL", "CHEM1").int_at("id")}"
     statuses = simulate(only: [], () => tasks.map_index(2, i => {
-      if i == 0 { return registrar().put("{path}/withdrawal", "").status() }
+      if i == 0 {
+        _ = tasks.sleep(delay)
+        return registrar().put("{path}/withdrawal", "").status()
+      }
+
       if is_graded { return post_grade(staff, ann, "FALL", "CHEM1", "A").status() }
       ann.client.delete(path).status()
     }))
