@@ -17,18 +17,26 @@ None.
    arriving. Only a transaction that had begun can still finish.
 8. A withdrawn enrollment never earns a credit or helps another to stand, and never gets a grade while
    it's withdrawn.
+9. A companion whose grade is below a `together` rule's minimum never meets that rule.
+10. A rule that's already written keeps its id, its waivers and its answers when rules gain a new form.
 
 ## Other rules
-- A companion in the same term isn't "an unfinished course", since no grade in it can matter. So a
+- Without a `min_grade`, a companion isn't "an unfinished course", since no grade in it can matter. So a
   lecture and its lab are cleared once the prerequisites of both are finished, and provisional while
   either one waits for an earlier term's grade.
-- `together` means the same term, so an earlier pass doesn't stand in for a companion. It works one
-  way. For two courses that each need the other, write it on both.
+- With a `min_grade`, a companion is an unfinished course until it has its grade. That blocks nobody, but
+  by rule 1 what relies on it is provisional, and not cleared. So are that course's own companions, even
+  the one whose grade it's waiting for, if the two need each other.
+- `together` means the same term, so an earlier pass or a transfer doesn't stand in for a companion, or
+  make up for its low grade. It works one way. For two courses that each need the other, write it on both.
+- A `together` rule without a `min_grade` has no minimum, not even D-, and is shown without that field.
+  A null is refused, as in the other rules. Adding, changing or removing a minimum is a rewording.
 - A blocked registration is saved, and nothing is ever dropped automatically. A blocked course can't
   be relied on as a companion or a prerequisite until it stands again or has its grade.
 - An enrollment that has its grade has no status, and can't be dropped. Its grade counts even if it
-  was blocked, and a companion counts whatever grade was posted. So a lab that fell with its lecture
-  stands again, and leaves the audit, once the lecture is graded, even with an F.
+  was blocked, and whatever its companion gets. Where there's no minimum, a companion counts whatever
+  grade was posted. So a lab that fell with its lecture stands again, and leaves the audit, once the
+  lecture is graded, even with an F.
 - A sheet may give `P` or `NP` in any class. `P` earns the credits, and meets a `min_grade` of C or
   lower. F and `NP` earn none. An incomplete course is one with no grade yet.
 - A grade may be posted before its term starts, and can then clear a later course.
