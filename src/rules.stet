@@ -21,8 +21,9 @@ pub data Group { rules: List<Rule> }
 // A course that's passed in an earlier term.
 pub data Prerequisite { course: Code, min_grade: PassingLetter = grades.lowest_pass }
 
-// A course that's taken in the same term.
-pub data Companion { course: Code }
+// A course that's taken in the same term. Without a minimum, even an F in it will do.
+pub data Companion { course: Code, min_grade: PassingLetter? = none }
+pub Companion is Json { null_is_none = false }
 
 // The credits of the courses that are passed in earlier terms.
 pub data CreditTotal { at_least: Credits, min_grade: PassingLetter = grades.lowest_pass }

@@ -15,7 +15,7 @@ import ./rules { Requirement, Rule }
 pub type Status = cleared | provisional | blocked
 pub Status is Json
 
-// Whether an earlier term's unfinished course is counted as passed.
+// Whether an unfinished course is counted as passed, by a rule that needs its grade.
 type Outlook = posted_grades | best_case
 
 // What is supposed about the unfinished courses. `stands` has an item for each of the record's

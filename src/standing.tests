@@ -90,6 +90,36 @@ test "a companion has to be in the same term, where its grade doesn't matter" {
   expect judged([lab, each(finished("B", 1, :a), taking("B", 3))])[0] == :blocked
 }
 
+test "a companion with a minimum is awaited, and then its grade clears or blocks" {
+  theory = taking("B", 2, [together("A", :c)])
+  expect judged([theory]) == [:blocked]
+  expect judged([theory, taking("A", 2)]) == [:provisional, :cleared]
+  expect judged([theory, taking("A", 2, [passed("Z")])]) == [:blocked, :blocked]
+  expect judged([theory, finished("A", 2, each(:p, :c, :a_plus))]) == [:cleared]
+  expect judged([theory, finished("A", 2, each(:w, :f, :np, :c_minus))]) == [:blocked]
+}
+
+test "a companion's minimum is met by the same grades as a prerequisite's" {
+  grade = each(Grade.all)
+  minimum = grades.PassingLetter.of(each(Grade.all)) else return
+  expect judged([taking("B", 2, [together("A", minimum)]), finished("A", 2, grade)])
+    == judged([taking("B", 2, [passed("A", minimum)]), finished("A", 1, grade)])
+}
+
+test "no other attempt makes up for a companion's low grade" {
+  pair = [taking("B", 2, [together("A", :c)]), finished("A", 2, :d)]
+  term = each(1, 3)
+  expect judged(pair + [each(finished("A", term, :a), taking("A", term))])[0] == :blocked
+  expect judged_with_transfer(pair, term, :a) == :blocked
+}
+
+test "courses that each need a minimum in the other wait, and neither is blocked" {
+  (a, b) = (taking("A", 1, [together("B", :c)]), taking("B", 1, [together("A", each(:c, none))]))
+  expect judged([a, b]) == [:provisional, :provisional]
+  expect judged([a, finished("B", 1, :c)]) == [:cleared]
+  expect judged([a, finished("B", 1, :d)]) == [:blocked]
+}
+
 test "a withdrawal meets nothing, and is nobody's companion" {
   next = taking("B", 2, [each(passed("A"), credits(1), together("A"))])
   expect judged([next, finished("A", 1, :w), finished("A", 2, :w)]) == [:blocked]
@@ -186,7 +216,7 @@ test "an enrollment that needs credits doesn't fall with a course that's worth n
 
 type Subject = a | b | c
 type Term = Int where 1 <= it <= 3
-type Need = after(Subject) | beside(Subject) | eight_credits
+type Need = after(Subject) | beside(Subject) | beside_at_c(Subject) | eight_credits
 
 // A requirement is any of some alternatives, each of which is all of some needs.
 data Sample { subject: Subject, term: Term, grade: Grade?, requirements: List<List<List<Need>>> }
@@ -197,6 +227,7 @@ fn Need.rule(self) -> Rule {
   match self {
     :after(subject) => passed(subject.code(), :c)
     :beside(subject) => together(subject.code())
+    :beside_at_c(subject) => together(subject.code(), :c)
     :eight_credits => credits(8)
   }
 }
@@ -217,10 +248,21 @@ test "an enrollment has the status of its worst requirement" (samples: List<Samp
   }
 }
 
-test "nothing is provisional once the earlier terms are graded" (samples: List<Sample>) {
+// Whether it sets a minimum for `other`, as its companion.
+fn Sample.needs_grade_of(self, other: Sample) -> Bool {
+  other.term == @term
+    and @requirements.any(ways => ways.any(way => way.has(:beside_at_c(other.subject))))
+}
+
+test "nothing is provisional once the grades that matter are posted" (samples: List<Sample>) {
+  unfinished = samples.filter(sample => sample.grade is none)
   record = record_of(samples.map(sample => sample.enrollment()))
   for at, status in statuses(record) {
-    is_waiting = samples.any(other => other.term < samples[at].term and other.grade is none)
+    term = samples[at].term
+    is_waiting = unfinished.any(other => {
+      other.term < term or unfinished.any(each => each.term == term and each.needs_grade_of(other))
+    })
+
     expect is_waiting or status != :provisional
   }
 }
@@ -243,6 +285,7 @@ test "an enrollment stands again if those that it falls with do" {
     passed("Z"),
     passed("A"),
     together("B"),
+    together("C", :c),
     any_of([together("A"), passed("C")]),
     all_of([together("C"), passed("B")]),
   ]

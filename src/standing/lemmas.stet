@@ -167,7 +167,7 @@ spec fn holds_by(progress: Progress, rule: Rule) -> Bool {
     :all_of(parts) => every inner in parts.rules { holds_by(progress, inner) }
     :any_of(parts) => any inner in parts.rules { holds_by(progress, inner) }
     :course(wanted) => progress.has_passed(wanted.course, wanted.min_grade)
-    :together(wanted) => progress.companions.has(wanted.course)
+    :together(wanted) => progress.has_companion(wanted.course, wanted.min_grade)
     :credits(wanted) =>
       progress.credits.get(Int(wanted.min_grade)) is some(total) and total >= wanted.at_least
   }

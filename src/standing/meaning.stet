@@ -39,14 +39,22 @@ spec fn passes_here(view: View, course: Str, minimum: Grade, term: Int) -> Bool 
   }
 }
 
-// A companion counts whatever grade was posted, but not if the student has withdrawn from it.
-spec fn takes(view: View, course: Str, term: Int) -> Bool {
+// A companion doesn't count if the student has withdrawn from it. Otherwise its grade only matters
+// if there's a minimum, which one with no grade yet meets only in the best case.
+spec fn takes(view: View, course: Str, minimum: Grade?, term: Int) -> Bool {
   others = view.record.enrollments
   any at in 0..others.size {
     others[at].course == course
       and others[at].term == term
       and others[at].grade != :w
       and is_in(view.group, at)
+      and if minimum is some(needed) {
+        if others[at].grade is some(grade) {
+          is_good_enough(grade, needed)
+        } else {
+          view.outlook is :best_case
+        }
+      }
   }
 }
 
@@ -61,7 +69,7 @@ spec fn holds(view: View, rule: Rule, term: Int) -> Bool {
     :all_of(parts) => every inner in parts.rules { holds(view, inner, term) }
     :any_of(parts) => any inner in parts.rules { holds(view, inner, term) }
     :course(wanted) => passes(view, wanted.course, wanted.min_grade, term)
-    :together(wanted) => takes(view, wanted.course, term)
+    :together(wanted) => takes(view, wanted.course, wanted.min_grade, term)
     :credits(wanted) => earned(view, wanted.min_grade, term) >= wanted.at_least
   }
 }

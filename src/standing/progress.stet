@@ -5,7 +5,7 @@ part of standing
 data Progress {
   best_grades: Map<Text, Grade>,  // From earlier terms and transfers, by course.
   credits: List<Int>,             // Those earned at each grade or better, by the grade's position.
-  companions: Set<Text>,          // The courses that stand in the term itself.
+  companions: Map<Text, Grade?>,  // The courses that stand in the term itself, with any grade.
 }
 
 // There's one for each course and not for each attempt, so a repeat adds no credits.
@@ -15,7 +15,9 @@ spec fn describes(progress: Progress, view: View, term: Int) -> Bool {
   (every course: Text, minimum: Grade {
     reaches(progress.best_grades.get(course), minimum) == passes(view, course, minimum, term)
   })
-    and (every course: Text { progress.companions.has(course) == takes(view, course, term) })
+    and (every course: Text, minimum: Grade? {
+      progress.has_companion(course, minimum) == takes(view, course, minimum, term)
+    })
     and every minimum: Grade {
       progress.credits.get(Int(minimum)) is some(total) and total == earned(view, minimum, term)
     }
@@ -78,18 +80,28 @@ fn counted_grade(attempt: Enrollment, outlook: Outlook, stands: Bool) -> Grade? 
   if attempt.grade is none and outlook is :best_case and stands { :a_plus } else { attempt.grade }
 }
 
-fn courses_in(record: Record, basis: Basis, term: Int) -> Set<Text> {
+// A student takes a course once in a term, but history.stet adds an attempt for each of its earlier
+// states. The best of them counts.
+fn courses_in(record: Record, basis: Basis, term: Int) -> Map<Text, Grade?> {
   require basis.stands.size == record.enrollments.size
-  claim every course: Text {
-    result.has(course) == takes(view_of(record, basis), course, term)
+  claim every course: Text, minimum: Grade? {
+    is_among(result, course, minimum) == takes(view_of(record, basis), course, minimum, term)
   }
 
-  var courses = Set<Text>()
+  var courses = Map<Text, Grade?>()
   for at, other in record.enrollments {
-    if other.term == term and basis.stands[at] and other.grade != :w { courses.add(other.course) }
+    if other.term != term or not basis.stands[at] or other.grade == :w { continue }
+    grade = counted_grade(other, basis.outlook, basis.stands[at])
+    if not is_among(courses, other.course, grade) { courses[other.course] = grade }
   }
 
   courses
+}
+
+// Whether the course is there, with a grade that meets the minimum if there is one.
+fn is_among(courses: Map<Text, Grade?>, course: Str, minimum: Grade?) -> Bool {
+  grade = courses.get(course) else return false
+  if minimum is some(needed) { reaches(grade, needed) } else { true }
 }
 
 fn reaches(grade: Grade?, minimum: Grade) -> Bool { grade is some(given) and given.meets(minimum) }
@@ -102,6 +114,10 @@ fn Progress.has_passed(self, course: Str, minimum: Grade) -> Bool {
   reaches(@best_grades.get(course), minimum)
 }
 
+fn Progress.has_companion(self, course: Str, minimum: Grade?) -> Bool {
+  is_among(@companions, course, minimum)
+}
+
 fn Progress.meets(self, rule: Rule) -> Bool {
   claim result == holds_by(self, rule)
 
@@ -109,7 +125,7 @@ fn Progress.meets(self, rule: Rule) -> Bool {
     :all_of(group) => group.rules.all(inner => @meets(inner))
     :any_of(group) => group.rules.any(inner => @meets(inner))
     :course(wanted) => @has_passed(wanted.course, wanted.min_grade)
-    :together(wanted) => @companions.has(wanted.course)
+    :together(wanted) => @has_companion(wanted.course, wanted.min_grade)
     :credits(wanted) => @credits[Int(wanted.min_grade)] >= wanted.at_least
   }
 }
