@@ -20,6 +20,7 @@ def random_rule(course, depth=2):
     return rng.choice([
         {"type": "course", "course": other, "min_grade": minimum},
         {"type": "together", "course": other},
+        {"type": "together", "course": other, "min_grade": minimum},
         {"type": "credits", "at_least": rng.randrange(10), "min_grade": minimum},
     ])
 
@@ -34,7 +35,9 @@ def holds(rule, term, standing, taken, ending, transfers):
         parts = (holds(part, term, standing, taken, ending, transfers) for part in rule["rules"])
         return all(parts) if rule["type"] == "all_of" else any(parts)
     if rule["type"] == "together":
-        return (term, rule["course"]) in standing
+        key = (term, rule["course"])
+        return key in standing and (
+            "min_grade" not in rule or meets(taken[key] or ending, rule["min_grade"]))
     passed = {
         course for when, course in standing
         if TERMS.index(when) < TERMS.index(term)
