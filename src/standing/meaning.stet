@@ -39,23 +39,25 @@ spec fn passes_here(view: View, course: Str, minimum: Grade, term: Int) -> Bool 
   }
 }
 
+spec fn takes(view: View, course: Str, minimum: Grade?, term: Int) -> Bool {
+  any at in 0..view.record.enrollments.size { is_companion(view, at, course, minimum, term) }
+}
+
 // A companion doesn't count if the student has withdrawn from it. Otherwise its grade only matters
 // if there's a minimum, which one with no grade yet meets only in the best case.
-spec fn takes(view: View, course: Str, minimum: Grade?, term: Int) -> Bool {
-  others = view.record.enrollments
-  any at in 0..others.size {
-    others[at].course == course
-      and others[at].term == term
-      and others[at].grade != :w
-      and is_in(view.group, at)
-      and if minimum is some(needed) {
-        if others[at].grade is some(grade) {
-          is_good_enough(grade, needed)
-        } else {
-          view.outlook is :best_case
-        }
+spec fn is_companion(view: View, at: Int, course: Str, minimum: Grade?, term: Int) -> Bool {
+  view.record.enrollments.get(at) is some(other)
+    and other.course == course
+    and other.term == term
+    and other.grade != :w
+    and is_in(view.group, at)
+    and if minimum is some(needed) {
+      if other.grade is some(grade) {
+        is_good_enough(grade, needed)
+      } else {
+        view.outlook is :best_case
       }
-  }
+    }
 }
 
 // Each course that's passed adds its credits once.

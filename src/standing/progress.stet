@@ -90,6 +90,12 @@ fn courses_in(record: Record, basis: Basis, term: Int) -> Map<Text, Grade?> {
 
   var courses = Map<Text, Grade?>()
   for at, other in record.enrollments {
+    invariant every course: Text, minimum: Grade? {
+      is_among(courses, course, minimum) == any i in 0..at {
+        is_companion(view_of(record, basis), i, course, minimum, term)
+      }
+    }
+
     if other.term != term or not basis.stands[at] or other.grade == :w { continue }
     grade = counted_grade(other, basis.outlook, basis.stands[at])
     if not is_among(courses, other.course, grade) { courses[other.course] = grade }
