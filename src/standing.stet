@@ -10,7 +10,7 @@ import json { Json }
 import ./catalog { Credits }
 import ./grades { Grade }
 import ./record { Enrollment, Record }
-import ./rules { Requirement, Rule }
+import ./rules { Companion, Requirement, Rule }
 
 pub type Status = cleared | provisional | blocked
 pub Status is Json
@@ -126,6 +126,51 @@ pub proof fn grades_never_undo_a_cleared_requirement(
 
   // So it's met in the best case too, and isn't blocked.
   still_met(record, later, :best_case, requirement, term)
+}
+
+// Nobody carries on after a companion's grade falls short, whatever else is in their record.
+pub proof fn a_low_companion_never_meets_the_rule(
+  record: Record,
+  requirement: Requirement,
+  wanted: Companion,
+  term: Int,
+  status: Status,
+) {
+  require requirement.rule is :together(written) and written == wanted
+  require not is_excused(record, requirement)
+  require wanted.min_grade is some(minimum) and every other in record.enrollments {
+    if other.course == wanted.course and other.term == term {
+      other.grade is some(grade)
+        and Int(grade) < Int(minimum)
+        and not (grade is :p and minimum is :c)
+    }
+  }
+
+  claim is_requirement_status(record, requirement, term, status) == (status is :blocked)
+}
+
+// Until a companion has its grade, a minimum neither blocks nor clears anyone. The requirement is
+// provisional so long as the companion isn't blocked itself.
+pub proof fn a_minimum_waits_for_the_grade(
+  record: Record,
+  requirement: Requirement,
+  wanted: Companion,
+  companion_at: Size,
+  status: Status,
+) {
+  require requirement.rule is :together(written) and written == wanted
+  require not is_excused(record, requirement)
+  require wanted.min_grade is not none
+  require is_status(record, companion_at, :cleared) or is_status(record, companion_at, :provisional)
+  require record.enrollments[companion_at].course == wanted.course
+  require every other in record.enrollments {
+    if other.course == wanted.course and other.term == record.enrollments[companion_at].term {
+      other.grade is none
+    }
+  }
+
+  claim is_requirement_status(record, requirement, record.enrollments[companion_at].term, status)
+    == (status is :provisional)
 }
 
 // An enrollment is never shown as better or worse than its worst requirement.
