@@ -6,7 +6,7 @@ prerequisites, and gives the registrar a list of those that no longer stand once
 | An unfinished enrollment is | If its requirements are |
 |-|-|
 | `cleared` | Met by posted grades, transfers, waivers and companions that are themselves cleared |
-| `provisional` | Met only if an earlier term's unfinished courses go well |
+| `provisional` | Met only if unfinished courses go well: an earlier term's, or a companion with a `min_grade` |
 | `blocked` | Not met however those courses go |
 
 NOTES.md has the finer rules.
@@ -51,16 +51,18 @@ api $ADMIN_TOKEN GET /audit           # CHEM2 is blocked, and LAB2 falls with it
 
 ## Rules
 A course has named requirements, and an enrollment needs them all. Each has one rule, and groups nest.
-Letter grades run from `F` and `D-` to `A+`. `min_grade` is a passing letter, and `D-` if it's left out.
-`P` meets a `min_grade` of C or lower, and `NP` acts as an F does. A withdrawal meets nothing, and a
-transfer counts in each term that starts after its `finished_on`.
+Letter grades run from `F` and `D-` to `A+`. `min_grade` is a passing letter. If it's left out it's
+`D-`, except in a `together` rule, which then has no minimum. `P` meets a `min_grade` of C or lower, and
+`NP` acts as an F does. A withdrawal meets nothing, and a transfer counts in each term that starts after
+its `finished_on`.
 
 | Rule | It's met by |
 |-|-|
 | `{"type":"all_of","rules":[…]}` | Every one of its rules |
 | `{"type":"any_of","rules":[…]}` | At least one of them |
 | `{"type":"course","course":"CHEM1","min_grade":"C"}` | That course, in an earlier term or by a transfer |
-| `{"type":"together","course":"LAB2"}` | That course, in the same term |
+| `{"type":"together","course":"LAB2"}` | That course, in the same term, whatever its grade |
+| `{"type":"together","course":"CLIN1","min_grade":"C"}` | That course, in the same term, at that grade or better. It's provisional until the grade is posted |
 | `{"type":"credits","at_least":30,"min_grade":"C"}` | That many credits from earlier terms and transfers |
 
 `together` isn't met by an earlier pass. So if CHEM2 needs LAB2 together, a student who has passed the
@@ -116,9 +118,12 @@ A page of the audit that runs out of time is short, or even empty. Keep going un
   companions that require each other, and chains over several terms.
 - The same holds of each single requirement, and an enrollment has the status of its worst one.
 - A requirement is excused, and shown as waived, exactly when a waiver names both it and the student.
-- A course meets a minimum grade if an attempt in an earlier term did, or a transfer that finished
+- A prerequisite meets a minimum grade if an attempt in an earlier term did, or a transfer that finished
   before the term starts, and it adds its credits once. `P` meets a minimum of C or lower. A transfer
   is never a companion.
+- A companion whose grade is below a `together` rule's minimum never meets that rule, whatever the
+  student got in other terms or elsewhere. Until it has a grade, a requirement of just that rule is
+  provisional, unless it's waived or the companion is blocked. With no minimum, any posted grade will do.
 - A withdrawn enrollment earns no credits, and every other enrollment has the status that it would
   if that one had been dropped.
 - A transcript has exactly one line for each course with a grade, a withdrawal or a transfer. It has
@@ -157,6 +162,7 @@ students come back out of order.
 - That each query returns the right rows, including that the audit's finds every student who has an
   unfinished course, and that terms and transfers are ordered by date.
 - That each write saves the right rows, and that a registration or a reinstatement keeps to the quota.
+- Reading a rule from JSON, and that one that's already written keeps its id, its waivers and its meaning.
 - Finding each course's requirements, and handing the rows on to be sorted into files.
 - The order in which grades were posted, their ranking from `W` to `A+`, and turning a reply into JSON.
 - That the audit keeps to its `limit` and its time, and lists nothing twice.
@@ -167,7 +173,8 @@ students come back out of order.
 The tests include writes that race, and crashes while grades are posted. test/semester.py compares
 the built server's statuses, transcripts and audit with a separate model, on random rules, over a year
 with corrections, late registrations, withdrawals and transfers. For `is_lost_to_grades`, that model
-tries every way of taking grades back. test/largest.py and test/long_record.py try the largest rules,
-a sheet of 1,700 grades and a student with 5,000 transfers.
+tries every way of taking grades back. test/largest.py, test/minimums.py and test/long_record.py try the
+largest rules, a chain of 40 companions with minimums, a sheet of 1,700 grades and a student with 5,000
+transfers.
 
 On four cores with 10,000 students and 500,000 enrollments, a whole audit takes about 2.6 seconds.
