@@ -9,7 +9,8 @@ prerequisites, and gives the registrar a list of those that no longer stand once
 | `provisional` | Met only if unfinished courses go well: an earlier term's, or a companion with a `min_grade` |
 | `blocked` | Not met however those courses go |
 
-NOTES.md has the finer rules.
+An unfinished enrollment *stands* if it isn't blocked. A blocked one helps no other until it stands again
+or gets a grade anyway. NOTES.md has the finer rules.
 
 ## Running it
 Postgres 14 or later has to be installed. `ADMIN_TOKEN` is the first registrar's token.
@@ -110,20 +111,25 @@ The audit lists every blocked enrollment, with the status of each of its require
 A page of the audit that runs out of time is short, or even empty. Keep going until `next` is null.
 
 ## What's proved, and what's only tested
-**Proved,** for any student's record:
+The proofs start with the rows that the database returns, and stop before a reply becomes JSON.
+
+**Proved,** of statuses and transcripts:
 - An enrollment is cleared exactly when its requirements are met without counting on a pass in any
-  unfinished course. No grade that's then posted for another unfinished course can undo that, `P` and
-  `NP` included.
-- It's blocked exactly when it can't stand even if every unfinished course goes well. That covers
-  companions that require each other, and chains over several terms.
-- The same holds of each single requirement, and an enrollment has the status of its worst one.
+  unfinished course. A companion with no minimum needs no pass, so it only has to be cleared or graded.
+- No first grade in another course can take away a clearance, not even `P` or `NP`. A correction can,
+  and so can a drop, a withdrawal, or a change of rules, waivers or transfers.
+- An enrollment is blocked exactly when its requirements wouldn't be met even with top grades in all the
+  unfinished courses that stand. That covers companions that require each other, and chains over several
+  terms. It needn't stay blocked: if a blocked course that it needs is graded anyway, that grade counts.
+- Each requirement gets its status by those same rules, and an enrollment has that of its worst one.
 - A requirement is excused, and shown as waived, exactly when a waiver names both it and the student.
-- A prerequisite meets a minimum grade if an attempt in an earlier term did, or a transfer that finished
-  before the term starts, and it adds its credits once. `P` meets a minimum of C or lower. A transfer
-  is never a companion.
+- A prerequisite is met by a good enough grade in an earlier term, or in a transfer that finished before
+  the term starts. `P` meets a minimum of C or lower. A transfer is never a companion.
+- A repeated course adds its credits once.
 - A companion whose grade is below a `together` rule's minimum never meets that rule, whatever the
-  student got in other terms or elsewhere. Until it has a grade, a requirement of just that rule is
-  provisional, unless it's waived or the companion is blocked. With no minimum, any posted grade will do.
+  student got in other terms or elsewhere. With no minimum, any posted grade will do.
+- While a companion has no grade, a requirement that asks only for a minimum in it is provisional,
+  unless the requirement is waived or the companion is blocked.
 - A withdrawn enrollment earns no credits, and every other enrollment has the status that it would
   if that one had been dropped.
 - A transcript has exactly one line for each course with a grade, a withdrawal or a transfer. It has
@@ -131,25 +137,29 @@ A page of the audit that runs out of time is short, or even empty. Keep going un
   is true exactly when no attempt here has that grade. The total is the sum of the lines.
 - A student's list shows each of their enrollments once, with its own status and its requirements'.
   The reply to a registration shows the one that was asked for in the same way.
-- Only a blocked enrollment falls with others, and those are the same student's, and blocked.
 
-**Proved,** of the rows that the database returns:
-- When rows are sorted into files, a student's gets all of their enrollments, transfers and waivers
-  and nobody else's, and each unfinished enrollment gets all the requirements that were found for its
-  course.
-- A page of the audit has every blocked enrollment in the term asked for, of each student who was read
-  up to its `next`, and no other. Each batch of students starts where the last one ended, `next` is a
-  student who was read, and it's null only once a batch comes back empty. It asks whether it has
-  time left between any two students.
-- `is_lost_to_grades` is false unless one of the student's grades counts as posted since registering.
+**Proved,** of the audit:
+- A page has every blocked enrollment of the students that it covers, in the term asked for, and no
+  other. That the query finds every student who has an unfinished course is only tested.
+- Paging skips no student who was found, and `next` is null only when the database finds no more. A page
+  checks its time between any two students.
+- When many students' rows are sorted out together, each student gets all their own enrollments,
+  transfers and waivers, and nobody else's. Each unfinished enrollment gets all the requirements that
+  were found for its course.
+- Only a blocked enrollment has anything in `falls_with`, and that's only ever the same student's
+  blocked enrollments. That it names the right ones, or any, is only tested.
+- `is_lost_to_grades` is false unless one of the student's grades counts as posted since they registered.
+  Beyond that it's only tested, including that it's ever true.
 
-**Proved,** of a caller who has signed in:
-- The check for reading a file admits only its student, an adviser or a registrar. The one for adding
-  and dropping admits only the student or a registrar, and neither refuses the student unless their
-  token's check fails. The one for waivers admits only an adviser, the one for grades only the
-  offering's instructor, and the registrar's only a registrar, as does the one for changing withdrawals
-  and transfers.
-- Each of them admits nobody without a second check of their token. That check itself is only tested.
+**Proved,** of the checks on a caller who has signed in. That each route uses the right one is only tested.
+- Only the student, an adviser or a registrar passes the check for reading a student's record, and only
+  the student or a registrar passes the one for adding and dropping. The student passes both if their
+  token is still good.
+- Only an adviser passes the check for granting and revoking waivers, and only the offering's instructor
+  passes the one for grades. Only a registrar passes those for the registrar's routes, which include
+  changing withdrawals and transfers.
+- Each check looks at the token again before it admits anyone. That this catches a replaced token is
+  only tested.
 - The two routes that change requirements write nothing unless the course is the caller's department's.
 
 **Checked at run time.** The database refuses a second enrollment in one offering, a student's second
@@ -158,17 +168,16 @@ withdrawn one, the withdrawal of a graded one, a change to a requirement's cours
 return of a retired one, and a stored token for the first registrar. The audit fails with 500 if its
 students come back out of order.
 
-**Only tested.** The proofs start after the SQL, and stop before the JSON. So these are only tested:
-- That each query returns the right rows, including that the audit's finds every student who has an
-  unfinished course, and that terms and transfers are ordered by date.
+**Only tested,** besides what's named above:
+- That each query returns the right rows, and that terms and transfers are ordered by date.
 - That each write saves the right rows, and that a registration or a reinstatement keeps to the quota.
 - Reading a rule from JSON, and that one that's already written keeps its id, its waivers and its meaning.
-- Finding each course's requirements, and handing the rows on to be sorted into files.
+- Finding each course's requirements, and passing the queries' rows on to the proved code.
 - The order in which grades were posted, their ranking from `W` to `A+`, and turning a reply into JSON.
 - That the audit keeps to its `limit` and its time, and lists nothing twice.
-- Which enrollments are in `falls_with`, and the rest of `is_lost_to_grades`.
-- Signing in, which check each route uses, and that no reply to another student, a department or
-  another instructor depends on a student's courses, grades, waivers or transfers.
+- Signing in, and that staff are let in to a student's record or a class when they should be.
+- That no reply to another student, a department or another instructor depends on a student's courses,
+  grades, waivers or transfers.
 
 The tests include writes that race, and crashes while grades are posted. test/semester.py compares
 the built server's statuses, transcripts and audit with a separate model, on random rules, over a year
