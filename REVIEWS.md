@@ -42,3 +42,50 @@ Each of these was seen, and follows NOTES.md or README.md, but could hurt someon
 
 A small thing: dropping a course whose grade was corrected is rightly 409, but it says "a link to another
 record doesn't allow this change", and not that the course has its grade.
+
+## 2027-01-07, a second review, at e8ed247
+**No bug found.** This looked where the first review didn't, on the built server, with Postgres:
+- Upgrades. Three random histories of 2,100 steps went through the first release, the one before
+  companions' minimums, and today's. Their statuses, transcripts, waivers, transfers and audits matched
+  those of today's release alone, and putting each rule again kept its id.
+- The end of a term, with 30,000 students and 1.2 million enrollments. 200 sheets of about 750 grades,
+  100,000 registrations and one audit after another ran at once, and none failed. A whole audit took 5
+  to 15 s, and no page took over 0.6 s.
+- Two copies on one database. The quota held, a cursor from one worked on the other, and in 150 races
+  no waiver carried over to a rewording.
+- A failing database. With connections cut during 200 sheets, the 160 that were accepted were whole, and
+  the 40 that got 503 had changed nothing. After an outage, the server recovered without a restart.
+- Codes such as `NULL`, `-` and `1E5`, paged one at a time. Rules at every depth up to the limit, ids past
+  32 and 64 bits, NUL and emoji in text, and another student's id in a query, a body or an odd path.
+- README.md's example, `HOSTS`, and a changed `ADMIN_TOKEN`. The tokens looked for weren't in the log.
+
+### For the owner to decide
+The first review's seven cases are still open. These were seen too, and the worst is first. None breaks
+SPEC.md, README.md or NOTES.md in today's release, but each could hurt someone.
+1. **A student who's left off a sheet never reaches the audit.** FALL was closed and its sheet was posted
+   without one student. Their SPRING course stayed provisional, and no route of the registrar's lists
+   missing grades or provisional enrollments across students. Should the audit list those once their
+   term starts?
+2. **A grade is never final, and no route shows who changed it, or from what.** An F was corrected to a B.
+   Sending the first sheet again put the F back, with 204, and blocked the next course. An instructor who
+   was given that class later then made it an A, in a closed term. Should a correction have to say that
+   it is one, or need a registrar?
+3. **A slip in a course's credits can't be mended.** A course was added with 40 credits for 4. A D in it
+   cleared a course that needs 30 credits. No route edits or removes the course, and its code stays taken.
+   Should its department or a registrar be able to correct it?
+4. **A waiver also covers a retake, years later.** A student with a C- in a clinical had its theory course's
+   `together` rule waived, and failed that course. They registered for it four years on with no clinical
+   at all, and were cleared. Revoking the waiver then removed it from their list, reason and all. Should a
+   waiver be able to name a term, and a revoked one be kept?
+5. **The release before this one ignores a companion's minimum.** Run on today's database, as in a rollback
+   or beside a newer copy, it started without complaint, and showed a course as cleared whose companion
+   needed a C and had an F. Should a migration keep it from starting?
+6. **Any registrar can waive in an adviser's name.** A second registrar got 403 for a waiver, issued
+   themselves the adviser's token, and got 201. The waiver names the adviser, whose own token then got 401.
+   Is every registrar trusted that far?
+
+Two small things:
+- Large sheets are quicker one at a time. 200 corrections of about 750 grades each took 22 s in turn, and
+  37 s at 16 at once. At 64 at once, 15 to 18 of them got 503, after up to 30 s. In the run that was
+  checked, those had saved nothing. 200 sheets of 30 or 150 grades at once all succeeded.
+- `/healthz` answers 200 while the database can't be reached, and the other routes tried answer 503.
