@@ -303,20 +303,27 @@ fn next_to_fall(record: Record, basis: Basis) -> Size? {
     supports_itself(view_of(record, basis))
   }
 
+  // Summing up a long record is slow, so a term's enrollments share that work.
+  var by_term = Map<Int, Progress>()
   for at, enrollment in record.enrollments {
-    if basis.stands[at] and not qualifies(record, basis, enrollment) { return at }
+    invariant every term, known in by_term { describes(known, view_of(record, basis), term) }
+
+    // A course that has its grade was taken, whatever its requirements now say.
+    if enrollment.grade is not none or enrollment.requirements.is_empty() { continue }
+    if not basis.stands[at] { continue }
+    term = enrollment.term
+    progress = by_term.get_or_insert_by(term, () => progress_at(record, basis, term))
+    if not qualifies(record, basis, progress, enrollment) { return at }
   }
 
   none
 }
 
-// A course that has its grade was taken, whatever its requirements now say.
-fn qualifies(record: Record, basis: Basis, enrollment: Enrollment) -> Bool {
-  require basis.stands.size == record.enrollments.size
+fn qualifies(record: Record, basis: Basis, progress: Progress, enrollment: Enrollment) -> Bool {
+  require basis.stands.size == record.enrollments.size, enrollment.grade is none
+  proved require describes(progress, view_of(record, basis), enrollment.term)
   claim result == is_supported(view_of(record, basis), enrollment)
 
-  if enrollment.grade is not none or enrollment.requirements.is_empty() { return true }
-  progress = progress_at(record, basis, enrollment.term)
   prove every each in enrollment.requirements {
     holds_by(progress, each.rule) == holds(view_of(record, basis), each.rule, enrollment.term)
   } by {
