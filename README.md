@@ -33,8 +33,9 @@ science=$(account Science department)  # account 2
 ivan=$(account Ivan instructor)        # account 3
 ann=$(account Ann student)             # account 4
 
-api $ADMIN_TOKEN POST /terms '{"code":"FALL","starts_on":"2027-09-01"}'
-api $ADMIN_TOKEN POST /terms '{"code":"SPRING","starts_on":"2028-01-10"}'
+year=$(date +%Y)
+api $ADMIN_TOKEN POST /terms "{\"code\":\"FALL\",\"starts_on\":\"$((year + 1))-09-01\"}"
+api $ADMIN_TOKEN POST /terms "{\"code\":\"SPRING\",\"starts_on\":\"$((year + 2))-01-10\"}"
 for each in FALL/CHEM1 SPRING/CHEM2 SPRING/LAB2; do
   term=${each%/*} course=${each#*/}
   api $science POST /courses "{\"code\":\"$course\",\"title\":\"Chemistry\",\"credits\":4}"

@@ -1,5 +1,5 @@
 // What the scenes share. They run the real server beside an empty database, on a simulated network
-// and clock.
+// and clock. That clock starts on 2027-03-01, whatever the real date.
 import json
 import keys { FakeKeys }
 import sql
@@ -107,6 +107,10 @@ pub fn enroll_in(student: Person, term: Str, course: Str) -> Reply {
   student.client.post("/students/{student.id}/enrollments", body)
 }
 
+pub fn enroll_by_registrar(student: Person, term: Str, course: Str) -> Reply {
+  enroll_in(Person { ..student, client: registrar() }, term, course)
+}
+
 // Each enrollment with its status or its grade, as in "CHEM1 B+, CHEM2 cleared".
 pub fn standings(student: Person) -> Text {
   reply = student.client.get("/students/{student.id}/enrollments")
@@ -189,7 +193,7 @@ pub fn transfer(
   student: Person,
   course: Str,
   grade: Str,
-  finished_on: Str = "2027-06-01",
+  finished_on: Str = "2026-06-01",
   institution: Str = "Hill College",
 ) -> Reply {
   body = json.object().put("course", course).put("grade", grade).put("institution", institution)

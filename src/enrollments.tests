@@ -43,8 +43,8 @@ test "only their dates put terms in order" {
     }
 
     ann = add_person("ann", :student)
-    for (term, _) in terms { _ = enroll_in(ann, term, "CHEM3") }
-    _ = enroll_in(ann, "B", "CHEM2")
+    for (term, _) in terms { _ = campus.enroll_by_registrar(ann, term, "CHEM3") }
+    _ = campus.enroll_by_registrar(ann, "B", "CHEM2")
     _ = campus.post_grade(staff, ann, "B", "CHEM2", "A")
     expect standings(ann) == "CHEM3 blocked, CHEM2 A, CHEM3 blocked, CHEM3 cleared"
 

@@ -1,6 +1,6 @@
 import keys { KeyChecks }
 import tasks
-import server/scenarios
+import server/scenarios { move_clock }
 import ./campus {
   add_person, enroll_in, findings, registrar, standings, transfer, with_honors_campus,
 }
@@ -16,7 +16,7 @@ test "transfers are recorded, listed in pages and removed" {
     expect added.status() == 201
       and added.body
         == `{"id":1,"course":"NEVER-OFFERED","grade":"B","institution":"Hill College",`
-          + `"finished_on":"2027-06-01"}`
+          + `"finished_on":"2026-06-01"}`
     expect transfer(ann, "CHEM1", "P").text_at("grade") == "P"
 
     first = ann.client.get("{path}?limit=1")
@@ -70,7 +70,7 @@ test "the student and advisers read transfers, and only a registrar changes them
     (ann, bo) = (add_person("ann", :student), add_person("bo", :student))
     path = "/students/{ann.id}/transfers"
     added = transfer(ann, "CHEM1", "B")
-    body = `{"course":"MATH1","grade":"A","institution":"Home","finished_on":"2027-06-01"}`
+    body = `{"course":"MATH1","grade":"A","institution":"Home","finished_on":"2026-06-01"}`
     for role in access.Role.all.filter(role => role is not :registrar) {
       other = add_person(role.name, role)
       expect other.client.get(path).status() == if role is :adviser { 200 } else { 403 }
@@ -103,15 +103,17 @@ test "a transfer clears a course until it's removed" {
 
 test "a transfer counts for terms that start after it finished, and is never a companion" {
   with_honors_campus(_ => {
+    move_clock(24h * 184)  // To FALL's first day.
     for (finished_on, in_fall) in [("2027-08-31", "cleared"), ("2027-09-01", "blocked")] {
       flo = add_person("flo", :student)
-      _ = transfer(flo, "CHEM1", "A", finished_on)
+      expect transfer(flo, "CHEM1", "A", finished_on).status() == 201
       for term in ["FALL", "SPRING"] { _ = enroll_in(flo, term, "CHEM2") }
       expect standings(flo) == "CHEM2 {in_fall}, CHEM2 cleared"
     }
 
+    move_clock(24h * 131)  // To SPRING's.
     gil = add_person("gil", :student)
-    _ = transfer(gil, "CHEM2", "A", "2028-01-10")
+    expect transfer(gil, "CHEM2", "A", "2028-01-10").status() == 201
     expect enroll_in(gil, "SPRING", "LAB2").text_at("status") == "blocked"
   })
 }

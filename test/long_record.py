@@ -18,7 +18,7 @@ def longest_record(department, instructor, add_course):
         call(ADMIN, "PUT", f"{path}/enrollments/{enroll(course)['id']}/withdrawal")
     for course in catalog:
         call(ADMIN, "POST", f"{path}/transfers",
-             {"course": course, "grade": "P", "institution": "é" * 200, "finished_on": "2027-06-01"})
+             {"course": course, "grade": "P", "institution": "é" * 200, "finished_on": "2020-06-01"})
 
     # Each of 40 courses needs the next, and the last one needs a course that's never taken.
     for course, following in zip(offered[:40], offered[1:]):

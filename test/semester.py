@@ -2,6 +2,7 @@
 """Runs a busy year through the built server, and compares its answers with a plain model."""
 import itertools
 import random
+from datetime import timedelta
 
 from service import ADMIN, STARTS, TERMS, add_person, at_once, audit, call, run
 
@@ -44,7 +45,7 @@ def holds(rule, term, standing, taken, ending, transfers):
         and meets(taken[when, course] or ending, rule["min_grade"])
     } | {
         each["course"] for each in transfers
-        if STARTS[term] > each["finished_on"] and meets(each["grade"], rule["min_grade"])
+        if str(STARTS[term]) > each["finished_on"] and meets(each["grade"], rule["min_grade"])
     }
     if rule["type"] == "course":
         return rule["course"] in passed
@@ -209,7 +210,7 @@ def busy_year(department, instructor, add_course):
             "course": course,
             "grade": rng.choice(LETTERS[1:8] + ["P"]),
             "institution": "Elsewhere",
-            "finished_on": rng.choice(list(STARTS.values()))[:4] + rng.choice(["-08-31", "-09-01"]),
+            "finished_on": str(rng.choice(list(STARTS.values())) - timedelta(days=rng.choice([1, 0]))),
         }
         student.transfers.append(sent | {"id": call(ADMIN, "POST", path, sent)["id"]})
 

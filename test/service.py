@@ -6,10 +6,14 @@ import subprocess
 import threading
 import time
 from concurrent.futures import ThreadPoolExecutor
+from datetime import datetime, timedelta, timezone
 
 ADMIN = "a-token-that-only-these-scripts-use"
 TERMS = ["WINTER", "AUTUMN", "SPRING"]  # From the earliest, which isn't the order of their codes.
-STARTS = {term: f"{2027 + i}-09-01" for i, term in enumerate(TERMS)}
+
+# Each term has just begun, so students still register, and a transfer can finish on its first day.
+TODAY = datetime.now(timezone.utc).date()
+STARTS = {term: TODAY - timedelta(days=20 - 10 * i) for i, term in enumerate(TERMS)}
 this_thread = threading.local()
 
 
@@ -58,7 +62,7 @@ def open_campus():
 
     (_, department), (instructor_id, instructor) = add_person("department"), add_person("instructor")
     for term in reversed(TERMS):
-        call(ADMIN, "POST", "/terms", {"code": term, "starts_on": STARTS[term]})
+        call(ADMIN, "POST", "/terms", {"code": term, "starts_on": str(STARTS[term])})
 
     def add_course(code, credits, terms):
         call(department, "POST", "/courses", {"code": code, "title": code, "credits": credits})
