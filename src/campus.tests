@@ -3,6 +3,7 @@
 import json
 import keys { FakeKeys }
 import sql
+import time
 import server/db { Schema }
 import server/scenarios { Reply, TestClient, as_user }
 import server/test_db
@@ -23,6 +24,11 @@ pub fn with_server(scene: fn()) { test_db.run(main.main, database.Migrations.ste
 // Writes to the scene's database, as another program might.
 pub fn run_sql(statement: sql.Statement) {
   with db.Pool = db.new_pool(), db.Db = test_db.of_scene() { _ = db.execute(statement) }
+}
+
+// The date that's this many days after the one on which a scene starts.
+pub fn day(days: Int) -> Text {
+  "{time.Date { year: 2027, month: 3, day: 1 }.plus_days(days) else panic("it's a real date")}"
 }
 
 pub data Person { id: Int, client: TestClient }
@@ -100,6 +106,32 @@ pub fn with_honors_campus(scene: fn(Faculty)) {
 
     scene(staff)
   })
+}
+
+// PAST started 400 days ago, FALL starts in 100 and SPRING in 230. CHEM2 needs a C in CHEM1, and
+// CHEM3 one in CHEM2. LAB2 needs CHEM2 together, and SEMINAR 30 credits.
+pub fn with_old_campus(scene: fn(Faculty)) {
+  with_server(() => {
+    (science, instructor) = (add_person("science", :department), add_person("ivan", :instructor))
+    courses = ["CHEM1", "CHEM2", "CHEM3", "LAB2", "SEMINAR"]
+    for course in courses { _ = add_course(science, course) }
+    for (term, starts_in) in [("PAST", -400), ("FALL", 100), ("SPRING", 230)] {
+      _ = add_term(term, day(starts_in))
+      for course in courses { _ = offer(term, course, instructor) }
+    }
+
+    _ = require_that(science, "CHEM2", "intro", passed("CHEM1", :c))
+    _ = require_that(science, "CHEM3", "sequence", passed("CHEM2", :c))
+    _ = require_that(science, "LAB2", "lecture", together("CHEM2"))
+    _ = require_that(science, "SEMINAR", "entry", rules.credits(30))
+    scene(Faculty { science, instructor })
+  })
+}
+
+// As in "409 term_closed" or "400 credits", or just "201" if the request was accepted.
+pub fn outcome(reply: Reply) -> Text {
+  if reply.status() < 400 { return "{reply.status()}" }
+  "{reply.status()} {reply.text_at(if reply.status() == 400 { "field" } else { "code" })}"
 }
 
 pub fn enroll_in(student: Person, term: Str, course: Str) -> Reply {

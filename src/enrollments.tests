@@ -1,7 +1,7 @@
 import keys { KeyChecks }
 import tasks
 import server/scenarios
-import ./campus { add_person, enroll_in, registrar, standings, with_campus }
+import ./campus { add_person, enroll_in, findings, outcome, registrar, standings, with_campus }
 import ./rules { passed }
 
 with scenarios, Keys, KeyChecks = campus.test_keys()
@@ -92,6 +92,41 @@ test "only the registrar adds and drops in a term that's closed" {
     expect registrar().post(path, `{"term":"FALL","course":"MATH1"}`).status() == 201
     expect registrar().delete("{path}/{id}").status() == 204
     expect standings(ann) == "MATH1 cleared"
+  })
+}
+
+test "a student can't leave the audit by registering in an old term that nobody closed" {
+  campus.with_old_campus(staff => {
+    ann = campus.add_chemist("ann")
+    _ = campus.post_grade(staff, ann, "FALL", "CHEM1", "F")
+    expect outcome(enroll_in(ann, "PAST", "CHEM1")) == "409 term_closed"
+    expect findings(ann) == "CHEM2 lost, LAB2 lost with CHEM2"
+
+    added = campus.enroll_by_registrar(ann, "PAST", "CHEM1")
+    expect added.status() == 201
+    expect standings(ann) == "CHEM1 cleared, CHEM1 F, CHEM2 provisional, LAB2 provisional"
+
+    expect ann.client.delete("/students/{ann.id}/enrollments/{added.int_at("id")}").status() == 204
+    expect findings(ann) == "CHEM2 lost, LAB2 lost with CHEM2"
+  })
+}
+
+test "a student registers until 30 days after a term starts, though it's still shown as open" {
+  campus.with_old_campus(staff => {
+    for days in [30, 31] {
+      _ = campus.add_term("AGO{days}", campus.day(-days))
+      _ = campus.offer("AGO{days}", "CHEM1", staff.instructor)
+    }
+
+    bo = add_person("bo", :student)
+    expect outcome(enroll_in(bo, "AGO30", "CHEM1")) == "201"
+    expect outcome(enroll_in(bo, "AGO31", "CHEM1")) == "409 term_closed"
+    terms = bo.client.get("/terms")
+    expect terms.json_at("items.1") == `{"code":"AGO31","starts_on":"2027-01-29","is_open":true}`
+    expect terms.json_at("items.2") == `{"code":"AGO30","starts_on":"2027-01-30","is_open":true}`
+
+    _ = registrar().patch("/terms/AGO30", `{"is_open":false}`)
+    expect outcome(enroll_in(add_person("cy", :student), "AGO30", "CHEM1")) == "409 term_closed"
   })
 }
 
