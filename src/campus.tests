@@ -5,7 +5,7 @@ import keys { FakeKeys }
 import sql
 import time
 import server/db { Schema }
-import server/scenarios { Reply, TestClient, as_user }
+import server/scenarios { Reply, TestClient, as_user, move_clock }
 import server/test_db
 import ./access { Role }
 import ./database
@@ -30,6 +30,9 @@ pub fn run_sql(statement: sql.Statement) {
 pub fn day(days: Int) -> Text {
   "{time.Date { year: 2027, month: 3, day: 1 }.plus_days(days) else panic("it's a real date")}"
 }
+
+// Moves a scene that has just started to the first or the last minute of its day, in UTC.
+pub fn move_to_edge_of_day(is_last: Bool) { move_clock(if is_last { 14h + 59m } else { -9h }) }
 
 pub data Person { id: Int, client: TestClient }
 

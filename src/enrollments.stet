@@ -1,6 +1,7 @@
 // The routes for registering, dropping a course, and seeing where a student stands.
 import error
 import json { Json }
+import time
 import server/db { Tx }
 import server/http { Created }
 import server/verbs { Verbs }
@@ -55,6 +56,15 @@ fn enroll(enroller: Enroller, edit tx: Tx, new: NewEnrollment) -> Created<Enroll
     any files.read_one(_, _) returned file {
       file.record.student_id == enroller.reader.student_id
         and any at in 0..file.entries.size { files.shows(result.value, file, at) }
+    }
+  }
+
+  // Students only put themselves in a term that's open, and no more than 30 days old.
+  claim if succeeds and not enroller.is_registrar {
+    any catalog.find_term(_, code) returned term {
+      code == new.term
+        and term.is_open
+        and any Clock.now() returned now { time.days_between(term.starts_on, time.date(now)) <= 30 }
     }
   }
 

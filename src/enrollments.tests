@@ -130,6 +130,28 @@ test "a student registers until 30 days after a term starts, though it's still s
   })
 }
 
+test "a term's age stops a student's own registration, and never a drop or the registrar" {
+  (is_late_in_day, is_open) = (each(false, true), each(false, true))
+  with_campus(staff => {
+    campus.move_to_edge_of_day(is_late_in_day)
+    for at, age in [-2_900_000, -31, -1, 0, 1, 29, 30, 31, 32, 365, 395, 700_000] {
+      (term, ann) = ("T{at}", add_person("ann", :student))
+      _ = campus.add_term(term, campus.day(-age))
+      _ = registrar().patch("/terms/{term}", json.object().put("is_open", is_open).finish())
+      for course in ["CHEM1", "MATH1"] { _ = campus.offer(term, course, staff.instructor) }
+
+      is_in_time = is_open and age <= 30
+      expect outcome(enroll_in(ann, term, "CHEM1"))
+        == if is_in_time { "201" } else { "409 term_closed" }
+      expect standings(ann) == if is_in_time { "CHEM1 cleared" } else { "" }
+
+      id = campus.enroll_by_registrar(ann, term, "MATH1").int_at("id")
+      expect outcome(ann.client.delete("/students/{ann.id}/enrollments/{id}"))
+        == if is_open { "204" } else { "409 term_closed" }
+    }
+  })
+}
+
 test "advisers read a student's file, and only the student and the registrar change it" {
   with_campus(_ => {
     ann = add_person("ann", :student)
