@@ -62,8 +62,10 @@ None.
 - A change of requirements applies at once, to every unfinished enrollment in the course.
 - A waiver lasts for all terms, until an adviser revokes it or its requirement is reworded or removed.
   It gives no credits, and meets no other course's requirement. Any adviser may act for any student.
-- Terms are ordered by `starts_on`, and no two share one. Students add and drop courses until the
-  registrar closes the term, whatever the date. The registrar can do so at any time.
+- Terms are ordered by `starts_on`, and no two share one. Students drop courses until the registrar
+  closes the term, whatever the date. They add them until then too, but not once it's over 30 days old,
+  though `is_open` stays true. The registrar can add and drop at any time.
+- Today is the date in UTC, by the server's clock.
 - A course belongs to the department account that added it. An offering has one instructor, and no
   limit on seats.
 - Accounts, courses and terms can't be deleted, or edited beyond what the routes in README.md allow.

@@ -32,7 +32,9 @@ pub fn day(days: Int) -> Text {
 }
 
 // Moves a scene that has just started to the first or the last minute of its day, in UTC.
-pub fn move_to_edge_of_day(is_last: Bool) { move_clock(if is_last { 14h + 59m } else { -9h }) }
+pub fn move_to_edge_of_day(is_last: Bool) {
+  move_clock(if is_last { 14h + 59m } else { -9h })
+}
 
 pub data Person { id: Int, client: TestClient }
 

@@ -29,8 +29,8 @@ pub type Paging = owned.Wanted<200>
 
 // ## Terms
 
-// Terms follow one another in the order of `starts_on`. While one `is_open`, students add and drop
-// its courses themselves.
+// Terms follow one another in the order of `starts_on`. While one `is_open`, students drop its
+// courses themselves, and add them unless it's too late.
 pub data Term is Json, Row { code: Code, starts_on: Date, is_open: Bool = true }
 data Registration is Json { is_open: Bool }
 

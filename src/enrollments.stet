@@ -6,7 +6,7 @@ import server/db { Tx }
 import server/http { Created }
 import server/verbs { Verbs }
 import ./access { Enroller, Reader }
-import ./catalog { Code }
+import ./catalog { Code, Term }
 import ./files { EnrollmentView }
 
 pub fn add_routes(edit router: http.Router<access.Login>) {
@@ -69,7 +69,11 @@ fn enroll(enroller: Enroller, edit tx: Tx, new: NewEnrollment) -> Created<Enroll
   }
 
   _ = catalog.find_offering(edit tx, new.term, new.course)
-  check_open(edit tx, enroller, new.term)
+  if not enroller.is_registrar {
+    term = catalog.find_term(edit tx, new.term)
+    check_open(term)
+    check_in_time(term)
+  }
 
   // A grade that's being posted now can have an earlier time than this enrollment, and is still
   // news to it. But it's dated after the student's other grades, so we save the latest of those.
@@ -92,12 +96,22 @@ fn enroll(enroller: Enroller, edit tx: Tx, new: NewEnrollment) -> Created<Enroll
 fn drop(enroller: Enroller, edit tx: Tx, id: Int) {
   enrollments = access.enrollments_of(enroller)
   term = error.found(tx.one<Code>("select term from {enrollments} where id = {id}"))
-  check_open(edit tx, enroller, term)
+  if not enroller.is_registrar { check_open(catalog.find_term(edit tx, term)) }
   tx.must_change("delete from {enrollments} where id = {id}")
 }
 
-fn check_open(edit tx: Tx, enroller: Enroller, term: Code) {
-  if not enroller.is_registrar and not catalog.find_term(edit tx, term).is_open {
+fn check_open(term: Term) {
+  if not term.is_open {
     fail error.conflict("Registration for that term is closed.", code: "term_closed")
+  }
+}
+
+// A course that's added to a term long past would never get a grade, and what relies on it would
+// stay provisional.
+const max_days_late = 30
+
+fn check_in_time(term: Term) {
+  if time.days_between(term.starts_on, time.date(Clock.now())) > max_days_late {
+    fail error.conflict("That term started over {max_days_late} days ago.", code: "term_closed")
   }
 }
