@@ -49,7 +49,37 @@ test "a transfer needs a known course, a pass, an institution and a date" {
 
     expect transfer(ann, "NOPE", "B").status() == 404
     expect transfer(ann, "CHEM1", "D-", "0001-01-01", "é".repeat(200)).status() == 201
-    expect transfer(ann, "CHEM2", "A+", "9999-12-31", "X").status() == 201
+    expect transfer(ann, "CHEM2", "A+", campus.day(0), "X").status() == 201
+    expect ann.client.get("/students/{ann.id}/transfers").int_at("items.size") == 2
+  })
+}
+
+test "a course that hasn't finished can't be transferred" {
+  campus.with_old_campus(_ => {
+    cy = add_person("cy", :student)
+    _ = enroll_in(cy, "FALL", "CHEM2")
+    for finished_on in [campus.day(1), "9999-12-31"] {
+      expect campus.outcome(transfer(cy, "CHEM1", "B", finished_on)) == "400 finished_on"
+    }
+
+    expect standings(cy) == "CHEM2 blocked" and campus.transcript(cy) == "0 credits"
+    expect transfer(cy, "CHEM1", "B", campus.day(0)).status() == 201
+    expect standings(cy) == "CHEM2 cleared"
+    expect campus.transcript(cy) == "4 credits, CHEM1 B 4 by transfer"
+  })
+}
+
+test "a future transfer that an earlier release saved still counts" {
+  with_honors_campus(_ => {
+    ann = add_person("ann", :student)
+    campus.run_sql("""
+      insert into transfer (student_id, course, grade, institution, finished_on) values
+        ({ann.id}, 'CHEM1', 'B', 'Hill College', '2027-08-15'),
+        ({ann.id}, 'MATH1', 'A', 'Hill College', '9999-12-31')
+      """)
+    for course in ["CHEM2", "SEMINAR"] { _ = enroll_in(ann, "FALL", course) }
+    expect standings(ann) == "CHEM2 cleared, SEMINAR blocked"
+    expect campus.transcript(ann) == "8 credits, CHEM1 B 4 by transfer, MATH1 A 4 by transfer"
     expect ann.client.get("/students/{ann.id}/transfers").int_at("items.size") == 2
   })
 }
