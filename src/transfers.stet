@@ -3,7 +3,7 @@ import error
 import json { Json }
 import sql { Row }
 import time { Date }
-import server/db { Page, Tx }
+import server/db { Db, Page, Tx }
 import server/http { Created }
 import server/verbs { Verbs }
 import ./access { Reader, Recorder }
@@ -39,6 +39,11 @@ data NewTransfer is Json {
 }
 
 fn add_transfer(recorder: Recorder, edit tx: Tx, new: NewTransfer) -> Created<TransferView> {
+  // Nothing is saved unless the course finished today or earlier.
+  claim before Db.write {
+    any Clock.now() returned now { new.finished_on <= time.date(now) }
+  }
+
   _ = catalog.find_course(edit tx, new.course)
   student_id = recorder.enroller.reader.student_id
   added = tx.execute_one<TransferView>("""

@@ -69,6 +69,20 @@ test "a course that hasn't finished can't be transferred" {
   })
 }
 
+test "at any hour, a transfer counts if it has finished, and is otherwise refused" {
+  is_late_in_day = each(false, true)
+  with_honors_campus(_ => {
+    campus.move_to_edge_of_day(is_late_in_day)
+    for days_left in [-700_000, -334, -1, 0, 1, 2, 31, 306, 2_900_000] {
+      ann = add_person("ann", :student)
+      expect campus.outcome(transfer(ann, "CHEM1", "B", campus.day(days_left)))
+        == if days_left <= 0 { "201" } else { "400 finished_on" }
+      expect enroll_in(ann, "FALL", "CHEM2").text_at("status")
+        == if days_left <= 0 { "cleared" } else { "blocked" }
+    }
+  })
+}
+
 test "a future transfer that an earlier release saved still counts" {
   with_honors_campus(_ => {
     ann = add_person("ann", :student)
