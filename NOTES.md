@@ -48,8 +48,9 @@ None.
   term. A sheet can't give a `W`, or name a withdrawn student.
 - Undoing a withdrawal needs room in the quota. The enrollment still dates from its registration.
 - Only a registrar records or removes a transfer, and a student has at most one for each course. It's a
-  finished attempt, worth the catalog's credits, for every term that starts after its `finished_on`,
-  whatever today's date. It's never a companion, and the student may still take the course here.
+  finished attempt, worth the catalog's credits, for every term that starts after its `finished_on`.
+  That can't be after today, but one that an earlier release saved counts as finished whatever its date.
+  It's never a companion, and the student may still take the course here.
 - A transcript has a line for each course with any grade, withdrawal or transfer. Its best grade goes by
   this order: W, F, NP, D- up to C-, P, C up to A+. `is_transfer` is true only if no attempt here has
   that grade. Lines go by their first enrollment, and then those with none go by `finished_on`.

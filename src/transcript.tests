@@ -69,7 +69,7 @@ test "courses that were only transferred come last, by date, with the catalog's 
   with_campus(staff => {
     ann = add_person("ann", :student)
     _ = campus.add_course(staff.science, "ART", credits: 3)
-    _ = campus.transfer(ann, "ART", "A", "2999-01-01")
+    _ = campus.transfer(ann, "ART", "A", campus.day(0))
     for course in ["CHEM3", "MATH1"] { _ = campus.transfer(ann, course, "C") }
     _ = enroll_in(ann, "FALL", "MATH1")
     _ = campus.withdraw_from(ann, "MATH1")

@@ -44,6 +44,10 @@ fn add_transfer(recorder: Recorder, edit tx: Tx, new: NewTransfer) -> Created<Tr
     any Clock.now() returned now { new.finished_on <= time.date(now) }
   }
 
+  if new.finished_on > time.date(Clock.now()) {
+    fail error.with_field(error.bad_request("can't be after today"), "finished_on")
+  }
+
   _ = catalog.find_course(edit tx, new.course)
   student_id = recorder.enroller.reader.student_id
   added = tx.execute_one<TransferView>("""
