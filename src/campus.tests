@@ -206,24 +206,28 @@ pub fn post_grade(staff: Faculty, student: Person, term: Str, course: Str, grade
 }
 
 // For the student's first enrollment in the course.
-fn withdrawal_path(student: Person, course: Str) -> Text {
+pub fn enrollment_path(student: Person, course: Str) -> Text {
   path = "/students/{student.id}/enrollments"
   reply = student.client.get(path)
   for i in 0..reply.int_at("items.size") {
     if reply.text_at("items.{i}.course") == course {
-      return "{path}/{reply.int_at("items.{i}.id")}/withdrawal"
+      return "{path}/{reply.int_at("items.{i}.id")}"
     }
   }
 
   panic("the student has registered for it")
 }
 
+pub fn remove_grade(student: Person, course: Str) -> Reply {
+  registrar().delete("{enrollment_path(student, course)}/grade")
+}
+
 pub fn withdraw_from(student: Person, course: Str) -> Reply {
-  registrar().put(withdrawal_path(student, course), "")
+  registrar().put("{enrollment_path(student, course)}/withdrawal", "")
 }
 
 pub fn reinstate_in(student: Person, course: Str) -> Reply {
-  registrar().delete(withdrawal_path(student, course))
+  registrar().delete("{enrollment_path(student, course)}/withdrawal")
 }
 
 pub fn transfer(
