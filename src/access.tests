@@ -36,6 +36,8 @@ fn set_up_student(name: Str) -> Customer {
   _ = campus.withdraw_from(student, second)
   _ = campus.reinstate_in(student, second)
 
+  _ = campus.post_grade(staff, student, "FALL", first, "F")
+  _ = campus.remove_grade(student, first)
   _ = campus.post_grade(staff, student, "FALL", first, "B")
   requirement = campus.require_that(staff.science, second, "intro", rules.passed(first))
   _ = campus.waive(adviser, student, requirement.int_at("id"))
@@ -57,6 +59,7 @@ fn set_up_student(name: Str) -> Customer {
       "POST PUT PATCH DELETE /terms/*",
       "POST PUT PATCH DELETE /courses/*",
       "/terms/:term/courses/:course/grades",
+      "/students/:student/enrollments/:id/grade",
       "/students/:student/enrollments/:id/withdrawal",
       "POST /students/:student/transfers",
       "DELETE /students/:student/transfers/:id",

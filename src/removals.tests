@@ -1,6 +1,7 @@
 // Scenes in which a registrar removes a grade.
 import keys { KeyChecks }
-import server/scenarios
+import tasks
+import server/scenarios { move_clock }
 import ./campus { Faculty, Person, add_person, enroll_in, findings, outcome, post_grade, registrar }
 import ./campus { enrollment_path, remove_grade, standings, transcript, with_old_campus }
 
@@ -66,6 +67,80 @@ test "nothing is lost to a correction once its grade has been removed" {
   })
 }
 
+// Takes a student through a history of FALL's CHEM2, in which "-" removes the grade, and returns
+// all that can then be seen of them. They register for CHEM3 before the step at `registers_at`.
+fn lived_through(
+  staff: Faculty,
+  steps: [Str],
+  registers_at: Int,
+  has_intro: Bool,
+  drift: Duration,
+) -> List<Text> {
+  student = add_person("ann", :student)
+  if has_intro { _ = campus.transfer(student, "CHEM1", "B") }
+  for course in ["CHEM2", "LAB2"] { _ = enroll_in(student, "FALL", course) }
+  for at, step in steps {
+    if at == registers_at { _ = enroll_in(student, "SPRING", "CHEM3") }
+    move_clock(drift)
+    match step {
+      "" => {}
+      "-" => expect remove_grade(student, "CHEM2").status() == 204
+      else => expect post_grade(staff, student, "FALL", "CHEM2", step).status() == 204
+    }
+  }
+
+  var seen: List<Text> = [standings(student), findings(student), transcript(student)]
+  seen.push(outcome(campus.withdraw_from(student, "CHEM2")))
+  _ = campus.reinstate_in(student, "CHEM2")
+  for course in ["CHEM2", "LAB2", "CHEM3"] {
+    seen.push(outcome(student.client.delete(enrollment_path(student, course))))
+  }
+
+  seen
+}
+
+// The clock may go back, as it seems to when a slow sheet is saved after a quick removal.
+test "whatever the clock says, a removed grade leaves a student as if it had never been posted" {
+  set_time_limit(5m)
+  (has_intro, drift) = (each(false, true), each(-1m, 0s, 1m))
+  with_old_campus(staff => {
+    for history in ["F -", "B F -", "F - D", "B F - F", "F - B D", "B - F - D"] {
+      steps = history.words().list()
+      kept_from = (steps.find_last_where(step => step == "-") else panic("each has one")) + 1
+      unmistaken = List.filled(kept_from, ""[..]) + steps[kept_from..]
+      for registers_at in 0..steps.size {
+        expect lived_through(staff, steps, registers_at, has_intro, drift)
+          == lived_through(staff, unmistaken, registers_at, has_intro, drift)
+      }
+    }
+  })
+}
+
+test "when a removal races a correction, one comes wholly before the other" {
+  // A sheet takes more statements, so it only comes first if the removal starts late.
+  delay = each(0s, 1ms, 1s)
+  with_old_campus(staff => {
+    flo = add_person("flo", :student)
+    _ = enroll_in(flo, "FALL", "CHEM2")
+    _ = enroll_in(flo, "SPRING", "CHEM3")
+    _ = post_grade(staff, flo, "FALL", "CHEM2", "B")
+    statuses = simulate(only: [], () => tasks.map_index(2, i => {
+      if i == 0 { return post_grade(staff, flo, "FALL", "CHEM2", "F").status() }
+      _ = tasks.sleep(delay)
+      registrar().delete("/students/{flo.id}/enrollments/1/grade").status()
+    }))
+
+    // Either way, the B is gone.
+    expect statuses == [204, 204]
+    if standings(flo) == "CHEM2 F, CHEM3 blocked" {
+      expect findings(flo) == "CHEM3 not lost"
+    } else {
+      expect findings(flo) == "CHEM2 not lost, CHEM3 not lost with CHEM2"
+      expect registrar().delete("/students/{flo.id}/enrollments/1").status() == 204
+    }
+  })
+}
+
 // Gil has a B in CHEM1, a withdrawal from SEMINAR, and this many unfinished courses. X40 is still
 // open to him.
 fn add_busy_student(staff: Faculty, unfinished: Int) -> Person {
@@ -96,5 +171,17 @@ test "a removal needs a registrar, the student's own path, a posted grade and ro
 
     _ = campus.withdraw_from(gil, "X0")
     expect remove_grade(gil, "CHEM1").status() == 204
+  })
+}
+
+test "a registration and a removal at the same time can't both have the last place" {
+  with_old_campus(staff => {
+    gil = add_busy_student(staff, unfinished: 39)
+    statuses = simulate(only: [], () => tasks.map_index(2, i => {
+      if i == 0 { return enroll_in(gil, "FALL", "X40").status() }
+      registrar().delete("/students/{gil.id}/enrollments/1/grade").status()
+    }))
+
+    expect statuses == [201, 409] or statuses == [409, 204]
   })
 }

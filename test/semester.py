@@ -69,6 +69,12 @@ class Student:
         self.seen[key] = {other: len(grades) - 1 for other, grades in self.past.items()}
         self.past[key] = [None]
 
+    def forget_grades(self, key):
+        """Makes it as though the enrollment had never been graded."""
+        self.past[key] = [None]
+        for seen in self.seen.values():
+            seen.pop(key, None)
+
     def taken(self):
         """A withdrawn enrollment counts as dropped, so it's left out."""
         return {key: grades[-1] for key, grades in self.past.items() if key not in self.withdrawn}
@@ -199,6 +205,12 @@ def busy_year(department, instructor, add_course):
             call(ADMIN, "PUT" if key in student.withdrawn else "DELETE",
                  f"/students/{student.id}/enrollments/{student.ids[key]}/withdrawal")
 
+    def remove_grades(student, count):
+        graded = [key for key, grades in student.past.items() if grades[-1]]
+        for key in rng.sample(graded, min(count, len(graded))):
+            student.forget_grades(key)
+            call(ADMIN, "DELETE", f"/students/{student.id}/enrollments/{student.ids[key]}/grade")
+
     def transfer(student):
         """Transfers a course, from a term's first day or the day before, or removes its transfer."""
         path, course = f"/students/{student.id}/transfers", rng.choice(list(COURSES))
@@ -250,6 +262,12 @@ def busy_year(department, instructor, add_course):
 
     # Withdrawals and transfers come and go after the grades that the audit takes back.
     amend_records(withdrawals=3)
+    compare(students)
+
+    # Grades are removed, and some of those courses are graded afresh.
+    for student in students:
+        remove_grades(student, 2)
+    post_grades(TERMS[0], share=0.3)
     compare(students)
 
 
