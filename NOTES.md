@@ -19,6 +19,8 @@ None.
    it's withdrawn.
 9. A companion whose grade is below a `together` rule's minimum never meets that rule.
 10. A rule that's already written keeps its id, its waivers and its answers when rules gain a new form.
+11. An enrollment whose grade was removed counts exactly as one that was never graded.
+12. Only a registrar removes a grade.
 
 ## Other rules
 - Without a `min_grade`, a companion isn't "an unfinished course", since no grade in it can matter. So a
@@ -42,6 +44,11 @@ None.
 - A grade may be posted before its term starts, and can then clear a later course.
 - Posting a grade again corrects it, and a correction can block what was cleared. A sheet is saved
   whole or not at all, and needn't have the whole class.
+- A grade can be removed whether the term is open or closed, if there's room in the quota. A `W` isn't a
+  grade to remove. Removal can take away a clearance. It keeps no record of that grade or of those that it
+  corrected, and the enrollment still dates from its registration. Resending a sheet grades it afresh.
+- Dropping a graded course is 409, `already_graded`, unless it's the student's own drop in a closed term,
+  which is `term_closed`. Dropping a withdrawn one is 409 with no code.
 - Only a registrar withdraws a student or undoes that, whether the term is open or closed. A graded
   enrollment can't be withdrawn. A withdrawn one shows `W`, and counts as dropped for statuses, the audit
   and the quota, so it can take away a clearance. It can't be dropped, or registered for again in that

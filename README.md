@@ -93,6 +93,7 @@ as `?after=` for the next page. An error has an `error`, and may have a `code` o
 | `POST /students/:id/enrollments` | The student, registrar | `term`, `course` |
 | `DELETE /students/:id/enrollments/:id` | The student, registrar | |
 | `PUT`, `DELETE /students/:id/enrollments/:id/withdrawal` | Registrar | None. It shows as the grade `W` until it's deleted |
+| `DELETE /students/:id/enrollments/:id/grade` | Registrar | None. The enrollment is then as though it had never been graded |
 | `GET /students/:id/enrollments`, `/transcript`, `/waivers`, `/transfers` | The student, adviser, registrar | |
 | `POST /students/:id/waivers` | Adviser | `requirement_id`, `reason` |
 | `DELETE /students/:id/waivers/:id` | Adviser | |

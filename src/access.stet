@@ -319,11 +319,12 @@ pub fn class_of(grader: Grader) -> sql.Writable<Enrollments, sql.Everyone> {
 }
 
 // The time to give these students' next grades. It's later than any that they have, in any class,
-// which `now()` needn't be, since a transaction that began first can be saved last.
+// which `now()` needn't be, since a transaction that began first can be saved last. It's also later
+// than any that their registrations have seen, which may have been removed since.
 pub fn posting_time(edit tx: Tx, student_ids: [Int]) -> Moment {
   row.required(tx.one<Moment>("""
-    select greatest(now(), max(graded_at) + {1ms}) from {Enrollments.rows()}
-    where student_id = any({student_ids})
+    select greatest(now(), max(greatest(graded_at, grades_seen_until)) + {1ms})
+    from {Enrollments.rows()} where student_id = any({student_ids})
     """))
 }
 
@@ -335,6 +336,10 @@ pub fn keep_grades(edit tx: Tx, grader: Grader, student_ids: [Int], corrected_at
     where student_id = any({student_ids})
     on conflict (enrollment_id, grade) do update set corrected_at = excluded.corrected_at
     """)
+}
+
+pub fn corrected_grades_of(recorder: Recorder) -> sql.Writable<CorrectedGrades, sql.Everyone> {
+  CorrectedGrades.rows().restrict_to("student_id = {recorder.enroller.reader.student_id}")
 }
 
 pub fn waivers_of(adviser: Adviser) -> sql.Writable<Waivers, sql.Everyone> {

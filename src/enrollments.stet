@@ -1,13 +1,16 @@
 // The routes for registering, dropping a course, and seeing where a student stands.
 import error
 import json { Json }
+import sql { Row }
 import time
 import server/db { Tx }
 import server/http { Created }
+import server/row
 import server/verbs { Verbs }
 import ./access { Enroller, Reader }
 import ./catalog { Code, Term }
 import ./files { EnrollmentView }
+import ./grades { Grade }
 
 pub fn add_routes(edit router: http.Router<access.Login>) {
   router.with(http.Options { cpu: files.cpu_limit }, group => {
@@ -22,13 +25,19 @@ pub fn add_routes(edit router: http.Router<access.Login>) {
 const max_unfinished = 40
 
 // Refuses a change that has left a student with this many unfinished courses, if that's too many.
-pub fn check_quota(unfinished: Int) {
+fn check_quota(unfinished: Int) {
   if unfinished > max_unfinished {
     fail error.conflict(
       "A student can have {max_unfinished} unfinished courses.",
       code: "over_quota",
     )
   }
+}
+
+// Call this after making an enrollment unfinished again.
+pub fn recheck_quota(edit tx: Tx, enroller: Enroller) {
+  enrolled = access.enrollments_of(enroller)
+  check_quota(row.required(tx.one<Int>("select count(*) from {enrolled} where grade is null")))
 }
 
 data Listing is Json { items: List<EnrollmentView> }
@@ -92,11 +101,17 @@ fn enroll(enroller: Enroller, edit tx: Tx, new: NewEnrollment) -> Created<Enroll
   Created(added else panic("it has just been added"))
 }
 
-// The database refuses this if the course has its grade, even a W.
+data Place is Row { term: Code, grade: Grade? }
+
+// The database also refuses this if the course has its grade, even a W.
 fn drop(enroller: Enroller, edit tx: Tx, id: Int) {
   enrollments = access.enrollments_of(enroller)
-  term = error.found(tx.one<Code>("select term from {enrollments} where id = {id}"))
-  if not enroller.is_registrar { check_open(catalog.find_term(edit tx, term)) }
+  place = error.found(tx.one<Place>("select term, grade from {enrollments} where id = {id}"))
+  if not enroller.is_registrar { check_open(catalog.find_term(edit tx, place.term)) }
+  if place.grade is some(grade) and grade is not :w {
+    fail error.conflict("A course that has its grade can't be dropped.", code: "already_graded")
+  }
+
   tx.must_change("delete from {enrollments} where id = {id}")
 }
 

@@ -1,17 +1,20 @@
-// The routes by which an instructor sees a class, and posts its final grades.
+// The routes by which an instructor sees a class, and posts its final grades, and by which a
+// registrar removes one.
 import error
 import json { Json }
 import sql { Row }
 import server/db { Page, Tx }
 import server/http
 import server/verbs { Verbs }
-import ./access { Grader }
+import ./access { Grader, Recorder }
 import ./catalog { Paging }
+import ./enrollments
 import ./grades { Grade, PostedGrade }
 
 pub fn add_routes(edit router: http.Router<access.Login>) {
   router.query("GET /terms/:term/courses/:course/grades", list_class)
   router.change("POST /terms/:term/courses/:course/grades", post_grades)
+  router.change("DELETE /students/:student/enrollments/:id/grade", remove_grade)
 }
 
 data Classmate is Row { student_id: Int, name: Text, grade: Grade? }
@@ -59,4 +62,15 @@ fn post_grades(grader: Grader, edit tx: Tx, sheet: GradeSheet) {
 
 fn bad_student(at: Int, take reason: error.Sentence) -> error.Error {
   error.with_field(error.bad_request(reason), "grades[{at}].student_id")
+}
+
+// The grades that it had before a correction go too, or the audit would still count them.
+fn remove_grade(recorder: Recorder, edit tx: Tx, id: Int) {
+  tx.must_change("""
+    update {access.enrollments_of(recorder.enroller)}
+    set grade = null, graded_at = null, graded_by = null
+    where id = {id} and grade <> 'W'
+    """)
+  tx.execute("delete from {access.corrected_grades_of(recorder)} where enrollment_id = {id}")
+  enrollments.recheck_quota(edit tx, recorder.enroller)
 }

@@ -4,7 +4,6 @@ import error
 import sql { Row }
 import server/db { Tx }
 import server/http
-import server/row
 import server/verbs { Verbs }
 import ./access { Recorder }
 import ./enrollments
@@ -29,7 +28,5 @@ fn withdraw(recorder: Recorder, edit tx: Tx, id: Int) {
 fn reinstate(recorder: Recorder, edit tx: Tx, id: Int) {
   enrolled = access.enrollments_of(recorder.enroller)
   tx.must_change("update {enrolled} set grade = null where id = {id} and grade = 'W'")
-  enrollments.check_quota(
-    row.required(tx.one<Int>("select count(*) from {enrolled} where grade is null"))
-  )
+  enrollments.recheck_quota(edit tx, recorder.enroller)
 }
