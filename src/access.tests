@@ -59,6 +59,7 @@ fn set_up_student(name: Str) -> Customer {
       "POST PUT PATCH DELETE /terms/*",
       "POST PUT PATCH DELETE /courses/*",
       "/terms/:term/courses/:course/grades",
+      "/terms/:term/ungraded",
       "/students/:student/enrollments/:id/grade",
       "/students/:student/enrollments/:id/withdrawal",
       "POST /students/:student/transfers",

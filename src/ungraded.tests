@@ -1,7 +1,8 @@
 // Scenes of a term's list of the enrollments that still need a grade.
+import json { Json }
 import keys { KeyChecks }
 import server/scenarios
-import ./campus { add_person, enroll_in, post_grade, registrar, with_old_campus }
+import ./campus { Faculty, Person, add_person, enroll_in, post_grade, registrar, with_old_campus }
 
 with scenarios, Keys, KeyChecks = campus.test_keys()
 
@@ -40,6 +41,83 @@ test "a student who's left off a sheet is on the term's list, and so is one whos
     _ = campus.remove_grade(hal, "CHEM1")
     first: Text = `{"id":1,"student_id":4,"student_name":"hal","course":"CHEM1","instructor_id":3}`
     expect ungraded("LATER") == [first] + left
+  })
+}
+
+type Action = register | drop | grade | remove_grade | withdraw | reinstate | change_instructor
+
+// One of two students, in one of two courses, in one of two terms.
+type Seat = Int where 0 <= it < 8
+type Actions = List<(Action, Seat)> where it.size <= 16
+
+// What the list should have, going by the students' own lists and the term's offerings.
+fn unfinished_in(term: Str, students: [Person]) -> List<Text> {
+  offered = registrar().get("/terms/{term}/courses")
+  instructors = Map.of_pairs(List.filled_by(offered.int_at("items.size"), i => {
+    (offered.text_at("items.{i}.course"), offered.int_at("items.{i}.instructor_id"))
+  }))
+
+  var found = List<Ungraded>()
+  for at, student in students {
+    own = student.client.get("/students/{student.id}/enrollments")
+    for i in 0..own.int_at("items.size") {
+      if own.text_at("items.{i}.term") != term or own.json_at("items.{i}.grade") != "null" {
+        continue
+      }
+
+      course = own.text_at("items.{i}.course")
+      found.push(Ungraded {
+        id: own.int_at("items.{i}.id"),
+        student_id: student.id,
+        student_name: "s{at}",
+        course,
+        instructor_id: instructors.get(course) else panic("it's offered"),
+      })
+    }
+  }
+
+  found.sorted_by(each => each.id).map(each => json.encode(each))
+}
+
+data Ungraded is Json {
+  id: Int,
+  student_id: Int,
+  student_name: Text,
+  course: Text,
+  instructor_id: Int,
+}
+
+test "every unfinished enrollment is in its term's list once, and no other is" (actions: Actions) {
+  set_time_limit(5m)
+  with_old_campus(staff => {
+    students = List.filled_by(2, at => add_person("s{at}", :student))
+    seats = List.filled_by(8, at => {
+      (students[at % 2], ["CHEM1", "CHEM2"][at / 2 % 2], ["FALL", "SPRING"][at / 4])
+    })
+
+    var ids = seats.map(((student, course, term)) => enroll_in(student, term, course).int_at("id"))
+    var teachers = List.filled(4, staff.instructor)
+    for (action, at) in actions {
+      (student, course, term) = seats[at]
+      path = "/students/{student.id}/enrollments/{ids[at]}"
+      reply = match action {
+        :register => enroll_in(student, term, course)
+        :drop => student.client.delete(path)
+        :grade =>
+          post_grade(Faculty { ..staff, instructor: teachers[at / 2] }, student, term, course, "F")
+        :remove_grade => registrar().delete("{path}/grade")
+        :withdraw => registrar().put("{path}/withdrawal", "")
+        :reinstate => registrar().delete("{path}/withdrawal")
+        :change_instructor => {
+          teachers[at / 2] = add_person("sue", :instructor)
+          campus.offer(term, course, teachers[at / 2])
+        }
+      }
+
+      if reply.status() == 201 { ids[at] = reply.int_at("id") }
+    }
+
+    for term in ["FALL", "SPRING"] { expect ungraded(term) == unfinished_in(term, students) }
   })
 }
 

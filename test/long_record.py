@@ -1,6 +1,6 @@
 #!/usr/bin/env python3
 """Tries a student who has transferred a whole catalog, and the largest sheet that a request holds."""
-from service import ADMIN, TERMS, add_person, at_once, audit, call, run
+from service import ADMIN, TERMS, add_person, at_once, audit, call, every_page, run
 
 
 def longest_record(department, instructor, add_course):
@@ -35,12 +35,7 @@ def longest_record(department, instructor, add_course):
     assert transcript["credits"] == len(catalog) == len(transcript["courses"])
     assert all(line["best_grade"] == "P" and line["is_transfer"] for line in transcript["courses"])
 
-    page = call(token, "GET", f"{path}/transfers")
-    listed = page["items"]
-    while page.get("next"):
-        page = call(token, "GET", f"{path}/transfers?after={page['next']}")
-        listed += page["items"]
-    assert [each["course"] for each in listed] == catalog
+    assert [each["course"] for each in every_page(token, f"{path}/transfers")] == catalog
 
 
 def largest_sheet(department, instructor, add_course):

@@ -4,7 +4,7 @@ import itertools
 import random
 from datetime import timedelta
 
-from service import ADMIN, STARTS, TERMS, add_person, at_once, audit, call, run
+from service import ADMIN, STARTS, TERMS, add_person, at_once, audit, call, every_page, run
 
 LETTERS = "F D- D D+ C- C C+ B- B B+ A- A A+".split()
 RANKS = "W F NP D- D D+ C- P C C+ B- B B+ A- A A+".split()  # A transcript's order.
@@ -128,7 +128,7 @@ class Student:
 
 
 def compare(students):
-    """Compares every file and the audit with the model, and returns the audit's findings by key."""
+    """Compares every file and list with the model, and returns the audit's findings by key."""
     blocked, seen = {}, set()
     for student in students:
         path = f"/students/{student.id}"
@@ -160,6 +160,12 @@ def compare(students):
     assert audit() == list(blocked.values())
     for term in TERMS:
         assert audit(f"&term={term}") == [e for e in blocked.values() if e["term"] == term]
+        ungraded = every_page(ADMIN, f"/terms/{term}/ungraded")
+        assert [(e["id"], e["student_id"], e["course"]) for e in ungraded] == sorted(
+            (student.ids[when, course], student.id, course)
+            for student in students for (when, course), grade in student.taken().items()
+            if when == term and not grade
+        )
     return blocked
 
 

@@ -52,6 +52,15 @@ def audit(query="", limit=50):
     return found
 
 
+def every_page(token, path):
+    page = call(token, "GET", path)
+    listed = page["items"]
+    while page.get("next"):
+        page = call(token, "GET", f"{path}?after={page['next']}")
+        listed += page["items"]
+    return listed
+
+
 def open_campus():
     for _ in range(300):
         try:
