@@ -20,7 +20,8 @@ None.
 9. A companion whose grade is below a `together` rule's minimum never meets that rule.
 10. A rule that's already written keeps its id, its waivers and its answers when rules gain a new form.
 11. An enrollment whose grade was removed counts exactly as one that was never graded.
-12. Only a registrar removes a grade.
+12. Only a registrar removes a grade, or reads a term's ungraded list.
+13. Every unfinished enrollment is in its term's ungraded list once, and no other is.
 
 ## Other rules
 - Without a `min_grade`, a companion isn't "an unfinished course", since no grade in it can matter. So a
@@ -85,6 +86,8 @@ None.
 - Staff are trusted not to overload the service. Nothing limits a department's courses or rewordings,
   or how many courses a registrar transfers or withdraws a student from.
 - The number of enrollments, waivers or transfers isn't private. Each kind is numbered in one sequence.
+- Each page of an ungraded list is as of one moment. An enrollment that becomes unfinished while the list is
+  being read may belong on a page that's already been sent.
 - An audit page has all the findings of up to `limit` students, 200 by default, as of one moment.
   It ends early after about 2 seconds' work.
 - There are no idempotency keys. Repeating a write changes nothing more, except that it adds another

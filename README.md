@@ -101,6 +101,7 @@ as `?after=` for the next page. An error has an `error`, and may have a `code` o
 | `DELETE /students/:id/transfers/:id` | Registrar | |
 | `GET`, `POST /terms/:term/courses/:course/grades` | Its instructor | `grades`, each with a `student_id` and a `grade` |
 | `GET /audit`, `/audit?term=SPRING` | Registrar | |
+| `GET /terms/:term/ungraded` | Registrar | |
 | `GET /healthz` | Anyone | |
 
 A transcript has one line for each course with a grade, a withdrawal or a transfer. It has the
@@ -111,6 +112,10 @@ The audit lists every blocked enrollment, with the status of each of its require
 - `falls_with`, the blocked companions or prerequisites that it needs, if it lacks nothing else.
 
 A page of the audit that runs out of time is short, or even empty. Keep going until `next` is null.
+
+A course that's waiting for a missing grade is provisional, so it isn't in the audit. A term's ungraded
+list shows what's missing. It has each unfinished enrollment, in order of `id`, with its `student_id`,
+`student_name`, `course` and `instructor_id`.
 
 ## What's proved, and what's only tested
 The proofs start with the rows that the database returns, and stop before a reply becomes JSON.

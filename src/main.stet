@@ -18,6 +18,7 @@ import ./grading
 import ./requirements
 import ./transcript
 import ./transfers
+import ./ungraded
 import ./waivers
 import ./withdrawals
 
@@ -36,6 +37,7 @@ fn add_routes(edit router: http.Router<access.Login>) {
   transfers.add_routes(edit router)
   waivers.add_routes(edit router)
   audit.add_routes(edit router)
+  ungraded.add_routes(edit router)
   router.health("/healthz", () => true)
 }
 
