@@ -71,6 +71,7 @@ fn set_up_student(name: Str) -> Customer {
       ([student.client], "select * from waiver"),
       ([student.client], "select * from transfer"),
       ([student.client], "select * from requirement"),
+      ([student.client], "select * from course"),
       ([student.client], "select * from enrollment where grade is not null"),
     ],
   }

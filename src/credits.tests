@@ -1,8 +1,11 @@
 // Scenes in which a department corrects a course's credits.
 import json
 import keys { KeyChecks }
+import tasks
 import server/scenarios { Reply }
-import ./campus { Person, add_person, enroll_in, findings, post_grade, registrar, standings }
+import ./campus {
+  Faculty, Person, add_person, enroll_in, findings, post_grade, registrar, standings,
+}
 import ./campus { transcript, with_old_campus }
 import ./access
 
@@ -29,6 +32,85 @@ test "mending a slip in credits changes transcripts, and takes away what the sli
     expect transcript(lee) == "4 credits, BIG D 4"
     expect transcript(max) == "4 credits, BIG B 4 by transfer"
     expect findings(lee) == "SEMINAR not lost"
+  })
+}
+
+// Adds a course that's worth `first`, and sets that to `credits` before the step at `mended_at`. It
+// returns what's then shown of a student who transferred it, one who's still taking it, one who
+// passed it, and one whose pass was corrected to an F. They've all registered for SEMINAR.
+fn seen_after(
+  staff: Faculty,
+  course: Str,
+  first: Int,
+  credits: Int,
+  mended_at: Int?,
+) -> List<Text> {
+  _ = campus.add_course(staff.science, course, first)
+  _ = campus.offer("FALL", course, staff.instructor)
+  students = List.filled_by(4, _ => add_person("ann", :student))
+  for step in 0..=3 {
+    if step == mended_at {
+      expect set_credits(staff.science, course, credits).status() == 200
+    }
+
+    match step {
+      0 => for at, student in students {
+        _ = if at == 0 {
+          campus.transfer(student, course, "B")
+        } else {
+          enroll_in(student, "FALL", course)
+        }
+
+        _ = enroll_in(student, "SPRING", "SEMINAR")
+      }
+      1 => for student in students[2..] { _ = post_grade(staff, student, "FALL", course, "D") }
+      2 => _ = post_grade(staff, students[3], "FALL", course, "F")
+      else => {}
+    }
+  }
+
+  students.map(student => {
+    "{standings(student)}; {findings(student)}; {transcript(student)}".replace(course, "IT")
+  })
+}
+
+test "whenever credits are corrected, it's as though they had always been right" {
+  set_time_limit(5m)
+  (slip, credits) = each((40, 4), (4, 40), (30, 29), (0, 30), (1_000, 0))
+  with_old_campus(staff => {
+    expected = seen_after(staff, "RIGHT", credits, credits, mended_at: none)
+    for at in 0..=3 {
+      expect seen_after(staff, "WRONG{at}", slip, credits, mended_at: at) == expected
+    }
+  })
+}
+
+test "correcting credits changes no requirement or waiver" {
+  with_old_campus(staff => {
+    ann = campus.add_chemist("ann")
+    _ = campus.waive(add_person("ada", :adviser), ann, campus.intro_id)
+    paths = ["/courses/CHEM2/requirements"[..], "/students/{ann.id}/waivers"]
+    before = paths.map(path => ann.client.get(path).body)
+    for course in ["CHEM1", "CHEM2"] {
+      expect set_credits(staff.science, course, 3).status() == 200
+    }
+
+    expect paths.map(path => ann.client.get(path).body) == before
+    expect standings(ann) == "CHEM1 cleared, CHEM2 cleared, LAB2 cleared"
+  })
+}
+
+test "a registration that races a correction of credits is always caught" {
+  with_old_campus(staff => {
+    ann = add_person("ann", :student)
+    _ = set_credits(staff.science, "CHEM1", 40)
+    _ = campus.transfer(ann, "CHEM1", "B")
+    statuses = simulate(only: [], () => tasks.map_index(2, i => {
+      if i == 0 { return enroll_in(ann, "SPRING", "SEMINAR").status() }
+      set_credits(staff.science, "CHEM1", 4).status()
+    }))
+
+    expect statuses == [201, 200] and findings(ann) == "SEMINAR not lost"
   })
 }
 

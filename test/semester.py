@@ -276,5 +276,11 @@ def busy_year(department, instructor, add_course):
     post_grades(TERMS[0], share=0.3)
     compare(students)
 
+    # Credits are corrected, long after the attempts and transfers that earned them.
+    for code in COURSES:
+        COURSES[code] = rng.randrange(6)
+        call(department, "PATCH", f"/courses/{code}", {"credits": COURSES[code]})
+    compare(students)
+
 
 run(busy_year)
