@@ -20,7 +20,8 @@ None.
 9. A companion whose grade is below a `together` rule's minimum never meets that rule.
 10. A rule that's already written keeps its id, its waivers and its answers when rules gain a new form.
 11. An enrollment whose grade was removed counts exactly as one that was never graded.
-12. Only a registrar removes a grade, or reads a term's ungraded list.
+12. Only a registrar removes a grade or reads a term's ungraded list, and only a course's department
+    changes its credits.
 13. Every unfinished enrollment is in its term's ungraded list once, and no other is.
 
 ## Other rules
@@ -65,10 +66,12 @@ None.
 - An enrollment is lost to grades when it would stand if some of the grades and corrections posted since
   it was made, `P` and `NP` included, were taken back. So correcting a D to an F loses nothing that
   needed a C, and nor does failing a course that was already blocked.
-- `is_lost_to_grades` goes by today's requirements, waivers, enrollments, withdrawals and transfers, and
-  never takes those back. A correction from before the service kept earlier grades counts as a first
-  grade. A grade that's still being saved during a registration counts as posted since.
+- `is_lost_to_grades` goes by today's requirements, credits, waivers, enrollments, withdrawals and
+  transfers, and never takes those back. A correction from before the service kept earlier grades counts
+  as a first grade. A grade that's still being saved during a registration counts as posted since.
 - A change of requirements applies at once, to every unfinished enrollment in the course.
+- A correction of credits applies at once, to every attempt and transfer, however old. Lowering them can
+  take away a clearance. No requirement or waiver changes, and the old figure isn't kept.
 - A waiver lasts for all terms, until an adviser revokes it or its requirement is reworded or removed.
   It gives no credits, and meets no other course's requirement. Any adviser may act for any student.
 - Terms are ordered by `starts_on`, and no two share one. Students drop courses until the registrar

@@ -88,6 +88,7 @@ as `?after=` for the next page. An error has an `error`, and may have a `code` o
 | `PATCH /terms/:term` | Registrar | `is_open` |
 | `PUT /terms/:term/courses/:course` | Registrar | `instructor_id` |
 | `POST /courses` | Department | `code`, `title`, `credits` |
+| `PATCH /courses/:course` | Its department | `credits`. They apply at once to every attempt and transfer |
 | `PUT`, `DELETE /courses/:course/requirements/:name` | Its department | `rule` |
 | `GET /terms`, `/terms/:term/courses`, `/courses`, `/courses/:course/requirements` | Any account | |
 | `POST /students/:id/enrollments` | The student, registrar | `term`, `course` |

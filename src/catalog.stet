@@ -4,9 +4,10 @@ import error
 import json { Json }
 import sql { Row }
 import time { Date }
-import server/db { Page, Tx }
+import server/db { Db, Page, Tx }
 import server/http { Created }
 import server/owned
+import server/row
 import server/verbs { Verbs }
 import ./access { Department, Member, Registrar }
 
@@ -16,6 +17,7 @@ pub fn add_routes(edit router: http.Router<access.Login>) {
   router.change("PATCH /terms/:term", set_registration)
   router.read("GET /courses", list_courses)
   router.change("POST /courses", add_course)
+  router.change("PATCH /courses/:course", correct_credits)
   router.query("GET /terms/:term/courses", list_offerings)
   router.change("PUT /terms/:term/courses/:course", offer)
 }
@@ -68,10 +70,17 @@ pub type Credits = Int where 0 <= it <= 1_000
 
 pub data Course is Json, Row { code: Code, title: Title, credits: Credits, department_id: Int }
 data NewCourse is Json { code: Code, title: Title, credits: Credits }
+data Worth is Json { credits: Credits }
 
 pub fn find_course(edit tx: Tx, code: Code) -> Course {
   tx.one<Course>("select * from course where code = {code}")
     else fail error.not_found("There's no such course.")
+}
+
+pub fn check_owner(edit tx: Tx, department: Department, course: Code) {
+  if find_course(edit tx, course).department_id != department.id {
+    fail error.forbidden("That's another department's course.")
+  }
 }
 
 fn list_courses(_: Member, paging: Paging) -> Page<Course> {
@@ -87,6 +96,22 @@ fn add_course(department: Department, edit tx: Tx, new: NewCourse) -> Created<Co
     """)
     else fail error.conflict("Another course has that code.", code: "course_exists")
   Created(added)
+}
+
+// Attempts and transfers keep no credits of their own, so this applies to all of them at once.
+fn correct_credits(department: Department, edit tx: Tx, course: Code, wanted: Worth) -> Course {
+  claim before Db.write {
+    any find_course(_, code) returned found {
+      code == course and found.department_id == department.id
+    }
+  }
+
+  check_owner(edit tx, department, course)
+  row.required(
+    tx.execute_one<Course>(
+      "update course set credits = {wanted.credits} where code = {course} returning *"
+    )
+  )
 }
 
 // ## Offerings

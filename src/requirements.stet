@@ -74,7 +74,7 @@ fn write_requirement(
     }
   }
 
-  check_owner(edit tx, department, course)
+  catalog.check_owner(edit tx, department, course)
   check_rule(edit tx, course, wording.rule)
 
   current = in_force(edit tx, [course])
@@ -99,7 +99,7 @@ fn remove_requirement(department: Department, edit tx: Tx, course: Code, name: N
     }
   }
 
-  check_owner(edit tx, department, course)
+  catalog.check_owner(edit tx, department, course)
   retire(edit tx, course, name)
 }
 
@@ -108,12 +108,6 @@ fn retire(edit tx: Tx, course: Code, name: Name) {
     update requirement set retired_at = now()
     where course = {course} and name = {name} and retired_at is null
     """)
-}
-
-fn check_owner(edit tx: Tx, department: Department, course: Code) {
-  if catalog.find_course(edit tx, course).department_id != department.id {
-    fail error.forbidden("That's another department's course.")
-  }
 }
 
 fn check_rule(edit tx: Tx, course: Code, rule: Rule) {
