@@ -37,9 +37,12 @@ def longest_record(department, instructor, add_course):
 
     assert [each["course"] for each in every_page(token, f"{path}/transfers")] == catalog
 
+    call(department, "PATCH", f"/courses/{catalog[-1]}", {"credits": 1000})
+    assert call(token, "GET", f"{path}/transcript")["credits"] == len(catalog) + 999
+
 
 def largest_sheet(department, instructor, add_course):
-    """A class of 1,700 gets P, which is then corrected to NP. One more student has withdrawn."""
+    """A class of 1,700 gets P, which is corrected to NP and then removed. One more has withdrawn."""
     add_course("BIG", 1, TERMS[:1])
 
     def add_student(_):
@@ -49,13 +52,21 @@ def largest_sheet(department, instructor, add_course):
         wish = {"term": TERMS[0], "course": "BIG"}
         return id, call(ADMIN, "POST", f"/students/{id}/enrollments", wish)["id"]
 
+    def ungraded():
+        return [each["id"] for each in every_page(ADMIN, f"/terms/{TERMS[0]}/ungraded")]
+
     (leaver, enrollment), *rest = at_once(enroll, at_once(add_student, range(1701)))
     call(ADMIN, "PUT", f"/students/{leaver}/enrollments/{enrollment}/withdrawal")
+    assert ungraded() == sorted(enrollment for _, enrollment in rest)
     for grade in ["P", "NP"]:
         call(instructor, "POST", f"/terms/{TERMS[0]}/courses/BIG/grades",
              {"grades": [{"student_id": id, "grade": grade} for id, _ in rest]})
         for id, expected in [(leaver, "W"), (rest[0][0], grade), (rest[-1][0], grade)]:
             assert call(ADMIN, "GET", f"/students/{id}/enrollments")["items"][0]["grade"] == expected
+
+    assert ungraded() == []
+    at_once(lambda each: call(ADMIN, "DELETE", f"/students/{each[0]}/enrollments/{each[1]}/grade"), rest)
+    assert ungraded() == sorted(enrollment for _, enrollment in rest)
 
 
 run(longest_record, largest_sheet)
