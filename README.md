@@ -118,6 +118,20 @@ A course that's waiting for a missing grade is provisional, so it isn't in the a
 list shows what's missing. It has each unfinished enrollment, in order of `id`, with its `student_id`,
 `student_name`, `course` and `instructor_id`.
 
+## Limits
+- Students register themselves only until 30 days after a term's `starts_on`, even if it's still open.
+  After that, a registrar has to. Today is the date in UTC.
+- A transfer can't finish after today. Future transfers that an earlier release saved still count.
+- Correcting a course's credits rewrites transcripts, so a course whose worth really changes needs a
+  new code.
+- The last sheet sent wins, even over a correction or a removal.
+- Terms mustn't overlap. They have no end date, so one that starts a day earlier counts as earlier.
+- For a credits rule, `falls_with` names every blocked course whose credits would count, even one that
+  would make no difference.
+- Every registrar is trusted to act as any other account, since they issue the tokens.
+- An earlier release mustn't be run on this one's database. Nothing stops it from starting.
+- `/healthz` doesn't check the database.
+
 ## What's proved, and what's only tested
 The proofs start with the rows that the database returns, and stop before a reply becomes JSON.
 
@@ -125,7 +139,7 @@ The proofs start with the rows that the database returns, and stop before a repl
 - An enrollment is cleared exactly when its requirements are met without counting on a pass in any
   unfinished course. A companion with no minimum needs no pass, so it only has to be cleared or graded.
 - No first grade in another course can take away a clearance, not even `P` or `NP`. A correction can,
-  and so can a drop, a withdrawal, or a change of rules, waivers or transfers.
+  and so can a removed grade, a drop, a withdrawal, or a change of rules, credits, waivers or transfers.
 - An enrollment is blocked exactly when its requirements wouldn't be met even with top grades in all the
   unfinished courses that stand. That covers companions that require each other, and chains over several
   terms. It needn't stay blocked: if a blocked course that it needs is graded anyway, that grade counts.
@@ -165,10 +179,15 @@ The proofs start with the rows that the database returns, and stop before a repl
   token is still good.
 - Only an adviser passes the check for granting and revoking waivers, and only the offering's instructor
   passes the one for grades. Only a registrar passes those for the registrar's routes, which include
-  changing withdrawals and transfers.
+  changing withdrawals and transfers, removing a grade and reading an ungraded list.
 - Each check looks at the token again before it admits anyone. That this catches a replaced token is
   only tested.
-- The two routes that change requirements write nothing unless the course is the caller's department's.
+- The routes that change requirements or credits write nothing unless the course is the caller's
+  department's.
+
+**Proved,** of dates, by the server's clock. That a request that's in time is accepted is only tested.
+- A student's own registration is refused unless its term is open and started no more than 30 days ago.
+- A request to record a transfer saves nothing if its `finished_on` is after today.
 
 **Checked at run time.** The database refuses a second enrollment in one offering, a student's second
 transfer of one course, the deletion of an enrollment that's graded or withdrawn, a grade for a
@@ -178,7 +197,11 @@ students come back out of order.
 
 **Only tested,** besides what's named above:
 - That each query returns the right rows, and that terms and transfers are ordered by date.
-- That each write saves the right rows, and that a registration or a reinstatement keeps to the quota.
+- That each write saves the right rows, and that a registration, a reinstatement or a grade's removal
+  keeps to the quota.
+- That an enrollment whose grade was removed counts as one that was never graded.
+- That a term's ungraded list has each of its unfinished enrollments once, and no other.
+- That corrected credits count as though they had always been right.
 - Reading a rule from JSON, and that one that's already written keeps its id, its waivers and its meaning.
 - Finding each course's requirements, and passing the queries' rows on to the proved code.
 - The order in which grades were posted, their ranking from `W` to `A+`, and turning a reply into JSON.
@@ -188,10 +211,10 @@ students come back out of order.
   grades, waivers or transfers.
 
 The tests include writes that race, and crashes while grades are posted. test/semester.py compares
-the built server's statuses, transcripts and audit with a separate model, on random rules, over a year
-with corrections, late registrations, withdrawals and transfers. For `is_lost_to_grades`, that model
-tries every way of taking grades back. test/largest.py, test/minimums.py and test/long_record.py try the
-largest rules, a chain of 40 companions with minimums, a sheet of 1,700 grades and a student with 5,000
-transfers.
+the built server's statuses, transcripts, audit and ungraded lists with a separate model, on random
+rules, over a year with corrections, removed grades, late registrations, withdrawals, transfers and
+changes of credits. For `is_lost_to_grades`, that model tries every way of taking grades back.
+test/largest.py, test/minimums.py and test/long_record.py try the largest rules, a chain of 40 companions
+with minimums, a sheet of 1,700 grades and a student with 5,000 transfers.
 
 On four cores with 10,000 students and 500,000 enrollments, a whole audit takes about 2.6 seconds.
