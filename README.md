@@ -120,8 +120,10 @@ list shows what's missing. It has each unfinished enrollment, in order of `id`, 
 
 ## Limits
 - Students register themselves only until 30 days after a term's `starts_on`, even if it's still open.
-  After that, a registrar has to. Today is the date in UTC.
-- A transfer can't finish after today. Future transfers that an earlier release saved still count.
+  After that, a registrar has to. Today is the date in UTC, by the server's clock.
+- A transfer can't finish after today.
+- An earlier release accepted future transfers, and students' own registrations in old terms. Those that
+  it saved go on counting, and no route picks them out.
 - Correcting a course's credits rewrites transcripts, so a course whose worth really changes needs a
   new code.
 - The last sheet sent wins, even over a correction or a removal.
