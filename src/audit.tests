@@ -1,7 +1,9 @@
 import keys { KeyChecks }
 import tasks
 import server/scenarios { Reply, move_clock, set_peer, wait }
-import ./campus { add_chemist, add_person, enroll_in, post_grade, registrar, with_campus }
+import ./campus {
+  add_chemist, add_person, enroll_in, post_grade, registrar, with_campus, with_required_lab,
+}
 
 with scenarios, Keys, KeyChecks = campus.test_keys()
 
@@ -15,7 +17,7 @@ fn listed(page: Reply) -> Text {
 }
 
 test "the audit lists what a poor grade brings down, with its companion and its sequel" {
-  with_campus(staff => {
+  with_required_lab(staff => {
     (ann, bo, _) = (add_chemist("ann"), add_chemist("bo"), add_chemist("cy"))
     _ = enroll_in(ann, "SUMMER", "CHEM3")
     expect registrar().get("/audit").body == `{"items":[],"next":null}`
@@ -40,7 +42,7 @@ test "the audit lists what a poor grade brings down, with its companion and its 
 }
 
 test "a waiver, a correction or a drop takes a student off the list" {
-  with_campus(staff => {
+  with_required_lab(staff => {
     (ann, bo, cy) = (add_chemist("ann"), add_chemist("bo"), add_chemist("cy"))
     for student in [ann, bo, cy] { _ = post_grade(staff, student, "FALL", "CHEM1", "F") }
     _ = campus.waive(add_person("ada", :adviser), ann, campus.intro_id)
@@ -53,7 +55,7 @@ test "a waiver, a correction or a drop takes a student off the list" {
 }
 
 test "an enrollment that never stood is listed, but isn't blamed on grades" {
-  with_campus(staff => {
+  with_required_lab(staff => {
     ann = add_person("ann", :student)
     _ = enroll_in(ann, "FALL", "CHEM1")
     _ = post_grade(staff, ann, "FALL", "CHEM1", "D")
@@ -97,7 +99,7 @@ test "a correction is blamed only if an earlier grade would have done" {
     ("NP", "P NP", true),
   )
 
-  with_campus(staff => {
+  with_required_lab(staff => {
     ann = add_person("ann", :student)
     _ = enroll_in(ann, "FALL", "CHEM1")
     for grade in before.words() { _ = post_grade(staff, ann, "FALL", "CHEM1", grade) }
@@ -120,7 +122,7 @@ test "an enrollment that never stood isn't blamed on an unrelated grade" {
 }
 
 test "an enrollment that never stood isn't blamed on the grade of a blocked prerequisite" {
-  with_campus(staff => {
+  with_required_lab(staff => {
     ann = add_person("ann", :student)
     _ = enroll_in(ann, "SPRING", "CHEM2")
     expect enroll_in(ann, "SUMMER", "CHEM3").text_at("status") == "blocked"
@@ -134,7 +136,7 @@ test "an enrollment that never stood isn't blamed on the grade of a blocked prer
 }
 
 test "pages miss nobody, and keep a student's courses together" {
-  with_campus(staff => {
+  with_required_lab(staff => {
     ann = add_chemist("ann")
     for i in 0..batch_size { _ = enroll_in(add_person("s{i}", :student), "FALL", "MATH1") }
     (bo, cy) = (add_chemist("bo"), add_chemist("cy"))
@@ -148,7 +150,7 @@ test "pages miss nobody, and keep a student's courses together" {
 }
 
 test "a page that runs out of time says where to go on from, even if it's empty" {
-  with_campus(staff => {
+  with_required_lab(staff => {
     for i in 0..=batch_size { _ = enroll_in(add_person("s{i}", :student), "FALL", "MATH1") }
     _ = post_grade(staff, add_chemist("ann"), "FALL", "CHEM1", "F")
     set_peer("sql", :slow(1s))
@@ -161,7 +163,7 @@ test "a page that runs out of time says where to go on from, even if it's empty"
 }
 
 test "a registration that races a failing grade is always caught" {
-  with_campus(staff => {
+  with_required_lab(staff => {
     ann = add_person("ann", :student)
     _ = enroll_in(ann, "FALL", "CHEM1")
     _ = enroll_in(ann, "SPRING", "LAB2")
@@ -177,7 +179,7 @@ test "a registration that races a failing grade is always caught" {
 }
 
 test "a registration that races a correction is lost to it only if it was cleared first" {
-  with_campus(staff => {
+  with_required_lab(staff => {
     ann = add_person("ann", :student)
     _ = enroll_in(ann, "FALL", "CHEM1")
     _ = post_grade(staff, ann, "FALL", "CHEM1", "B")
@@ -195,7 +197,7 @@ test "a registration that races a correction is lost to it only if it was cleare
 // A sheet is dated from the start of its transaction. Setting the clock back stands in for one that
 // began before MATH1's, and was saved after Ann had registered.
 test "a slow sheet is blamed, even if a quicker one was saved before the registration" {
-  with_campus(staff => {
+  with_required_lab(staff => {
     ann = add_person("ann", :student)
     for course in ["CHEM1", "MATH1"] { _ = enroll_in(ann, "FALL", course) }
     wait(1m)
@@ -212,7 +214,7 @@ test "whatever the clock says, grades are blamed for just those enrollments that
   set_time_limit(5m)
   postings = [("MATH1", "A"), ("CHEM1", "B"), ("CHEM1", "D")]
   (drift, registers_at) = (each(-1m, 1m), each(0..3))
-  with_campus(staff => {
+  with_required_lab(staff => {
     for first in postings {
       for second in postings {
         ann = add_person("ann", :student)
@@ -236,7 +238,7 @@ test "whatever the clock says, grades are blamed for just those enrollments that
 }
 
 test "an enrollment that an earlier release made is judged by when it was made" {
-  with_campus(staff => {
+  with_required_lab(staff => {
     ann = add_person("ann", :student)
     _ = enroll_in(ann, "FALL", "CHEM1")
     _ = enroll_in(ann, "SPRING", "LAB2")

@@ -73,63 +73,50 @@ pub fn require_that(department: Person, course: Str, name: Str, rule: Rule) -> R
 
 pub data Faculty { science: Person, instructor: Person }
 
-// CHEM2 needs a C in CHEM1, and it and LAB2 are taken together. CHEM3 needs CHEM2. One instructor
-// teaches every course in each of FALL, SPRING and SUMMER.
-pub fn open_campus() -> Faculty {
-  (science, instructor) = (add_person("science", :department), add_person("ivan", :instructor))
-  courses = ["CHEM1", "CHEM2", "CHEM3", "LAB2", "MATH1"]
-  for course in courses { _ = add_course(science, course) }
-
-  // They're added out of order, since only their dates may count.
-  for (term, starts_on) in [
-    ("SUMMER", "2028-06-01"),
-    ("FALL", "2027-09-01"),
-    ("SPRING", "2028-01-10"),
-  ] {
-    _ = add_term(term, starts_on)
-    for course in courses { _ = offer(term, course, instructor) }
-  }
-
-  _ = require_that(science, "CHEM2", "intro", passed("CHEM1", :c))
-  _ = require_that(science, "CHEM2", "lab", together("LAB2"))
-  _ = require_that(science, "LAB2", "lecture", together("CHEM2"))
-  _ = require_that(science, "CHEM3", "sequence", passed("CHEM2"))
-  Faculty { science, instructor }
+// Adds a course, with the requirement "entry" if it has `needs`, and offers it in these terms.
+pub fn teach(staff: Faculty, course: Str, terms: [Str], credits: Int = 4, needs: Rule? = none) {
+  _ = add_course(staff.science, course, credits)
+  if needs is some(rule) { _ = require_that(staff.science, course, "entry", rule) }
+  for term in terms { _ = offer(term, course, staff.instructor) }
 }
 
-pub fn with_campus(scene: fn(Faculty)) { with_server(() => scene(open_campus())) }
+// Adds a term, and offers each of these courses in it.
+pub fn schedule(staff: Faculty, term: Str, starts_on: Str, courses: [Str]) {
+  _ = add_term(term, starts_on)
+  for course in courses { _ = offer(term, course, staff.instructor) }
+}
 
-// The same, but CHEM2 doesn't need its lab. HONORS needs a C+ in CHEM1, and SEMINAR 8 credits.
-pub fn with_honors_campus(scene: fn(Faculty)) {
-  with_campus(staff => {
-    _ = staff.science.client.delete("/courses/CHEM2/requirements/lab")
-    for (course, rule) in [("HONORS", passed("CHEM1", :c_plus)), ("SEMINAR", rules.credits(8))] {
-      _ = add_course(staff.science, course)
-      _ = require_that(staff.science, course, "entry", rule)
-      for term in ["FALL", "SPRING"] { _ = offer(term, course, staff.instructor) }
+// The campus that scenes start from. Its courses are worth 4 credits, and one instructor teaches
+// them all in FALL, SPRING and SUMMER, which are still to start. A scene that needs another course,
+// term or rule adds it.
+pub fn with_campus(scene: fn(Faculty)) {
+  with_server(() => {
+    (science, instructor) = (add_person("science", :department), add_person("ivan", :instructor))
+    staff = Faculty { science, instructor }
+
+    // They're added out of order, since only their dates may count.
+    _ = add_term("SUMMER", "2028-06-01")
+    _ = add_term("FALL", "2027-09-01")
+    _ = add_term("SPRING", "2028-01-10")
+    for course in ["CHEM1", "CHEM2", "CHEM3", "LAB2", "MATH1"] {
+      teach(staff, course, ["FALL", "SPRING", "SUMMER"])
     }
 
+    _ = require_that(science, "CHEM2", "intro", passed("CHEM1", :c))
+    _ = require_that(science, "LAB2", "lecture", together("CHEM2"))
+    _ = require_that(science, "CHEM3", "sequence", passed("CHEM2", :c))
     scene(staff)
   })
 }
 
-// PAST started 400 days ago, FALL starts in 100 and SPRING in 230. CHEM2 needs a C in CHEM1, and
-// CHEM3 one in CHEM2. LAB2 needs CHEM2 together, and SEMINAR 30 credits.
-pub fn with_old_campus(scene: fn(Faculty)) {
-  with_server(() => {
-    (science, instructor) = (add_person("science", :department), add_person("ivan", :instructor))
-    courses = ["CHEM1", "CHEM2", "CHEM3", "LAB2", "SEMINAR"]
-    for course in courses { _ = add_course(science, course) }
-    for (term, starts_in) in [("PAST", -400), ("FALL", 100), ("SPRING", 230)] {
-      _ = add_term(term, day(starts_in))
-      for course in courses { _ = offer(term, course, instructor) }
-    }
+// The id of CHEM2's requirement of a C in CHEM1.
+pub const intro_id = 1
 
-    _ = require_that(science, "CHEM2", "intro", passed("CHEM1", :c))
-    _ = require_that(science, "CHEM3", "sequence", passed("CHEM2", :c))
-    _ = require_that(science, "LAB2", "lecture", together("CHEM2"))
-    _ = require_that(science, "SEMINAR", "entry", rules.credits(30))
-    scene(Faculty { science, instructor })
+// That campus, where CHEM2 also needs LAB2 together, so that each needs the other.
+pub fn with_required_lab(scene: fn(Faculty)) {
+  with_campus(staff => {
+    _ = require_that(staff.science, "CHEM2", "lab", together("LAB2"))
+    scene(staff)
   })
 }
 
@@ -241,9 +228,6 @@ pub fn transfer(
   registrar()
     .post("/students/{student.id}/transfers", body.put("finished_on", finished_on).finish())
 }
-
-// The id of CHEM2's requirement of a C in CHEM1.
-pub const intro_id = 1
 
 pub fn waive(adviser: Person, student: Person, requirement_id: Int) -> Reply {
   body = json.object().put("requirement_id", requirement_id).put("reason", "Placed out").finish()

@@ -1,33 +1,29 @@
 // Scenes of companions that have a minimum grade.
 import keys { KeyChecks }
 import server/scenarios
-import ./campus { Faculty, Person, add_person, enroll_in, findings, post_grade, require_that }
-import ./campus { standings, transcript }
+import ./campus {
+  Faculty, Person, add_person, enroll_in, findings, post_grade, require_that, standings, transcript,
+}
 import ./rules { passed, together }
 
 with scenarios, Keys, KeyChecks = campus.test_keys()
 
 // The ids of the requirements of NURS1 and SIM1.
-const clinical_id = 1
-const theory_id = 2
+const clinical_id = 4
+const theory_id = 5
 
-// NURS1 needs CLIN1 together at C, and HONORS needs it at C+. SIM1 needs NURS1 together, with no
-// minimum. NURS2 needs a C in NURS1, from an earlier term.
-fn with_nursing_school(scene: fn(Faculty)) {
-  campus.with_server(() => {
-    (science, instructor) = (add_person("nursing", :department), add_person("ivan", :instructor))
-    courses = ["CLIN1", "NURS1", "SIM1", "NURS2", "HONORS"]
-    for course in courses { _ = campus.add_course(science, course) }
-    for (term, starts_on) in [("FALL", "2027-09-01"), ("SPRING", "2028-01-10")] {
-      _ = campus.add_term(term, starts_on)
-      for course in courses { _ = campus.offer(term, course, instructor) }
+// The campus, with these courses added.
+fn with_nursing_courses(scene: fn(Faculty)) {
+  campus.with_campus(staff => {
+    for course in ["CLIN1", "NURS1", "SIM1", "ICU1", "NURS2"] {
+      campus.teach(staff, course, ["FALL", "SPRING"])
     }
 
-    _ = require_that(science, "NURS1", "clinical", together("CLIN1", :c))
-    _ = require_that(science, "SIM1", "theory", together("NURS1"))
-    _ = require_that(science, "HONORS", "clinical", together("CLIN1", :c_plus))
-    _ = require_that(science, "NURS2", "sequence", passed("NURS1", :c))
-    scene(Faculty { science, instructor })
+    _ = require_that(staff.science, "NURS1", "clinical", together("CLIN1", :c))
+    _ = require_that(staff.science, "SIM1", "theory", together("NURS1"))
+    _ = require_that(staff.science, "ICU1", "clinical", together("CLIN1", :c_plus))
+    _ = require_that(staff.science, "NURS2", "sequence", passed("NURS1", :c))
+    scene(staff)
   })
 }
 
@@ -45,7 +41,7 @@ fn add_nurse(name: Str) -> Person {
 }
 
 test "a minimum blocks nobody before the companion's grade, and a good one clears them" {
-  with_nursing_school(staff => {
+  with_nursing_courses(staff => {
     ann = add_nurse("ann")
     expect standings(ann) == "CLIN1 cleared, NURS1 provisional, SIM1 provisional, NURS2 provisional"
     expect findings(ann) == ""
@@ -57,7 +53,7 @@ test "a minimum blocks nobody before the companion's grade, and a good one clear
 }
 
 test "a companion's low grade brings down all that relies on it, until it's corrected" {
-  with_nursing_school(staff => {
+  with_nursing_courses(staff => {
     bo = add_nurse("bo")
     _ = post_grade(staff, bo, "FALL", "CLIN1", "C-")
     expect findings(bo) == "NURS1 lost, SIM1 lost with NURS1, NURS2 lost with NURS1"
@@ -69,20 +65,20 @@ test "a companion's low grade brings down all that relies on it, until it's corr
 }
 
 test "a companion's P meets a minimum of C but not C+, and its NP meets neither" {
-  with_nursing_school(staff => {
-    cy = add_student("cy", ["CLIN1", "NURS1", "HONORS"])
+  with_nursing_courses(staff => {
+    cy = add_student("cy", ["CLIN1", "NURS1", "ICU1"])
     _ = post_grade(staff, cy, "FALL", "CLIN1", "P")
-    expect standings(cy) == "CLIN1 P, HONORS blocked, NURS1 cleared"
-    expect findings(cy) == "HONORS lost"
+    expect standings(cy) == "CLIN1 P, ICU1 blocked, NURS1 cleared"
+    expect findings(cy) == "ICU1 lost"
 
     _ = post_grade(staff, cy, "FALL", "CLIN1", "NP")
-    expect standings(cy) == "CLIN1 NP, HONORS blocked, NURS1 blocked"
-    expect findings(cy) == "HONORS lost, NURS1 lost"
+    expect standings(cy) == "CLIN1 NP, ICU1 blocked, NURS1 blocked"
+    expect findings(cy) == "ICU1 lost, NURS1 lost"
   })
 }
 
 test "an earlier pass or a transfer doesn't make up for a companion's low grade" {
-  with_nursing_school(staff => {
+  with_nursing_courses(staff => {
     di = add_student("di", ["CLIN1"])
     _ = post_grade(staff, di, "FALL", "CLIN1", "A")
     for course in ["CLIN1", "NURS1"] { _ = enroll_in(di, "SPRING", course) }
@@ -96,7 +92,7 @@ test "an earlier pass or a transfer doesn't make up for a companion's low grade"
 }
 
 test "a registration after the companion's low grade is saved as blocked, and can be waived" {
-  with_nursing_school(staff => {
+  with_nursing_courses(staff => {
     ed = add_student("ed", ["CLIN1"])
     _ = post_grade(staff, ed, "FALL", "CLIN1", "D")
     added = enroll_in(ed, "FALL", "NURS1")
@@ -120,7 +116,7 @@ test "a companion's correction is blamed only if an earlier grade would have don
     ("C-", "NP", false),
   )
 
-  with_nursing_school(staff => {
+  with_nursing_courses(staff => {
     ed = add_student("ed", ["CLIN1"])
     for grade in before.words() { _ = post_grade(staff, ed, "FALL", "CLIN1", grade) }
     _ = enroll_in(ed, "FALL", "NURS1")
@@ -130,7 +126,7 @@ test "a companion's correction is blamed only if an earlier grade would have don
 }
 
 test "an enrollment's own grade counts, whatever its companion got" {
-  with_nursing_school(staff => {
+  with_nursing_courses(staff => {
     (flo, gil) = (add_nurse("flo"), add_nurse("gil"))
     for student in [flo, gil] { _ = post_grade(staff, student, "FALL", "CLIN1", "F") }
     _ = post_grade(staff, flo, "FALL", "NURS1", "F")
@@ -143,7 +139,7 @@ test "an enrollment's own grade counts, whatever its companion got" {
 }
 
 test "a withdrawal from a companion with a minimum isn't blamed on grades" {
-  with_nursing_school(_ => {
+  with_nursing_courses(_ => {
     hal = add_student("hal", ["CLIN1", "NURS1"])
     _ = campus.withdraw_from(hal, "CLIN1")
     expect standings(hal) == "CLIN1 W, NURS1 blocked" and findings(hal) == "NURS1 not lost"
@@ -151,7 +147,7 @@ test "a withdrawal from a companion with a minimum isn't blamed on grades" {
 }
 
 test "a companion's rule keeps its id and its waivers until its minimum is reworded" {
-  with_nursing_school(staff => {
+  with_nursing_courses(staff => {
     ida = add_student("ida", ["SIM1"])
     _ = campus.waive(add_person("ada", :adviser), ida, theory_id)
     same = require_that(staff.science, "SIM1", "theory", together("NURS1"))
@@ -172,7 +168,7 @@ test "a companion's rule keeps its id and its waivers until its minimum is rewor
 }
 
 test "a companion's minimum is refused unless it's a passing letter, at any depth" {
-  with_nursing_school(staff => {
+  with_nursing_courses(staff => {
     for grade in [`"F"`, `"NP"`, `"P"`, `"W"`, `"Z"`, `""`, "null"] {
       rule = "\{\"type\":\"together\",\"course\":\"NURS1\",\"min_grade\":{grade}}"
       nested = "\{\"type\":\"any_of\",\"rules\":[{rule}]}"
@@ -186,7 +182,7 @@ test "a companion's minimum is refused unless it's a passing letter, at any dept
 }
 
 test "a companion's rule that an earlier release stored still has no minimum" {
-  with_nursing_school(staff => {
+  with_nursing_courses(staff => {
     _ = staff.science.client.delete("/courses/NURS1/requirements/clinical")
     stored = `{"type":"together","course":"CLIN1"}`
     campus.run_sql("""

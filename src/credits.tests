@@ -4,10 +4,11 @@ import keys { KeyChecks }
 import tasks
 import server/scenarios { Reply }
 import ./campus {
-  Faculty, Person, add_person, enroll_in, findings, post_grade, registrar, standings,
+  Faculty, Person, add_person, enroll_in, findings, post_grade, registrar, standings, transcript,
+  with_campus,
 }
-import ./campus { transcript, with_old_campus }
 import ./access
+import ./rules
 
 with scenarios, Keys, KeyChecks = campus.test_keys()
 
@@ -16,28 +17,28 @@ fn set_credits(department: Person, course: Str, credits: Int) -> Reply {
 }
 
 test "mending a slip in credits changes transcripts, and takes away what the slip had cleared" {
-  with_old_campus(staff => {
-    _ = campus.add_course(staff.science, "BIG", credits: 40)
-    _ = campus.offer("FALL", "BIG", staff.instructor)
+  with_campus(staff => {
+    campus.teach(staff, "CAPSTONE", ["SPRING"], needs: rules.credits(30))
+    campus.teach(staff, "BIG", ["FALL"], credits: 40)
     (lee, max) = (add_person("lee", :student), add_person("max", :student))
     _ = enroll_in(lee, "FALL", "BIG")
-    _ = enroll_in(lee, "SPRING", "SEMINAR")
+    _ = enroll_in(lee, "SPRING", "CAPSTONE")
     _ = post_grade(staff, lee, "FALL", "BIG", "D")
     _ = campus.transfer(max, "BIG", "B", campus.day(-1))
-    expect standings(lee) == "BIG D, SEMINAR cleared"
+    expect standings(lee) == "BIG D, CAPSTONE cleared"
 
     mended = set_credits(staff.science, "BIG", 4)
     expect mended.status() == 200
       and mended.body == `{"code":"BIG","title":"About BIG","credits":4,"department_id":2}`
     expect transcript(lee) == "4 credits, BIG D 4"
     expect transcript(max) == "4 credits, BIG B 4 by transfer"
-    expect findings(lee) == "SEMINAR not lost"
+    expect findings(lee) == "CAPSTONE not lost"
   })
 }
 
 // Adds a course that's worth `first`, and sets that to `credits` before the step at `mended_at`. It
 // returns what's then shown of a student who transferred it, one who's still taking it, one who
-// passed it, and one whose pass was corrected to an F. They've all registered for SEMINAR.
+// passed it, and one whose pass was corrected to an F. They've all registered for CAPSTONE.
 fn seen_after(
   staff: Faculty,
   course: Str,
@@ -45,8 +46,7 @@ fn seen_after(
   credits: Int,
   mended_at: Int?,
 ) -> List<Text> {
-  _ = campus.add_course(staff.science, course, first)
-  _ = campus.offer("FALL", course, staff.instructor)
+  campus.teach(staff, course, ["FALL"], credits: first)
   students = List.filled_by(4, _ => add_person("ann", :student))
   for step in 0..=3 {
     if step == mended_at {
@@ -61,7 +61,7 @@ fn seen_after(
           enroll_in(student, "FALL", course)
         }
 
-        _ = enroll_in(student, "SPRING", "SEMINAR")
+        _ = enroll_in(student, "SPRING", "CAPSTONE")
       }
       1 => for student in students[2..] { _ = post_grade(staff, student, "FALL", course, "D") }
       2 => _ = post_grade(staff, students[3], "FALL", course, "F")
@@ -77,7 +77,8 @@ fn seen_after(
 test "whenever credits are corrected, it's as though they had always been right" {
   set_time_limit(5m)
   (slip, credits) = each((40, 4), (4, 40), (30, 29), (0, 30), (1_000, 0))
-  with_old_campus(staff => {
+  with_campus(staff => {
+    campus.teach(staff, "CAPSTONE", ["SPRING"], needs: rules.credits(30))
     expected = seen_after(staff, "RIGHT", credits, credits, mended_at: none)
     for at in 0..=3 {
       expect seen_after(staff, "WRONG{at}", slip, credits, mended_at: at) == expected
@@ -86,7 +87,7 @@ test "whenever credits are corrected, it's as though they had always been right"
 }
 
 test "correcting credits changes no requirement or waiver" {
-  with_old_campus(staff => {
+  with_campus(staff => {
     ann = campus.add_chemist("ann")
     _ = campus.waive(add_person("ada", :adviser), ann, campus.intro_id)
     paths = ["/courses/CHEM2/requirements"[..], "/students/{ann.id}/waivers"]
@@ -101,21 +102,22 @@ test "correcting credits changes no requirement or waiver" {
 }
 
 test "a registration that races a correction of credits is always caught" {
-  with_old_campus(staff => {
+  with_campus(staff => {
+    campus.teach(staff, "CAPSTONE", ["SPRING"], needs: rules.credits(30))
     ann = add_person("ann", :student)
     _ = set_credits(staff.science, "CHEM1", 40)
     _ = campus.transfer(ann, "CHEM1", "B")
     statuses = simulate(only: [], () => tasks.map_index(2, i => {
-      if i == 0 { return enroll_in(ann, "SPRING", "SEMINAR").status() }
+      if i == 0 { return enroll_in(ann, "SPRING", "CAPSTONE").status() }
       set_credits(staff.science, "CHEM1", 4).status()
     }))
 
-    expect statuses == [201, 200] and findings(ann) == "SEMINAR not lost"
+    expect statuses == [201, 200] and findings(ann) == "CAPSTONE not lost"
   })
 }
 
 test "only a course's department sets its credits, and within a new course's limits" {
-  with_old_campus(staff => {
+  with_campus(staff => {
     before = registrar().get("/courses").body
     for role in access.Role.all {
       expect set_credits(add_person(role.name, role), "CHEM1", 3).status() == 403

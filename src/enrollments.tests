@@ -1,13 +1,15 @@
 import keys { KeyChecks }
 import tasks
 import server/scenarios
-import ./campus { add_person, enroll_in, findings, outcome, registrar, standings, with_campus }
+import ./campus {
+  add_person, enroll_in, findings, outcome, registrar, standings, with_campus, with_required_lab,
+}
 import ./rules { passed }
 
 with scenarios, Keys, KeyChecks = campus.test_keys()
 
 test "an enrollment's status follows the student's other enrollments" {
-  with_campus(_ => {
+  with_required_lab(_ => {
     ann = add_person("ann", :student)
     expect standings(ann) == ""
     expect enroll_in(ann, "SPRING", "LAB2").text_at("status") == "blocked"
@@ -22,25 +24,22 @@ test "an enrollment's status follows the student's other enrollments" {
 }
 
 test "each requirement has its own status" {
-  with_campus(_ => {
+  with_required_lab(_ => {
     ann = add_person("ann", :student)
     _ = enroll_in(ann, "FALL", "CHEM1")
     expect enroll_in(ann, "SPRING", "CHEM2").body
       == `{"id":2,"term":"SPRING","course":"CHEM2","grade":null,"status":"blocked","requirements":[`
         + `{"id":1,"name":"intro","status":"provisional","is_waived":false},`
-        + `{"id":2,"name":"lab","status":"blocked","is_waived":false}],"falls_with":[]}`
+        + `{"id":4,"name":"lab","status":"blocked","is_waived":false}],"falls_with":[]}`
   })
 }
 
 test "only their dates put terms in order" {
-  with_campus(staff => {
+  with_required_lab(staff => {
     // These sort the other way by code, and are added latest first. Their dates are far apart, and
     // on either side of the day that the database counts from.
     terms = [("A", "9999-12-31"), ("B", "2000-01-01"), ("C", "1999-12-31")]
-    for (term, starts_on) in terms {
-      _ = campus.add_term(term, starts_on)
-      for course in ["CHEM2", "CHEM3"] { _ = campus.offer(term, course, staff.instructor) }
-    }
+    for (term, starts_on) in terms { campus.schedule(staff, term, starts_on, ["CHEM2", "CHEM3"]) }
 
     ann = add_person("ann", :student)
     for (term, _) in terms { _ = campus.enroll_by_registrar(ann, term, "CHEM3") }
@@ -66,7 +65,7 @@ test "a change of requirements applies to those who are already enrolled" {
 }
 
 test "an any-of group accepts an earlier pass in place of a companion" {
-  with_campus(staff => {
+  with_required_lab(staff => {
     (ann, bo) = (campus.add_chemist("ann"), campus.add_chemist("bo"))
     _ = campus.post_grade(staff, ann, "FALL", "CHEM1", "B")
     _ = campus.post_grade(staff, ann, "SPRING", "CHEM2", "F")
@@ -96,7 +95,8 @@ test "only the registrar adds and drops in a term that's closed" {
 }
 
 test "a student can't leave the audit by registering in an old term that nobody closed" {
-  campus.with_old_campus(staff => {
+  with_campus(staff => {
+    campus.schedule(staff, "PAST", campus.day(-400), ["CHEM1"])
     ann = campus.add_chemist("ann")
     _ = campus.post_grade(staff, ann, "FALL", "CHEM1", "F")
     expect outcome(enroll_in(ann, "PAST", "CHEM1")) == "409 term_closed"
@@ -112,18 +112,17 @@ test "a student can't leave the audit by registering in an old term that nobody 
 }
 
 test "a student registers until 30 days after a term starts, though it's still shown as open" {
-  campus.with_old_campus(staff => {
+  with_campus(staff => {
     for days in [30, 31] {
-      _ = campus.add_term("AGO{days}", campus.day(-days))
-      _ = campus.offer("AGO{days}", "CHEM1", staff.instructor)
+      campus.schedule(staff, "AGO{days}", campus.day(-days), ["CHEM1"])
     }
 
     bo = add_person("bo", :student)
     expect outcome(enroll_in(bo, "AGO30", "CHEM1")) == "201"
     expect outcome(enroll_in(bo, "AGO31", "CHEM1")) == "409 term_closed"
     terms = bo.client.get("/terms")
-    expect terms.json_at("items.1") == `{"code":"AGO31","starts_on":"2027-01-29","is_open":true}`
-    expect terms.json_at("items.2") == `{"code":"AGO30","starts_on":"2027-01-30","is_open":true}`
+    expect terms.json_at("items.0") == `{"code":"AGO31","starts_on":"2027-01-29","is_open":true}`
+    expect terms.json_at("items.1") == `{"code":"AGO30","starts_on":"2027-01-30","is_open":true}`
 
     _ = registrar().patch("/terms/AGO30", `{"is_open":false}`)
     expect outcome(enroll_in(add_person("cy", :student), "AGO30", "CHEM1")) == "409 term_closed"
@@ -136,9 +135,8 @@ test "a term's age stops a student's own registration, and never a drop or the r
     campus.move_to_edge_of_day(is_late_in_day)
     for at, age in [-2_900_000, -31, -1, 0, 1, 29, 30, 31, 32, 365, 395, 700_000] {
       (term, ann) = ("T{at}", add_person("ann", :student))
-      _ = campus.add_term(term, campus.day(-age))
+      campus.schedule(staff, term, campus.day(-age), ["CHEM1", "MATH1"])
       _ = registrar().patch("/terms/{term}", json.object().put("is_open", is_open).finish())
-      for course in ["CHEM1", "MATH1"] { _ = campus.offer(term, course, staff.instructor) }
 
       is_in_time = is_open and age <= 30
       expect outcome(enroll_in(ann, term, "CHEM1"))

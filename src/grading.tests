@@ -1,7 +1,10 @@
 import keys { KeyChecks }
 import tasks
 import server/scenarios
-import ./campus { add_chemist, add_person, post_grade, registrar, standings, with_campus }
+import ./campus {
+  add_chemist, add_person, post_grade, registrar, standings, with_campus, with_required_lab,
+}
+import ./rules
 
 with scenarios, Keys, KeyChecks = campus.test_keys()
 
@@ -10,7 +13,7 @@ const class_path: Str = "/terms/FALL/courses/CHEM1/grades"
 fn sheet_of(take marks: List<Mark>) -> Text { json.encode(GradeSheet { grades: marks }) }
 
 test "a grade clears or blocks what waited for it, and so does a correction" {
-  with_campus(staff => {
+  with_required_lab(staff => {
     ann = add_chemist("ann")
     expect post_grade(staff, ann, "FALL", "CHEM1", "C").status() == 204
     expect standings(ann) == "CHEM1 C, CHEM2 cleared, LAB2 cleared"
@@ -20,7 +23,8 @@ test "a grade clears or blocks what waited for it, and so does a correction" {
 }
 
 test "P clears what needs a C, and correcting it to NP loses that too" {
-  campus.with_honors_campus(staff => {
+  with_campus(staff => {
+    campus.teach(staff, "HONORS", ["SPRING"], needs: rules.passed("CHEM1", :c_plus))
     ann = add_chemist("ann")
     _ = campus.enroll_in(ann, "SPRING", "HONORS")
     expect post_grade(staff, ann, "FALL", "CHEM1", "P").status() == 204
@@ -35,7 +39,7 @@ test "P clears what needs a C, and correcting it to NP loses that too" {
 }
 
 test "a sheet is saved whole or not at all" {
-  with_campus(staff => {
+  with_required_lab(staff => {
     (ann, bo, cy) = (add_chemist("ann"), add_chemist("bo"), add_person("cy", :student))
     (teacher, first) = (staff.instructor.client, Mark { student_id: ann.id, grade: :a })
     for wrong in [cy.id, ann.id] {
@@ -54,7 +58,7 @@ test "a sheet is saved whole or not at all" {
 }
 
 test "only the offering's own instructor sees and grades it" {
-  with_campus(staff => {
+  with_required_lab(staff => {
     ann = add_chemist("ann")
     sheet = sheet_of([Mark { student_id: ann.id, grade: :a }])
     others = access.Role.all.map(role => add_person(role.name, role))
@@ -71,7 +75,7 @@ test "only the offering's own instructor sees and grades it" {
 }
 
 test "nobody can drop a course that has its grade" {
-  with_campus(staff => {
+  with_required_lab(staff => {
     ann = add_chemist("ann")
     _ = post_grade(staff, ann, "FALL", "CHEM1", "F")
     for client in [ann.client, registrar()] {
@@ -83,7 +87,7 @@ test "nobody can drop a course that has its grade" {
 }
 
 test "when a drop races a grade, only one of them is accepted" {
-  with_campus(staff => {
+  with_required_lab(staff => {
     ann = add_chemist("ann")
     (graded, dropped) = (0, 1)
     statuses = simulate(only: [], () => tasks.map_index(2, i => {
@@ -100,7 +104,7 @@ test "when a drop races a grade, only one of them is accepted" {
 }
 
 test "whatever fails, a sheet is never half saved, and one that was accepted is kept" {
-  with_campus(staff => {
+  with_required_lab(staff => {
     (ann, bo) = (add_chemist("ann"), add_chemist("bo"))
     sheet =
       sheet_of([Mark { student_id: ann.id, grade: :a }, Mark { student_id: bo.id, grade: :f }])

@@ -2,13 +2,15 @@
 import keys { KeyChecks }
 import tasks
 import server/scenarios { move_clock }
-import ./campus { Faculty, Person, add_person, enroll_in, findings, outcome, post_grade, registrar }
-import ./campus { enrollment_path, remove_grade, standings, transcript, with_old_campus }
+import ./campus {
+  Faculty, Person, add_person, enroll_in, enrollment_path, findings, outcome, post_grade, registrar,
+  remove_grade, standings, transcript, with_campus,
+}
 
 with scenarios, Keys, KeyChecks = campus.test_keys()
 
 test "removing a mistaken grade puts the course and its lab back on the audit, in a closed term" {
-  with_old_campus(staff => {
+  with_campus(staff => {
     di = campus.add_chemist("di")
     path = enrollment_path(di, "CHEM2")
     _ = post_grade(staff, di, "FALL", "CHEM1", "F")
@@ -28,7 +30,7 @@ test "removing a mistaken grade puts the course and its lab back on the audit, i
 }
 
 test "a drop says that the course has its grade, whether or not that was corrected" {
-  with_old_campus(staff => {
+  with_campus(staff => {
     di = campus.add_chemist("di")
     for grade in ["F", "D"] {
       _ = post_grade(staff, di, "SPRING", "CHEM2", grade)
@@ -40,7 +42,7 @@ test "a drop says that the course has its grade, whether or not that was correct
 }
 
 test "a grade that's given afresh is news to a student who registered after the removed one" {
-  with_old_campus(staff => {
+  with_campus(staff => {
     ed = add_person("ed", :student)
     _ = enroll_in(ed, "FALL", "CHEM1")
     _ = post_grade(staff, ed, "FALL", "CHEM1", "F")
@@ -54,7 +56,7 @@ test "a grade that's given afresh is news to a student who registered after the 
 }
 
 test "nothing is lost to a correction once its grade has been removed" {
-  with_old_campus(staff => {
+  with_campus(staff => {
     flo = add_person("flo", :student)
     _ = enroll_in(flo, "FALL", "CHEM2")
     _ = enroll_in(flo, "SPRING", "CHEM3")
@@ -103,7 +105,7 @@ fn lived_through(
 test "whatever the clock says, a removed grade leaves a student as if it had never been posted" {
   set_time_limit(5m)
   (has_intro, drift) = (each(false, true), each(-1m, 0s, 1m))
-  with_old_campus(staff => {
+  with_campus(staff => {
     for history in ["F -", "B F -", "F - D", "B F - F", "F - B D", "B - F - D"] {
       steps = history.words().list()
       kept_from = (steps.find_last_where(step => step == "-") else panic("each has one")) + 1
@@ -119,7 +121,7 @@ test "whatever the clock says, a removed grade leaves a student as if it had nev
 test "when a removal races a correction, one comes wholly before the other" {
   // A sheet takes more statements, so it only comes first if the removal starts late.
   delay = each(0s, 1ms, 1s)
-  with_old_campus(staff => {
+  with_campus(staff => {
     flo = add_person("flo", :student)
     _ = enroll_in(flo, "FALL", "CHEM2")
     _ = enroll_in(flo, "SPRING", "CHEM3")
@@ -141,13 +143,13 @@ test "when a removal races a correction, one comes wholly before the other" {
   })
 }
 
-// Gil has a B in CHEM1, a withdrawal from SEMINAR, and this many unfinished courses. X40 is still
+// Gil has a B in CHEM1, a withdrawal from MATH1, and this many unfinished courses. X40 is still
 // open to him.
 fn add_busy_student(staff: Faculty, unfinished: Int) -> Person {
   gil = add_person("gil", :student)
-  for course in ["CHEM1", "SEMINAR"] { _ = enroll_in(gil, "FALL", course) }
+  for course in ["CHEM1", "MATH1"] { _ = enroll_in(gil, "FALL", course) }
   _ = post_grade(staff, gil, "FALL", "CHEM1", "B")
-  _ = campus.withdraw_from(gil, "SEMINAR")
+  _ = campus.withdraw_from(gil, "MATH1")
   for i in 0..=40 {
     _ = campus.add_course(staff.science, "X{i}")
     _ = campus.offer("FALL", "X{i}", staff.instructor)
@@ -158,7 +160,7 @@ fn add_busy_student(staff: Faculty, unfinished: Int) -> Person {
 }
 
 test "a removal needs a registrar, the student's own path, a posted grade and room in the quota" {
-  with_old_campus(staff => {
+  with_campus(staff => {
     (gil, bo) = (add_busy_student(staff, unfinished: 40), add_person("bo", :student))
     expect outcome(remove_grade(gil, "CHEM1")) == "409 over_quota"
     expect registrar().delete("/students/{bo.id}/enrollments/1/grade").status() == 404
@@ -166,8 +168,8 @@ test "a removal needs a registrar, the student's own path, a posted grade and ro
       expect other.client.delete("/students/{gil.id}/enrollments/1/grade").status() == 403
     }
 
-    for course in ["SEMINAR", "X0"] { expect remove_grade(gil, course).status() == 404 }
-    expect standings(gil).starts_with("CHEM1 B, SEMINAR W, ")
+    for course in ["MATH1", "X0"] { expect remove_grade(gil, course).status() == 404 }
+    expect standings(gil).starts_with("CHEM1 B, MATH1 W, ")
 
     _ = campus.withdraw_from(gil, "X0")
     expect remove_grade(gil, "CHEM1").status() == 204
@@ -175,7 +177,7 @@ test "a removal needs a registrar, the student's own path, a posted grade and ro
 }
 
 test "a registration and a removal at the same time can't both have the last place" {
-  with_old_campus(staff => {
+  with_campus(staff => {
     gil = add_busy_student(staff, unfinished: 39)
     statuses = simulate(only: [], () => tasks.map_index(2, i => {
       if i == 0 { return enroll_in(gil, "FALL", "X40").status() }

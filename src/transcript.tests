@@ -1,12 +1,12 @@
 import keys { KeyChecks }
 import server/scenarios
-import ./campus { add_person, enroll_in, post_grade, with_campus }
+import ./campus { add_person, enroll_in, post_grade, with_campus, with_required_lab }
 import ./rules
 
 with scenarios, Keys, KeyChecks = campus.test_keys()
 
 test "a transcript has each finished course once, at its best grade" {
-  with_campus(staff => {
+  with_required_lab(staff => {
     ann = add_person("ann", :student)
     path = "/students/{ann.id}/transcript"
     expect ann.client.get(path).body == `{"credits":0,"courses":[]}`

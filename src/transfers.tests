@@ -1,14 +1,13 @@
 import keys { KeyChecks }
 import tasks
 import server/scenarios { move_clock }
-import ./campus {
-  add_person, enroll_in, findings, registrar, standings, transfer, with_honors_campus,
-}
+import ./campus { add_person, enroll_in, findings, registrar, standings, transfer, with_campus }
+import ./rules
 
 with scenarios, Keys, KeyChecks = campus.test_keys()
 
 test "transfers are recorded, listed in pages and removed" {
-  with_honors_campus(staff => {
+  with_campus(staff => {
     ann = add_person("ann", :student)
     path = "/students/{ann.id}/transfers"
     _ = campus.add_course(staff.science, "NEVER-OFFERED")
@@ -32,7 +31,7 @@ test "transfers are recorded, listed in pages and removed" {
 }
 
 test "a transfer needs a known course, a pass, an institution and a date" {
-  with_honors_campus(_ => {
+  with_campus(_ => {
     ann = add_person("ann", :student)
     for grade in ["F", "NP", "W", "E"] {
       refused = transfer(ann, "CHEM1", grade)
@@ -55,7 +54,7 @@ test "a transfer needs a known course, a pass, an institution and a date" {
 }
 
 test "a course that hasn't finished can't be transferred" {
-  campus.with_old_campus(_ => {
+  with_campus(_ => {
     cy = add_person("cy", :student)
     _ = enroll_in(cy, "FALL", "CHEM2")
     for finished_on in [campus.day(1), "9999-12-31"] {
@@ -71,7 +70,7 @@ test "a course that hasn't finished can't be transferred" {
 
 test "at any hour, a transfer counts if it has finished, and is otherwise refused" {
   is_late_in_day = each(false, true)
-  with_honors_campus(_ => {
+  with_campus(_ => {
     campus.move_to_edge_of_day(is_late_in_day)
     for days_left in [-700_000, -334, -1, 0, 1, 2, 31, 306, 2_900_000] {
       ann = add_person("ann", :student)
@@ -84,7 +83,8 @@ test "at any hour, a transfer counts if it has finished, and is otherwise refuse
 }
 
 test "a future transfer that an earlier release saved still counts" {
-  with_honors_campus(_ => {
+  with_campus(staff => {
+    campus.teach(staff, "SEMINAR", ["FALL"], needs: rules.credits(8))
     ann = add_person("ann", :student)
     campus.run_sql("""
       insert into transfer (student_id, course, grade, institution, finished_on) values
@@ -99,7 +99,7 @@ test "a future transfer that an earlier release saved still counts" {
 }
 
 test "a student transfers a course once, even if it's sent twice at the same time" {
-  with_honors_campus(_ => {
+  with_campus(_ => {
     (ann, bo) = (add_person("ann", :student), add_person("bo", :student))
     statuses =
       simulate(only: [], () => tasks.map_index(2, _ => transfer(ann, "CHEM1", "B").status()))
@@ -110,7 +110,7 @@ test "a student transfers a course once, even if it's sent twice at the same tim
 }
 
 test "the student and advisers read transfers, and only a registrar changes them" {
-  with_honors_campus(_ => {
+  with_campus(_ => {
     (ann, bo) = (add_person("ann", :student), add_person("bo", :student))
     path = "/students/{ann.id}/transfers"
     added = transfer(ann, "CHEM1", "B")
@@ -132,7 +132,7 @@ test "the student and advisers read transfers, and only a registrar changes them
 }
 
 test "a transfer clears a course until it's removed" {
-  with_honors_campus(_ => {
+  with_campus(_ => {
     (ed, bo) = (add_person("ed", :student), add_person("bo", :student))
     id = transfer(ed, "CHEM1", "B").int_at("id")
     expect standings(ed) == "" and campus.transcript(ed) == "4 credits, CHEM1 B 4 by transfer"
@@ -146,7 +146,7 @@ test "a transfer clears a course until it's removed" {
 }
 
 test "a transfer counts for terms that start after it finished, and is never a companion" {
-  with_honors_campus(_ => {
+  with_campus(_ => {
     move_clock(24h * 184)  // To FALL's first day.
     for (finished_on, in_fall) in [("2027-08-31", "cleared"), ("2027-09-01", "blocked")] {
       flo = add_person("flo", :student)
@@ -163,7 +163,9 @@ test "a transfer counts for terms that start after it finished, and is never a c
 }
 
 test "a transferred course may be taken here too, and still counts once" {
-  with_honors_campus(staff => {
+  with_campus(staff => {
+    campus.teach(staff, "HONORS", ["SPRING"], needs: rules.passed("CHEM1", :c_plus))
+    campus.teach(staff, "SEMINAR", ["SPRING"], needs: rules.credits(8))
     hal = add_person("hal", :student)
     _ = transfer(hal, "CHEM1", "P")
     expect staff.instructor.client.get("/terms/FALL/courses/CHEM1/grades").json_at("items") == "[]"
@@ -180,7 +182,8 @@ test "a transferred course may be taken here too, and still counts once" {
 }
 
 test "the audit goes by today's transfers when it takes grades back" {
-  with_honors_campus(staff => {
+  with_campus(staff => {
+    campus.teach(staff, "SEMINAR", ["SPRING"], needs: rules.credits(8))
     ann = add_person("ann", :student)
     _ = enroll_in(ann, "FALL", "CHEM1")
     _ = enroll_in(ann, "SPRING", "SEMINAR")

@@ -2,7 +2,7 @@
 import json { Json }
 import keys { KeyChecks }
 import server/scenarios
-import ./campus { Faculty, Person, add_person, enroll_in, post_grade, registrar, with_old_campus }
+import ./campus { Faculty, Person, add_person, enroll_in, post_grade, registrar, with_campus }
 
 with scenarios, Keys, KeyChecks = campus.test_keys()
 
@@ -19,15 +19,13 @@ fn ungraded(term: Str) -> List<Text> {
 }
 
 test "a student who's left off a sheet is on the term's list, and so is one whose grade is removed" {
-  with_old_campus(staff => {
-    _ = campus.add_term("LATER", campus.day(300))
-    for course in ["CHEM1", "LAB2"] { _ = campus.offer("LATER", course, staff.instructor) }
+  with_campus(staff => {
     [hal, ida, jo, kim] = ["hal", "ida", "jo", "kim"].map(name => add_person(name, :student))
       else panic("there are four")
-    for student in [hal, ida, jo, kim] { _ = enroll_in(student, "LATER", "CHEM1") }
-    _ = enroll_in(jo, "LATER", "LAB2")
-    _ = registrar().patch("/terms/LATER", `{"is_open":false}`)
-    _ = post_grade(staff, hal, "LATER", "CHEM1", "A")
+    for student in [hal, ida, jo, kim] { _ = enroll_in(student, "SUMMER", "CHEM1") }
+    _ = enroll_in(jo, "SUMMER", "LAB2")
+    _ = registrar().patch("/terms/SUMMER", `{"is_open":false}`)
+    _ = post_grade(staff, hal, "SUMMER", "CHEM1", "A")
     _ = campus.withdraw_from(ida, "CHEM1")
 
     left: List<Text> = [
@@ -35,12 +33,12 @@ test "a student who's left off a sheet is on the term's list, and so is one whos
       `{"id":4,"student_id":7,"student_name":"kim","course":"CHEM1","instructor_id":3}`,
       `{"id":5,"student_id":6,"student_name":"jo","course":"LAB2","instructor_id":3}`,
     ]
-    expect ungraded("LATER") == left
+    expect ungraded("SUMMER") == left
     expect campus.findings(kim) == ""
 
     _ = campus.remove_grade(hal, "CHEM1")
     first: Text = `{"id":1,"student_id":4,"student_name":"hal","course":"CHEM1","instructor_id":3}`
-    expect ungraded("LATER") == [first] + left
+    expect ungraded("SUMMER") == [first] + left
   })
 }
 
@@ -89,7 +87,7 @@ data Ungraded is Json {
 
 test "every unfinished enrollment is in its term's list once, and no other is" (actions: Actions) {
   set_time_limit(5m)
-  with_old_campus(staff => {
+  with_campus(staff => {
     students = List.filled_by(2, at => add_person("s{at}", :student))
     seats = List.filled_by(8, at => {
       (students[at % 2], ["CHEM1", "CHEM2"][at / 2 % 2], ["FALL", "SPRING"][at / 4])
@@ -122,9 +120,9 @@ test "every unfinished enrollment is in its term's list once, and no other is" (
 }
 
 test "only a registrar reads the list, and only of a term that exists" {
-  with_old_campus(staff => {
+  with_campus(staff => {
     ann = campus.add_chemist("ann")
-    expect registrar().get("/terms/PAST/ungraded").json_at("items") == "[]"
+    expect registrar().get("/terms/SUMMER/ungraded").json_at("items") == "[]"
     expect registrar().get("/terms/NOPE/ungraded").status() == 404
     for other in [ann, add_person("ada", :adviser), staff.instructor, staff.science] {
       expect other.client.get("/terms/FALL/ungraded").status() == 403

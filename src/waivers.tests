@@ -1,12 +1,14 @@
 import keys { KeyChecks }
 import server/scenarios
-import ./campus { add_chemist, add_person, enroll_in, post_grade, standings, waive, with_campus }
+import ./campus {
+  add_chemist, add_person, enroll_in, post_grade, standings, waive, with_required_lab,
+}
 import ./rules { passed }
 
 with scenarios, Keys, KeyChecks = campus.test_keys()
 
 test "a waiver covers only its student, until it's revoked" {
-  with_campus(staff => {
+  with_required_lab(staff => {
     (adviser, ann, bo) = (add_person("ada", :adviser), add_chemist("ann"), add_chemist("bo"))
     for student in [ann, bo] { _ = post_grade(staff, student, "FALL", "CHEM1", "D") }
 
@@ -22,7 +24,7 @@ test "a waiver covers only its student, until it's revoked" {
 }
 
 test "a waiver covers no other requirement, even one with the same name and rule" {
-  with_campus(staff => {
+  with_required_lab(staff => {
     (adviser, ann) = (add_person("ada", :adviser), add_person("ann", :student))
     _ = campus.require_that(staff.science, "MATH1", "intro", passed("CHEM1", :c))
     _ = waive(adviser, ann, campus.intro_id)
@@ -31,14 +33,14 @@ test "a waiver covers no other requirement, even one with the same name and rule
     expect lecture.text_at("status") == "blocked"
     expect lecture.json_at("requirements")
       == `[{"id":1,"name":"intro","status":"cleared","is_waived":true},`
-        + `{"id":2,"name":"lab","status":"blocked","is_waived":false}]`
+        + `{"id":4,"name":"lab","status":"blocked","is_waived":false}]`
     expect enroll_in(ann, "SPRING", "MATH1").text_at("status") == "blocked"
     expect ann.client.get("/students/{ann.id}/transcript").int_at("credits") == 0
   })
 }
 
 test "a waiver ends when its requirement is reworded" {
-  with_campus(staff => {
+  with_required_lab(staff => {
     (adviser, ann) = (add_person("ada", :adviser), add_chemist("ann"))
     _ = waive(adviser, ann, campus.intro_id)
     _ = campus.require_that(staff.science, "CHEM2", "intro", passed("CHEM1", :c))
@@ -53,7 +55,7 @@ test "a waiver ends when its requirement is reworded" {
 }
 
 test "the database refuses to change what a waiver is of" {
-  with_campus(_ => {
+  with_required_lab(_ => {
     (adviser, ann) = (add_person("ada", :adviser), add_chemist("ann"))
     _ = waive(adviser, ann, campus.intro_id)
     expect campus.run_sql("update requirement set course = 'MATH1' where name = 'intro'") fails _
@@ -67,7 +69,7 @@ test "the database refuses to change what a waiver is of" {
 }
 
 test "only an adviser grants or revokes a waiver" {
-  with_campus(_ => {
+  with_required_lab(_ => {
     (adviser, ann) = (add_person("ada", :adviser), add_chemist("ann"))
     id = waive(adviser, ann, campus.intro_id).int_at("id")
     roles = access.Role.all.filter(role => role is not :adviser)

@@ -1,15 +1,17 @@
 import keys { KeyChecks }
 import tasks
 import server/scenarios
-import ./campus { Faculty, Person, add_chemist, add_person, enroll_in, findings, post_grade }
-import ./campus { registrar, reinstate_in, standings, with_honors_campus, withdraw_from }
+import ./campus {
+  Faculty, Person, add_chemist, add_person, enroll_in, findings, post_grade, registrar,
+  reinstate_in, standings, with_campus, withdraw_from,
+}
 
 with scenarios, Keys, KeyChecks = campus.test_keys()
 
 const class_path: Str = "/terms/FALL/courses/CHEM1/grades"
 
 test "a withdrawal takes away a companion's clearance until it's deleted, even in a closed term" {
-  with_honors_campus(staff => {
+  with_campus(staff => {
     bo = add_chemist("bo")
     _ = post_grade(staff, bo, "FALL", "CHEM1", "B")
     _ = registrar().patch("/terms/SPRING", `{"is_open":false}`)
@@ -32,7 +34,7 @@ test "a withdrawal takes away a companion's clearance until it's deleted, even i
 }
 
 test "a withdrawn enrollment can't be graded, dropped or registered for again" {
-  with_honors_campus(staff => {
+  with_campus(staff => {
     (cy, di) = (add_person("cy", :student), add_person("di", :student))
     for student in [cy, di] { _ = enroll_in(student, "FALL", "CHEM1") }
     expect enroll_in(cy, "SPRING", "CHEM2").text_at("status") == "provisional"
@@ -60,7 +62,7 @@ test "a withdrawn enrollment can't be graded, dropped or registered for again" {
 }
 
 test "the audit takes back grades, and never a withdrawal" {
-  with_honors_campus(staff => {
+  with_campus(staff => {
     ann = add_chemist("ann")
     _ = withdraw_from(ann, "CHEM2")
     _ = post_grade(staff, ann, "FALL", "CHEM1", "F")
@@ -86,7 +88,7 @@ fn add_busy_student(staff: Faculty) -> Person {
 }
 
 test "a withdrawal makes room in the quota, and deleting it needs room" {
-  with_honors_campus(staff => {
+  with_campus(staff => {
     ida = add_busy_student(staff)
     expect enroll_in(ida, "FALL", "X40").status() == 201
     refused = reinstate_in(ida, "X0")
@@ -100,7 +102,7 @@ test "a withdrawal makes room in the quota, and deleting it needs room" {
 }
 
 test "a registration and a reinstatement at the same time can't both have the last place" {
-  with_honors_campus(staff => {
+  with_campus(staff => {
     ida = add_busy_student(staff)
     statuses = simulate(only: [], () => tasks.map_index(2, i => {
       if i == 0 { return enroll_in(ida, "FALL", "X40").status() }
@@ -116,7 +118,7 @@ test "when a withdrawal races a grade or a drop, only one of them is accepted" {
 
   // A sheet takes more statements, so it only wins if the withdrawal starts late.
   delay = each(0s, 1ms, 1s)
-  with_honors_campus(staff => {
+  with_campus(staff => {
     ann = add_person("ann", :student)
     path = "/students/{ann.id}/enrollments/{enroll_in(ann, "FALL", "CHEM1").int_at("id")}"
     statuses = simulate(only: [], () => tasks.map_index(2, i => {
@@ -140,7 +142,7 @@ test "when a withdrawal races a grade or a drop, only one of them is accepted" {
 }
 
 test "the database refuses to turn a withdrawal into a grade, or a grade into one" {
-  with_honors_campus(staff => {
+  with_campus(staff => {
     ann = add_chemist("ann")
     _ = post_grade(staff, ann, "FALL", "CHEM1", "B")
     _ = withdraw_from(ann, "CHEM2")
@@ -161,7 +163,7 @@ test "the database refuses to turn a withdrawal into a grade, or a grade into on
 }
 
 test "only a registrar withdraws or reinstates, and only under the student's own path" {
-  with_honors_campus(_ => {
+  with_campus(_ => {
     (ann, bo) = (add_chemist("ann"), add_chemist("bo"))
     _ = withdraw_from(ann, "LAB2")
     roles = access.Role.all.filter(role => role is not :registrar)
