@@ -1,20 +1,12 @@
 import keys { KeyChecks }
 import tasks
-import server/scenarios { Reply, move_clock, set_peer, wait }
+import server/scenarios { move_clock, set_peer, wait }
 import ./campus {
-  add_chemist, add_person, enroll_in, post_grade, registrar, with_campus, with_required_lab,
+  add_chemist, add_person, enroll_in, findings, listed, post_grade, registrar, with_campus,
+  with_required_lab,
 }
 
 with scenarios, Keys, KeyChecks = campus.test_keys()
-
-// As in "ann CHEM2, ann LAB2".
-fn listed(page: Reply) -> Text {
-  lines = List.filled_by(page.int_at("items.size"), i => {
-    "{page.text_at("items.{i}.student_name")} {page.text_at("items.{i}.course")}"
-  })
-
-  lines.join(", ")
-}
 
 test "the audit lists what a poor grade brings down, with its companion and its sequel" {
   with_required_lab(staff => {
@@ -27,10 +19,7 @@ test "the audit lists what a poor grade brings down, with its companion and its 
     report = registrar().get("/audit")
     expect listed(report) == "ann CHEM2, ann LAB2, ann CHEM3"
     expect report.json_at("items.0.falls_with") == "[]"
-    for i in 0..3 {
-      expect report.json_at("items.{i}.is_lost_to_grades") == "true"
-    }
-
+    expect findings(ann) == "CHEM2 lost, LAB2 lost with CHEM2, CHEM3 lost with CHEM2"
     for i in 1..3 {
       expect report.json_at("items.{i}.falls_with") == `[{"id":2,"term":"SPRING","course":"CHEM2"}]`
     }
@@ -63,25 +52,8 @@ test "an enrollment that never stood is listed, but isn't blamed on grades" {
     for course in ["CHEM2", "LAB2"] { _ = enroll_in(ann, "SPRING", course) }
     _ = post_grade(staff, ann, "FALL", "CHEM1", "D")  // Sending it again doesn't make it news.
 
-    report = registrar().get("/audit")
-    expect listed(report) == "ann CHEM2, ann LAB2"
-    for i in 0..2 {
-      expect report.json_at("items.{i}.is_lost_to_grades") == "false"
-    }
+    expect findings(ann) == "CHEM2 not lost, LAB2 not lost with CHEM2"
   })
-}
-
-// The courses on the list that are blamed on grades.
-fn lost() -> List<Text> {
-  page = registrar().get("/audit")
-  var courses = List<Text>()
-  for i in 0..page.int_at("items.size") {
-    if page.json_at("items.{i}.is_lost_to_grades") == "true" {
-      courses.push(page.text_at("items.{i}.course"))
-    }
-  }
-
-  courses
 }
 
 test "a correction is blamed only if an earlier grade would have done" {
@@ -106,8 +78,8 @@ test "a correction is blamed only if an earlier grade would have done" {
     for course in ["CHEM2", "LAB2"] { _ = enroll_in(ann, "SPRING", course) }
     for grade in after.words() { _ = post_grade(staff, ann, "FALL", "CHEM1", grade) }
 
-    expect listed(registrar().get("/audit")) == "ann CHEM2, ann LAB2"
-    expect lost().join(", ") == if is_lost { "CHEM2, LAB2" } else { "" }
+    cause = if is_lost { "lost" } else { "not lost" }
+    expect findings(ann) == "CHEM2 {cause}, LAB2 {cause} with CHEM2"
   })
 }
 
@@ -117,7 +89,7 @@ test "an enrollment that never stood isn't blamed on an unrelated grade" {
     _ = enroll_in(ann, "FALL", "MATH1")
     _ = enroll_in(ann, "SUMMER", "CHEM3")
     _ = post_grade(staff, ann, "FALL", "MATH1", "F")
-    expect listed(registrar().get("/audit")) == "ann CHEM3" and lost().is_empty()
+    expect findings(ann) == "CHEM3 not lost"
   })
 }
 
@@ -127,11 +99,11 @@ test "an enrollment that never stood isn't blamed on the grade of a blocked prer
     _ = enroll_in(ann, "SPRING", "CHEM2")
     expect enroll_in(ann, "SUMMER", "CHEM3").text_at("status") == "blocked"
     _ = post_grade(staff, ann, "SPRING", "CHEM2", "F")
-    expect listed(registrar().get("/audit")) == "ann CHEM3" and lost().is_empty()
+    expect findings(ann) == "CHEM3 not lost"
 
     // A pass counts even in a blocked course, so now there's something to lose.
     for grade in ["C", "F"] { _ = post_grade(staff, ann, "SPRING", "CHEM2", grade) }
-    expect lost() == ["CHEM3"]
+    expect findings(ann) == "CHEM3 lost"
   })
 }
 
@@ -173,8 +145,8 @@ test "a registration that races a failing grade is always caught" {
     }))
 
     expect ["provisional", "blocked"].has(replies[0].text_at("status"))
-    expect listed(registrar().get("/audit")) == "ann CHEM2, ann LAB2"
-    expect lost().has("CHEM2") == (replies[0].text_at("status") == "provisional")
+    cause = if replies[0].text_at("status") == "provisional" { "lost" } else { "not lost" }
+    expect findings(ann) == "CHEM2 {cause}, LAB2 lost with CHEM2"
   })
 }
 
@@ -189,8 +161,9 @@ test "a registration that races a correction is lost to it only if it was cleare
       post_grade(staff, ann, "FALL", "CHEM1", "F")
     }))
 
-    expect listed(registrar().get("/audit")) == "ann CHEM2, ann LAB2"
-    expect replies[0].text_at("status") == if lost().has("CHEM2") { "cleared" } else { "blocked" }
+    expect ["cleared", "blocked"].has(replies[0].text_at("status"))
+    cause = if replies[0].text_at("status") == "cleared" { "lost" } else { "not lost" }
+    expect findings(ann) == "CHEM2 {cause}, LAB2 lost with CHEM2"
   })
 }
 
@@ -206,7 +179,7 @@ test "a slow sheet is blamed, even if a quicker one was saved before the registr
     expect enroll_in(ann, "SPRING", "CHEM2").text_at("status") == "provisional"
     move_clock(-5s)
     _ = post_grade(staff, ann, "FALL", "CHEM1", "F")
-    expect lost() == ["CHEM2", "LAB2"]
+    expect findings(ann) == "CHEM2 lost, LAB2 lost with CHEM2"
   })
 }
 
@@ -246,8 +219,7 @@ test "an enrollment that an earlier release made is judged by when it was made" 
     _ = post_grade(staff, ann, "FALL", "CHEM1", "F")
     _ = enroll_in(ann, "SUMMER", "CHEM3")
     campus.run_sql("update enrollment set grades_seen_until = null")
-    expect listed(registrar().get("/audit")) == "ann CHEM2, ann LAB2, ann CHEM3"
-    expect lost() == ["CHEM2", "LAB2"]
+    expect findings(ann) == "CHEM2 lost, LAB2 lost with CHEM2, CHEM3 not lost with CHEM2"
   })
 }
 

@@ -1,6 +1,6 @@
 // What the scenes share. They run the real server beside an empty database, on a simulated network
 // and clock. That clock starts on 2027-03-01, whatever the real date.
-import json
+import json { Json }
 import keys { FakeKeys }
 import sql
 import time
@@ -146,22 +146,48 @@ pub fn standings(student: Person) -> Text {
   lines.join(", ")
 }
 
+// The part of a page of the audit that scenes look at.
+data AuditPage is Json { items: List<Finding> }
+data Fallen { course: Text }
+
+data Finding {
+  student_id: Int,
+  student_name: Text,
+  course: Text,
+  is_lost_to_grades: Bool,
+  falls_with: List<Fallen>,
+}
+
+fn findings_on(page: Reply) -> List<Finding> {
+  (json.decode<AuditPage>(page.body) catch _ { panic("it's a page of the audit") }).items
+}
+
+// Who and what is on a page of the audit, as in "ann CHEM2, bo LAB2".
+pub fn listed(page: Reply) -> Text {
+  findings_on(page).map(each => "{each.student_name} {each.course}").join(", ")
+}
+
 // The audit's findings about one student, as in "CHEM2 lost, LAB2 lost with CHEM2, MATH1 not lost".
 pub fn findings(student: Person) -> Text {
-  page = registrar().get("/audit")
-  var lines = List<Text>()
-  for i in 0..page.int_at("items.size") {
-    if page.int_at("items.{i}.student_id") != student.id { continue }
-    is_lost = page.json_at("items.{i}.is_lost_to_grades") == "true"
-    var line = page.text_at("items.{i}.course") + if is_lost { " lost" } else { " not lost" }
-    for j in 0..page.int_at("items.{i}.falls_with.size") {
-      line.add(" with {page.text_at("items.{i}.falls_with.{j}.course")}")
-    }
-
-    lines.push(line)
-  }
+  found = findings_on(registrar().get("/audit")).filter(each => each.student_id == student.id)
+  lines = found.map(each => {
+    cause = if each.is_lost_to_grades { "lost" } else { "not lost" }
+    "{each.course} {cause}" + each.falls_with.map(other => " with {other.course}").join("")
+  })
 
   lines.join(", ")
+}
+
+// The items of a list, as JSON, which the registrar reads one to a page.
+pub fn paged(path: Str) -> List<Text> {
+  var page = registrar().get("{path}?limit=1"), items = List<Text>()
+  if page.json_at("items") == "[]" and not page.contains(`"next":"`) { return [] }
+  loop {
+    expect page.int_at("items.size") == 1
+    items.push(page.json_at("items.0"))
+    if not page.contains(`"next":"`) { return items }
+    page = registrar().get("{path}?limit=1&after={page.text_at("next")}")
+  }
 }
 
 // The total, and then each line, as in "4 credits, MATH1 F 0, CHEM1 B+ 4 by transfer".
@@ -185,6 +211,15 @@ pub fn add_chemist(name: Str) -> Person {
   }
 
   student
+}
+
+// Adds the courses X0 to X40 to FALL, which is one more than the quota, and registers the student
+// for the first `count` of them.
+pub fn keep_busy(staff: Faculty, student: Person, count: Int) {
+  for i in 0..=40 {
+    teach(staff, "X{i}", ["FALL"])
+    if i < count { expect enroll_in(student, "FALL", "X{i}").status() == 201 }
+  }
 }
 
 pub fn post_grade(staff: Faculty, student: Person, term: Str, course: Str, grade: Str) -> Reply {

@@ -1,6 +1,6 @@
 import keys { KeyChecks }
 import server/scenarios
-import ./campus { add_person, registrar, with_server }
+import ./campus { add_person, paged, registrar, with_server }
 
 with scenarios, Keys, KeyChecks = campus.test_keys()
 
@@ -18,15 +18,8 @@ test "terms are listed in order, and no two share a code or a start" {
   })
 }
 
-// The value of `field` in each item of a list, read one to a page.
-fn paged(path: Str, field: Str) -> List<Text> {
-  var page = registrar().get("{path}?limit=1"), values = List<Text>()
-  loop {
-    expect page.int_at("items.size") == 1
-    values.push(page.text_at("items.0.{field}"))
-    if not page.contains(`"next":"`) { return values }
-    page = registrar().get("{path}?limit=1&after={page.text_at("next")}")
-  }
+fn values_of(field: Str, items: [Text]) -> List<Text> {
+  items.map(item => json.parse(item).at(field).text())
 }
 
 test "the pages of each list have all of it, with terms by date and courses by code" {
@@ -39,9 +32,9 @@ test "the pages of each list have all of it, with terms by date and courses by c
     for course in ["MATH1", "CHEM1"] { _ = campus.offer("WINTER", course, ivan) }
     _ = campus.offer("AUTUMN", "LAB2", ivan)
 
-    expect paged("/terms", "code") == ["WINTER", "AUTUMN", "FALL"]
-    expect paged("/courses", "code") == ["CHEM1", "LAB2", "MATH1"]
-    expect paged("/terms/WINTER/courses", "course") == ["CHEM1", "MATH1"]
+    expect values_of("code", paged("/terms")) == ["WINTER", "AUTUMN", "FALL"]
+    expect values_of("code", paged("/courses")) == ["CHEM1", "LAB2", "MATH1"]
+    expect values_of("course", paged("/terms/WINTER/courses")) == ["CHEM1", "MATH1"]
     for path in ["/terms", "/courses", "/terms/WINTER/courses"] {
       expect registrar().get("{path}?after=CHEM1").status() == 400
     }

@@ -180,12 +180,8 @@ test "a student who registers twice at once is enrolled once" {
 test "registrations at the same time can't take a student past the quota" {
   with_campus(staff => {
     ann = add_person("ann", :student)
-    for i in 0..=max_unfinished {
-      _ = campus.add_course(staff.science, "X{i}")
-      _ = campus.offer("FALL", "X{i}", staff.instructor)
-      if i >= 2 { _ = enroll_in(ann, "FALL", "X{i}") }
-    }
-
-    expect tasks.map_index(2, i => enroll_in(ann, "FALL", "X{i}").status()).sorted() == [201, 409]
+    campus.keep_busy(staff, ann, 39)
+    statuses = tasks.map_index(2, i => enroll_in(ann, "FALL", "X{39 + i}").status())
+    expect statuses.sorted() == [201, 409]
   })
 }

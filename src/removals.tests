@@ -3,7 +3,7 @@ import keys { KeyChecks }
 import tasks
 import server/scenarios { move_clock }
 import ./campus {
-  Faculty, Person, add_person, enroll_in, enrollment_path, findings, outcome, post_grade, registrar,
+  Faculty, add_person, enroll_in, enrollment_path, findings, outcome, post_grade, registrar,
   remove_grade, standings, transcript, with_campus,
 }
 
@@ -143,25 +143,14 @@ test "when a removal races a correction, one comes wholly before the other" {
   })
 }
 
-// Gil has a B in CHEM1, a withdrawal from MATH1, and this many unfinished courses. X40 is still
-// open to him.
-fn add_busy_student(staff: Faculty, unfinished: Int) -> Person {
-  gil = add_person("gil", :student)
-  for course in ["CHEM1", "MATH1"] { _ = enroll_in(gil, "FALL", course) }
-  _ = post_grade(staff, gil, "FALL", "CHEM1", "B")
-  _ = campus.withdraw_from(gil, "MATH1")
-  for i in 0..=40 {
-    _ = campus.add_course(staff.science, "X{i}")
-    _ = campus.offer("FALL", "X{i}", staff.instructor)
-    if i < unfinished { _ = enroll_in(gil, "FALL", "X{i}") }
-  }
-
-  gil
-}
-
 test "a removal needs a registrar, the student's own path, a posted grade and room in the quota" {
   with_campus(staff => {
-    (gil, bo) = (add_busy_student(staff, unfinished: 40), add_person("bo", :student))
+    (gil, bo) = (add_person("gil", :student), add_person("bo", :student))
+    for course in ["CHEM1", "MATH1"] { _ = enroll_in(gil, "FALL", course) }
+    _ = post_grade(staff, gil, "FALL", "CHEM1", "B")
+    _ = campus.withdraw_from(gil, "MATH1")
+    campus.keep_busy(staff, gil, 40)
+
     expect outcome(remove_grade(gil, "CHEM1")) == "409 over_quota"
     expect registrar().delete("/students/{bo.id}/enrollments/1/grade").status() == 404
     for other in [gil, bo, add_person("ada", :adviser), staff.instructor, staff.science] {
@@ -178,7 +167,11 @@ test "a removal needs a registrar, the student's own path, a posted grade and ro
 
 test "a registration and a removal at the same time can't both have the last place" {
   with_campus(staff => {
-    gil = add_busy_student(staff, unfinished: 39)
+    gil = add_person("gil", :student)
+    for course in ["CHEM1", "MATH1"] { _ = enroll_in(gil, "FALL", course) }
+    _ = post_grade(staff, gil, "FALL", "CHEM1", "B")
+    _ = campus.withdraw_from(gil, "MATH1")
+    campus.keep_busy(staff, gil, 39)
     statuses = simulate(only: [], () => tasks.map_index(2, i => {
       if i == 0 { return enroll_in(gil, "FALL", "X40").status() }
       registrar().delete("/students/{gil.id}/enrollments/1/grade").status()

@@ -2,21 +2,11 @@
 import json { Json }
 import keys { KeyChecks }
 import server/scenarios
-import ./campus { Faculty, Person, add_person, enroll_in, post_grade, registrar, with_campus }
+import ./campus {
+  Faculty, Person, add_person, enroll_in, paged, post_grade, registrar, with_campus,
+}
 
 with scenarios, Keys, KeyChecks = campus.test_keys()
-
-// The items of a term's list, as JSON, read one to a page.
-fn ungraded(term: Str) -> List<Text> {
-  path = "/terms/{term}/ungraded?limit=1"
-  var page = registrar().get(path), items = List<Text>()
-  loop {
-    expect page.int_at("items.size") <= 1
-    if page.int_at("items.size") == 1 { items.push(page.json_at("items.0")) }
-    if not page.contains(`"next":"`) { return items }
-    page = registrar().get("{path}&after={page.text_at("next")}")
-  }
-}
 
 test "a student who's left off a sheet is on the term's list, and so is one whose grade is removed" {
   with_campus(staff => {
@@ -33,12 +23,12 @@ test "a student who's left off a sheet is on the term's list, and so is one whos
       `{"id":4,"student_id":7,"student_name":"kim","course":"CHEM1","instructor_id":3}`,
       `{"id":5,"student_id":6,"student_name":"jo","course":"LAB2","instructor_id":3}`,
     ]
-    expect ungraded("SUMMER") == left
+    expect paged("/terms/SUMMER/ungraded") == left
     expect campus.findings(kim) == ""
 
     _ = campus.remove_grade(hal, "CHEM1")
     first: Text = `{"id":1,"student_id":4,"student_name":"hal","course":"CHEM1","instructor_id":3}`
-    expect ungraded("SUMMER") == [first] + left
+    expect paged("/terms/SUMMER/ungraded") == [first] + left
   })
 }
 
@@ -115,7 +105,9 @@ test "every unfinished enrollment is in its term's list once, and no other is" (
       if reply.status() == 201 { ids[at] = reply.int_at("id") }
     }
 
-    for term in ["FALL", "SPRING"] { expect ungraded(term) == unfinished_in(term, students) }
+    for term in ["FALL", "SPRING"] {
+      expect paged("/terms/{term}/ungraded") == unfinished_in(term, students)
+    }
   })
 }
 

@@ -2,8 +2,8 @@ import keys { KeyChecks }
 import tasks
 import server/scenarios
 import ./campus {
-  Faculty, Person, add_chemist, add_person, enroll_in, findings, post_grade, registrar,
-  reinstate_in, standings, with_campus, withdraw_from,
+  add_chemist, add_person, enroll_in, findings, post_grade, registrar, reinstate_in, standings,
+  with_campus, withdraw_from,
 }
 
 with scenarios, Keys, KeyChecks = campus.test_keys()
@@ -74,22 +74,11 @@ test "the audit takes back grades, and never a withdrawal" {
   })
 }
 
-// Ida is withdrawn from X0, and has 39 unfinished courses. X40 is still open to her.
-fn add_busy_student(staff: Faculty) -> Person {
-  ida = add_person("ida", :student)
-  for i in 0..=40 {
-    _ = campus.add_course(staff.science, "X{i}")
-    _ = campus.offer("FALL", "X{i}", staff.instructor)
-    if i < 40 { _ = enroll_in(ida, "FALL", "X{i}") }
-  }
-
-  _ = withdraw_from(ida, "X0")
-  ida
-}
-
 test "a withdrawal makes room in the quota, and deleting it needs room" {
   with_campus(staff => {
-    ida = add_busy_student(staff)
+    ida = add_person("ida", :student)
+    campus.keep_busy(staff, ida, 40)
+    _ = withdraw_from(ida, "X0")
     expect enroll_in(ida, "FALL", "X40").status() == 201
     refused = reinstate_in(ida, "X0")
     expect refused.status() == 409 and refused.text_at("code") == "over_quota"
@@ -103,7 +92,9 @@ test "a withdrawal makes room in the quota, and deleting it needs room" {
 
 test "a registration and a reinstatement at the same time can't both have the last place" {
   with_campus(staff => {
-    ida = add_busy_student(staff)
+    ida = add_person("ida", :student)
+    campus.keep_busy(staff, ida, 40)
+    _ = withdraw_from(ida, "X0")
     statuses = simulate(only: [], () => tasks.map_index(2, i => {
       if i == 0 { return enroll_in(ida, "FALL", "X40").status() }
       registrar().delete("/students/{ida.id}/enrollments/1/withdrawal").status()
