@@ -1,7 +1,7 @@
 import keys { KeyChecks }
 import tasks
 import server/scenarios { Reply, anonymous }
-import ./campus { Person, add_person, registrar, with_server }
+import ./campus { Person, add_person, outcome, registrar, with_server }
 
 with scenarios, Keys, KeyChecks = campus.test_keys()
 
@@ -80,8 +80,7 @@ test "a token that's replaced while a request is arriving is refused, whoever's 
 
 test "the first registrar's token is a setting, so the route doesn't pretend to replace it" {
   with_server(() => {
-    refused = registrar().post("/accounts/1/token", "")
-    expect refused.status() == 409 and refused.text_at("code") == "token_is_a_setting"
+    expect outcome(registrar().post("/accounts/1/token", "")) == "409 token_is_a_setting"
     expect registrar().get("/accounts").status() == 200
   })
 }

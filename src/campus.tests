@@ -120,10 +120,13 @@ pub fn with_required_lab(scene: fn(Faculty)) {
   })
 }
 
-// As in "409 term_closed" or "400 credits", or just "201" if the request was accepted.
+// As in "409 term_closed" or "400 credits". It's just the status if the request was accepted, or if
+// the refusal has no code or field.
 pub fn outcome(reply: Reply) -> Text {
-  if reply.status() < 400 { return "{reply.status()}" }
-  "{reply.status()} {reply.text_at(if reply.status() == 400 { "field" } else { "code" })}"
+  status = reply.status()
+  detail = if status == 400 { "field" } else { "code" }
+  if status < 400 or not reply.body.contains("\"{detail}\":") { return "{status}" }
+  "{status} {reply.text_at(detail)}"
 }
 
 pub fn enroll_in(student: Person, term: Str, course: Str) -> Reply {

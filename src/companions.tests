@@ -2,7 +2,8 @@
 import keys { KeyChecks }
 import server/scenarios
 import ./campus {
-  Faculty, Person, add_person, enroll_in, findings, post_grade, require_that, standings, transcript,
+  Faculty, Person, add_person, enroll_in, findings, outcome, post_grade, require_that, standings,
+  transcript,
 }
 import ./rules { passed, together }
 
@@ -173,9 +174,9 @@ test "a companion's minimum is refused unless it's a passing letter, at any dept
       rule = "\{\"type\":\"together\",\"course\":\"NURS1\",\"min_grade\":{grade}}"
       nested = "\{\"type\":\"any_of\",\"rules\":[{rule}]}"
       for (sent, field) in [(rule, "rule.min_grade"), (nested, "rule.rules[0].min_grade")] {
-        refused =
-          staff.science.client.put("/courses/SIM1/requirements/theory", "\{\"rule\":{sent}}")
-        expect refused.status() == 400 and refused.text_at("field") == field
+        body = "\{\"rule\":{sent}}"
+        expect outcome(staff.science.client.put("/courses/SIM1/requirements/theory", body))
+          == "400 {field}"
       }
     }
   })

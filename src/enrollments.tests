@@ -86,8 +86,8 @@ test "only the registrar adds and drops in a term that's closed" {
     id = enroll_in(ann, "FALL", "CHEM1").int_at("id")
     _ = registrar().patch("/terms/FALL", `{"is_open":false}`)
 
-    expect enroll_in(ann, "FALL", "MATH1").text_at("code") == "term_closed"
-    expect ann.client.delete("{path}/{id}").text_at("code") == "term_closed"
+    expect outcome(enroll_in(ann, "FALL", "MATH1")) == "409 term_closed"
+    expect outcome(ann.client.delete("{path}/{id}")) == "409 term_closed"
     expect registrar().post(path, `{"term":"FALL","course":"MATH1"}`).status() == 201
     expect registrar().delete("{path}/{id}").status() == 204
     expect standings(ann) == "MATH1 cleared"

@@ -2,7 +2,8 @@ import keys { KeyChecks }
 import tasks
 import server/scenarios
 import ./campus {
-  add_chemist, add_person, post_grade, registrar, standings, with_campus, with_required_lab,
+  add_chemist, add_person, outcome, post_grade, registrar, standings, with_campus,
+  with_required_lab,
 }
 import ./rules
 
@@ -43,12 +44,12 @@ test "a sheet is saved whole or not at all" {
     (ann, bo, cy) = (add_chemist("ann"), add_chemist("bo"), add_person("cy", :student))
     (teacher, first) = (staff.instructor.client, Mark { student_id: ann.id, grade: :a })
     for wrong in [cy.id, ann.id] {
-      refused = teacher.post(class_path, sheet_of([first, Mark { student_id: wrong, grade: :b }]))
-      expect refused.status() == 400 and refused.text_at("field") == "grades[1].student_id"
+      sheet = sheet_of([first, Mark { student_id: wrong, grade: :b }])
+      expect outcome(teacher.post(class_path, sheet)) == "400 grades[1].student_id"
     }
 
     expect post_grade(staff, ann, "FALL", "CHEM1", "E").status() == 400
-    expect post_grade(staff, ann, "FALL", "CHEM1", "W").text_at("field") == "grades[0].grade"
+    expect outcome(post_grade(staff, ann, "FALL", "CHEM1", "W")) == "400 grades[0].grade"
     expect teacher.get(class_path).json_at("items.0.grade") == "null"
 
     _ = teacher.post(class_path, sheet_of([first, Mark { student_id: bo.id, grade: :d_plus }]))
@@ -74,15 +75,17 @@ test "only the offering's own instructor sees and grades it" {
   })
 }
 
-test "nobody can drop a course that has its grade" {
+test "nobody can drop a course that has its grade, whether or not that was corrected" {
   with_required_lab(staff => {
     ann = add_chemist("ann")
-    _ = post_grade(staff, ann, "FALL", "CHEM1", "F")
-    for client in [ann.client, registrar()] {
-      expect client.delete("/students/{ann.id}/enrollments/1").status() == 409
-    }
+    for grade in ["F", "D"] {
+      _ = post_grade(staff, ann, "FALL", "CHEM1", grade)
+      for client in [ann.client, registrar()] {
+        expect outcome(client.delete(campus.enrollment_path(ann, "CHEM1"))) == "409 already_graded"
+      }
 
-    expect standings(ann) == "CHEM1 F, CHEM2 blocked, LAB2 blocked"
+      expect standings(ann) == "CHEM1 {grade}, CHEM2 blocked, LAB2 blocked"
+    }
   })
 }
 

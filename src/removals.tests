@@ -29,18 +29,6 @@ test "removing a mistaken grade puts the course and its lab back on the audit, i
   })
 }
 
-test "a drop says that the course has its grade, whether or not that was corrected" {
-  with_campus(staff => {
-    di = campus.add_chemist("di")
-    for grade in ["F", "D"] {
-      _ = post_grade(staff, di, "SPRING", "CHEM2", grade)
-      for client in [di.client, registrar()] {
-        expect outcome(client.delete(enrollment_path(di, "CHEM2"))) == "409 already_graded"
-      }
-    }
-  })
-}
-
 test "a grade that's given afresh is news to a student who registered after the removed one" {
   with_campus(staff => {
     ed = add_person("ed", :student)

@@ -1,7 +1,7 @@
 import keys { KeyChecks }
 import tasks
 import server/scenarios
-import ./campus { Person, add_person, require_that, with_server }
+import ./campus { Person, add_person, outcome, require_that, with_server }
 import ./rules { all_of, any_of, credits, passed, together }
 
 with scenarios, Keys, KeyChecks = campus.test_keys()
@@ -53,7 +53,7 @@ test "a rule that makes no sense is refused" {
   with_courses(science => {
     too_large = all_of(List.filled(rules.max_parts, passed("CHEM1")))
     for rule in [any_of([]), together("CHEM2"), all_of([passed("CHEM9")]), too_large] {
-      expect require_that(science, "CHEM2", "basics", rule).text_at("field") == "rule"
+      expect outcome(require_that(science, "CHEM2", "basics", rule)) == "400 rule"
     }
 
     // If this were skipped, a D would do where the department meant a B.
@@ -84,7 +84,7 @@ test "writes at the same time can't take a course past its quota" {
 test "a minimum of P is refused" {
   campus.with_campus(staff => {
     body = `{"rule":{"type":"course","course":"CHEM1","min_grade":"P"}}`
-    refused = staff.science.client.put("/courses/MATH1/requirements/intro", body)
-    expect refused.status() == 400 and refused.text_at("field") == "rule.min_grade"
+    expect outcome(staff.science.client.put("/courses/MATH1/requirements/intro", body))
+      == "400 rule.min_grade"
   })
 }

@@ -1,7 +1,9 @@
 import keys { KeyChecks }
 import tasks
 import server/scenarios { move_clock }
-import ./campus { add_person, enroll_in, findings, registrar, standings, transfer, with_campus }
+import ./campus {
+  add_person, enroll_in, findings, outcome, registrar, standings, transfer, with_campus,
+}
 import ./rules
 
 with scenarios, Keys, KeyChecks = campus.test_keys()
@@ -34,8 +36,7 @@ test "a transfer needs a known course, a pass, an institution and a date" {
   with_campus(_ => {
     ann = add_person("ann", :student)
     for grade in ["F", "NP", "W", "E"] {
-      refused = transfer(ann, "CHEM1", grade)
-      expect refused.status() == 400 and refused.text_at("field") == "grade"
+      expect outcome(transfer(ann, "CHEM1", grade)) == "400 grade"
     }
 
     for date in ["2027-02-30", "soon", "", "0000-01-01"] {
@@ -58,7 +59,7 @@ test "a course that hasn't finished can't be transferred" {
     cy = add_person("cy", :student)
     _ = enroll_in(cy, "FALL", "CHEM2")
     for finished_on in [campus.day(1), "9999-12-31"] {
-      expect campus.outcome(transfer(cy, "CHEM1", "B", finished_on)) == "400 finished_on"
+      expect outcome(transfer(cy, "CHEM1", "B", finished_on)) == "400 finished_on"
     }
 
     expect standings(cy) == "CHEM2 blocked" and campus.transcript(cy) == "0 credits"
@@ -74,7 +75,7 @@ test "at any hour, a transfer counts if it has finished, and is otherwise refuse
     campus.move_to_edge_of_day(is_late_in_day)
     for days_left in [-700_000, -334, -1, 0, 1, 2, 31, 306, 2_900_000] {
       ann = add_person("ann", :student)
-      expect campus.outcome(transfer(ann, "CHEM1", "B", campus.day(days_left)))
+      expect outcome(transfer(ann, "CHEM1", "B", campus.day(days_left)))
         == if days_left <= 0 { "201" } else { "400 finished_on" }
       expect enroll_in(ann, "FALL", "CHEM2").text_at("status")
         == if days_left <= 0 { "cleared" } else { "blocked" }
@@ -104,7 +105,7 @@ test "a student transfers a course once, even if it's sent twice at the same tim
     statuses =
       simulate(only: [], () => tasks.map_index(2, _ => transfer(ann, "CHEM1", "B").status()))
     expect statuses.sorted() == [201, 409]
-    expect transfer(ann, "CHEM1", "A").text_at("code") == "already_transferred"
+    expect outcome(transfer(ann, "CHEM1", "A")) == "409 already_transferred"
     expect transfer(bo, "CHEM1", "A").status() == 201
   })
 }

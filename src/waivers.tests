@@ -1,7 +1,7 @@
 import keys { KeyChecks }
 import server/scenarios
 import ./campus {
-  add_chemist, add_person, enroll_in, post_grade, standings, waive, with_required_lab,
+  add_chemist, add_person, enroll_in, outcome, post_grade, standings, waive, with_required_lab,
 }
 import ./rules { passed }
 
@@ -13,7 +13,7 @@ test "a waiver covers only its student, until it's revoked" {
     for student in [ann, bo] { _ = post_grade(staff, student, "FALL", "CHEM1", "D") }
 
     id = waive(adviser, ann, campus.intro_id).int_at("id")
-    expect waive(adviser, ann, campus.intro_id).text_at("code") == "already_waived"
+    expect outcome(waive(adviser, ann, campus.intro_id)) == "409 already_waived"
     expect standings(ann) == "CHEM1 D, CHEM2 cleared, LAB2 cleared"
     expect standings(bo) == "CHEM1 D, CHEM2 blocked, LAB2 blocked"
 
@@ -49,7 +49,7 @@ test "a waiver ends when its requirement is reworded" {
     _ = campus.require_that(staff.science, "CHEM2", "intro", passed("MATH1"))
     expect standings(ann) == "CHEM1 cleared, CHEM2 blocked, LAB2 blocked"
     expect ann.client.get("/students/{ann.id}/waivers").json_at("items.0.is_in_force") == "false"
-    expect waive(adviser, add_chemist("bo"), campus.intro_id).text_at("code") == "retired"
+    expect outcome(waive(adviser, add_chemist("bo"), campus.intro_id)) == "409 retired"
     expect waive(adviser, ann, 99).status() == 404
   })
 }

@@ -2,8 +2,8 @@ import keys { KeyChecks }
 import tasks
 import server/scenarios
 import ./campus {
-  add_chemist, add_person, enroll_in, findings, post_grade, registrar, reinstate_in, standings,
-  with_campus, withdraw_from,
+  add_chemist, add_person, enroll_in, findings, outcome, post_grade, registrar, reinstate_in,
+  standings, with_campus, withdraw_from,
 }
 
 with scenarios, Keys, KeyChecks = campus.test_keys()
@@ -26,8 +26,7 @@ test "a withdrawal takes away a companion's clearance until it's deleted, even i
     expect standings(bo) == "CHEM1 B, CHEM2 cleared, LAB2 cleared"
 
     _ = post_grade(staff, bo, "SPRING", "CHEM2", "NP")
-    refused = withdraw_from(bo, "CHEM2")
-    expect refused.status() == 409 and refused.text_at("code") == "already_graded"
+    expect outcome(withdraw_from(bo, "CHEM2")) == "409 already_graded"
     expect reinstate_in(bo, "CHEM2").status() == 404
     expect standings(bo) == "CHEM1 B, CHEM2 NP, LAB2 cleared"
   })
@@ -45,8 +44,8 @@ test "a withdrawn enrollment can't be graded, dropped or registered for again" {
       (`[{"student_id":5,"grade":"A"},{"student_id":4,"grade":"B"}]`, "grades[1].student_id"),
       (`[{"student_id":5,"grade":"W"}]`, "grades[0].grade"),
     ] {
-      refused = staff.instructor.client.post(class_path, "\{\"grades\":{sheet}}")
-      expect refused.status() == 400 and refused.text_at("field") == field
+      expect outcome(staff.instructor.client.post(class_path, "\{\"grades\":{sheet}}"))
+        == "400 {field}"
     }
 
     expect staff.instructor.client.get(class_path).json_at("items")
@@ -80,8 +79,7 @@ test "a withdrawal makes room in the quota, and deleting it needs room" {
     campus.keep_busy(staff, ida, 40)
     _ = withdraw_from(ida, "X0")
     expect enroll_in(ida, "FALL", "X40").status() == 201
-    refused = reinstate_in(ida, "X0")
-    expect refused.status() == 409 and refused.text_at("code") == "over_quota"
+    expect outcome(reinstate_in(ida, "X0")) == "409 over_quota"
     expect standings(ida).starts_with("X0 W, ")
     expect reinstate_in(ida, "X1").status() == 404
 
