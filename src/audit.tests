@@ -107,6 +107,18 @@ test "an enrollment that never stood isn't blamed on the grade of a blocked prer
   })
 }
 
+test "a course that's dropped and added again dates from then, and its lab doesn't" {
+  with_campus(staff => {
+    di = add_chemist("di")
+    _ = post_grade(staff, di, "FALL", "CHEM1", "F")
+    expect di.client.delete(campus.enrollment_path(di, "CHEM2")).status() == 204
+    expect listed(registrar().get("/audit")) == "di LAB2" and findings(di) == "LAB2 not lost"
+
+    _ = enroll_in(di, "SPRING", "CHEM2")
+    expect findings(di) == "CHEM2 not lost, LAB2 lost with CHEM2"
+  })
+}
+
 test "pages miss nobody, and keep a student's courses together" {
   with_required_lab(staff => {
     ann = add_chemist("ann")

@@ -86,6 +86,25 @@ test "whenever credits are corrected, it's as though they had always been right"
   })
 }
 
+test "what a course falls with follows the corrected credits" {
+  with_campus(staff => {
+    gil = add_person("gil", :student)
+    for (course, credits) in [("ONE", 1), ("THREE", 3), ("FOUR", 4)] {
+      campus.teach(staff, course, ["FALL"], credits, needs: rules.passed("MATH1"))
+      _ = enroll_in(gil, "FALL", course)
+    }
+
+    campus.teach(staff, "SEMINAR", ["SPRING"], needs: rules.credits(7))
+    _ = enroll_in(gil, "SPRING", "SEMINAR")
+    blocked = "FOUR not lost, ONE not lost, THREE not lost, SEMINAR not lost"
+    expect findings(gil) == "{blocked} with FOUR with ONE with THREE"
+    _ = set_credits(staff.science, "ONE", 0)
+    expect findings(gil) == "{blocked} with FOUR with THREE"
+    _ = set_credits(staff.science, "FOUR", 3)
+    expect findings(gil) == blocked
+  })
+}
+
 test "correcting credits changes no requirement or waiver" {
   with_campus(staff => {
     ann = campus.add_chemist("ann")

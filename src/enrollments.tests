@@ -94,6 +94,36 @@ test "only the registrar adds and drops in a term that's closed" {
   })
 }
 
+test "a refused drop says why, and a closed term comes first for the student alone" {
+  with_campus(staff => {
+    ann = add_person("ann", :student)
+    for course in ["CHEM1", "MATH1"] { _ = enroll_in(ann, "FALL", course) }
+    _ = campus.post_grade(staff, ann, "FALL", "CHEM1", "B")
+    _ = campus.withdraw_from(ann, "MATH1")
+    paths = ["CHEM1", "MATH1"].map(course => campus.enrollment_path(ann, course))
+    expect paths.map(path => outcome(ann.client.delete(path))) == ["409 already_graded", "409"]
+    expect ann.client.delete(paths[1]).body
+      == `{"error":"A course that has its grade can't be dropped."}`
+
+    _ = registrar().patch("/terms/FALL", `{"is_open":false}`)
+    for path in paths { expect outcome(ann.client.delete(path)) == "409 term_closed" }
+    expect paths.map(path => outcome(registrar().delete(path))) == ["409 already_graded", "409"]
+    expect standings(ann) == "CHEM1 B, MATH1 W"
+  })
+}
+
+test "a registration is refused for a missing offering, then a closed term, then a repeat" {
+  with_campus(staff => {
+    campus.teach(staff, "ART", ["SPRING"])
+    bo = add_person("bo", :student)
+    _ = enroll_in(bo, "FALL", "CHEM1")
+    _ = registrar().patch("/terms/FALL", `{"is_open":false}`)
+    expect outcome(enroll_in(bo, "FALL", "CHEM1")) == "409 term_closed"
+    expect outcome(campus.enroll_by_registrar(bo, "FALL", "CHEM1")) == "409 already_enrolled"
+    expect enroll_in(bo, "FALL", "ART").status() == 404
+  })
+}
+
 test "a student can't leave the audit by registering in an old term that nobody closed" {
   with_campus(staff => {
     campus.schedule(staff, "PAST", campus.day(-400), ["CHEM1"])
@@ -174,6 +204,21 @@ test "a student who registers twice at once is enrolled once" {
     ann = add_person("ann", :student)
     expect tasks.map_index(2, _ => enroll_in(ann, "FALL", "CHEM1").status()).sorted() == [201, 409]
     expect standings(ann) == "CHEM1 cleared"
+  })
+}
+
+test "a full quota refuses anyone's new registration, until a grade makes room" {
+  with_campus(staff => {
+    cy = add_person("cy", :student)
+    campus.keep_busy(staff, cy, 40)
+    for (course, refusal) in [("X0", "409 already_enrolled"), ("CHEM1", "409 over_quota")] {
+      expect outcome(enroll_in(cy, "FALL", course)) == refusal
+      expect outcome(campus.enroll_by_registrar(cy, "FALL", course)) == refusal
+    }
+
+    expect staff.instructor.client.get("/terms/FALL/courses/CHEM1/grades").json_at("items") == "[]"
+    _ = campus.post_grade(staff, cy, "FALL", "X0", "F")
+    expect outcome(enroll_in(cy, "FALL", "CHEM1")) == "201"
   })
 }
 

@@ -43,6 +43,22 @@ test "a grade that's given afresh is news to a student who registered after the 
   })
 }
 
+test "a removal forgets only its own course's corrections, and an empty sheet changes nothing" {
+  with_campus(staff => {
+    ed = add_person("ed", :student)
+    for course in ["CHEM1", "MATH1"] { _ = enroll_in(ed, "FALL", course) }
+    _ = post_grade(staff, ed, "FALL", "CHEM1", "B")
+    _ = enroll_in(ed, "SPRING", "CHEM2")
+    _ = post_grade(staff, ed, "FALL", "CHEM1", "D")
+    for grade in ["A", "B"] { _ = post_grade(staff, ed, "FALL", "MATH1", grade) }
+    expect remove_grade(ed, "MATH1").status() == 204
+
+    empty = staff.instructor.client.post("/terms/FALL/courses/CHEM1/grades", `{"grades":[]}`)
+    expect empty.status() == 204
+    expect standings(ed) == "CHEM1 D, MATH1 cleared, CHEM2 blocked" and findings(ed) == "CHEM2 lost"
+  })
+}
+
 test "nothing is lost to a correction once its grade has been removed" {
   with_campus(staff => {
     flo = add_person("flo", :student)

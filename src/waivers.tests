@@ -1,7 +1,8 @@
 import keys { KeyChecks }
 import server/scenarios
 import ./campus {
-  add_chemist, add_person, enroll_in, outcome, post_grade, standings, waive, with_required_lab,
+  add_chemist, add_person, enroll_in, outcome, post_grade, standings, waive, with_campus,
+  with_required_lab,
 }
 import ./rules { passed }
 
@@ -20,6 +21,21 @@ test "a waiver covers only its student, until it's revoked" {
     expect adviser.client.delete("/students/{bo.id}/waivers/{id}").status() == 404
     expect adviser.client.delete("/students/{ann.id}/waivers/{id}").status() == 204
     expect standings(ann) == "CHEM1 D, CHEM2 blocked, LAB2 blocked"
+  })
+}
+
+test "a waiver covers a retake, until any adviser revokes it" {
+  with_campus(staff => {
+    flo = add_person("flo", :student)
+    path = "/students/{flo.id}/waivers"
+    _ = enroll_in(flo, "FALL", "CHEM2")
+    id = waive(add_person("ada", :adviser), flo, campus.intro_id).int_at("id")
+    _ = post_grade(staff, flo, "FALL", "CHEM2", "F")
+    expect enroll_in(flo, "SPRING", "CHEM2").text_at("status") == "cleared"
+
+    expect add_person("abe", :adviser).client.delete("{path}/{id}").status() == 204
+    expect campus.findings(flo) == "CHEM2 not lost"
+    expect flo.client.get(path).json_at("items") == "[]"
   })
 }
 
