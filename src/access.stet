@@ -111,19 +111,26 @@ pub Reader is verbs.Caller<Login> {
     claim if is_account(old by, :student, given.student) { succeeds or check_token failed _ }
 
     check_token(edit tx, by.id)
-    open_file(edit tx, by, given.student, staff: [:adviser, :registrar])
+    check_file(edit tx, by, given.student, staff: [:adviser, :registrar])
+    Reader { student_id: given.student }
   }
 }
 
 // Someone who may add and drop that student's courses.
-pub check Enroller { pub reader: Reader, pub is_registrar: Bool }
+pub check Enroller { pub student_id: Int, pub is_registrar: Bool }
+
+pub fn Enroller.as_reader(self) -> Reader {
+  claim result.student_id == @student_id
+
+  Reader { student_id: @student_id }
+}
 
 pub Enroller is verbs.Caller<Login> {
   checks = ["the student or a registrar"]
   fn admit(take by: SignedIn<Login>, given: StudentPath, edit tx: Tx) -> Enroller {
     claim if succeeds { check_token(_, old by.id) returned _ }
     claim if succeeds {
-      result.reader.student_id == given.student
+      result.student_id == given.student
         and result.is_registrar == acts_as(old by, :registrar)
         and (result.is_registrar or is_account(old by, :student, given.student))
     }
@@ -131,43 +138,56 @@ pub Enroller is verbs.Caller<Login> {
     claim if is_account(old by, :student, given.student) { succeeds or check_token failed _ }
 
     check_token(edit tx, by.id)
-    reader = open_file(edit tx, by, given.student, staff: [:registrar])
-    Enroller { reader, is_registrar: is_in_role(by, :registrar) }
+    check_file(edit tx, by, given.student, staff: [:registrar])
+    Enroller { student_id: given.student, is_registrar: is_in_role(by, :registrar) }
   }
 }
 
 // A registrar, changing that student's record.
-pub check Recorder { pub enroller: Enroller }
+pub check Recorder { pub student_id: Int }
+
+pub fn Recorder.as_enroller(self) -> Enroller {
+  claim result.student_id == @student_id
+
+  Enroller { student_id: @student_id, is_registrar: true }
+}
 
 pub Recorder is verbs.Caller<Login> {
   checks = ["registrar"]
   fn admit(take by: SignedIn<Login>, given: StudentPath, edit tx: Tx) -> Recorder {
     claim if succeeds { check_token(_, old by.id) returned _ }
     claim if succeeds {
-      result.enroller.reader.student_id == given.student and acts_as(old by, :registrar)
+      result.student_id == given.student and acts_as(old by, :registrar)
     }
 
     check_token(edit tx, by.id)
     _ = id_in_role(by, :registrar)
-    reader = open_file(edit tx, by, given.student, staff: [:registrar])
-    Recorder { enroller: Enroller { reader, is_registrar: true } }
+    check_file(edit tx, by, given.student, staff: [:registrar])
+    Recorder { student_id: given.student }
   }
 }
 
 // An adviser, acting for that student.
-pub check Adviser { pub id: Int, pub reader: Reader }
+pub check Adviser { pub id: Int, pub student_id: Int }
+
+pub fn Adviser.as_reader(self) -> Reader {
+  claim result.student_id == @student_id
+
+  Reader { student_id: @student_id }
+}
 
 pub Adviser is verbs.Caller<Login> {
   checks = ["adviser"]
   fn admit(take by: SignedIn<Login>, given: StudentPath, edit tx: Tx) -> Adviser {
     claim if succeeds { check_token(_, old by.id) returned _ }
     claim if succeeds {
-      result.reader.student_id == given.student and is_account(old by, :adviser, result.id)
+      result.student_id == given.student and is_account(old by, :adviser, result.id)
     }
 
     check_token(edit tx, by.id)
     id = id_in_role(by, :adviser)
-    Adviser { id, reader: open_file(edit tx, by, given.student, staff: [:adviser]) }
+    check_file(edit tx, by, given.student, staff: [:adviser])
+    Adviser { id, student_id: given.student }
   }
 }
 
@@ -178,7 +198,7 @@ spec fn is_account(caller: SignedIn<Login>, role: Role, id: Int) -> Bool {
 }
 
 // A file is open to its own student, and to the roles in `staff`.
-fn open_file(edit tx: Tx, caller: SignedIn<Login>, student_id: Int, staff: [Role]) -> Reader {
+fn check_file(edit tx: Tx, caller: SignedIn<Login>, student_id: Int, staff: [Role]) {
   if staff.any(role => is_in_role(caller, role)) {
     if not has_role(edit tx, student_id, :student) {
       fail error.not_found("There's no such student.")
@@ -186,8 +206,6 @@ fn open_file(edit tx: Tx, caller: SignedIn<Login>, student_id: Int, staff: [Role
   } else if id_in_role(caller, :student) != student_id {
     fail error.forbidden()
   }
-
-  Reader { student_id }
 }
 
 fn is_in_role(caller: SignedIn<Login>, role: Role) -> Bool { caller.role == Int(role) }
@@ -311,7 +329,7 @@ pub fn corrected_grades(_: Registrar, student_ids: [Int]) -> sql.Rows<CorrectedG
 }
 
 pub fn enrollments_of(enroller: Enroller) -> sql.Writable<Enrollments, sql.Everyone> {
-  Enrollments.rows().restrict_to("student_id = {enroller.reader.student_id}")
+  Enrollments.rows().restrict_to("student_id = {enroller.student_id}")
 }
 
 pub fn class_of(grader: Grader) -> sql.Writable<Enrollments, sql.Everyone> {
@@ -339,13 +357,13 @@ pub fn keep_grades(edit tx: Tx, grader: Grader, student_ids: [Int], corrected_at
 }
 
 pub fn corrected_grades_of(recorder: Recorder) -> sql.Writable<CorrectedGrades, sql.Everyone> {
-  CorrectedGrades.rows().restrict_to("student_id = {recorder.enroller.reader.student_id}")
+  CorrectedGrades.rows().restrict_to("student_id = {recorder.student_id}")
 }
 
 pub fn waivers_of(adviser: Adviser) -> sql.Writable<Waivers, sql.Everyone> {
-  Waivers.rows().restrict_to("student_id = {adviser.reader.student_id}")
+  Waivers.rows().restrict_to("student_id = {adviser.student_id}")
 }
 
 pub fn transfers_of(recorder: Recorder) -> sql.Writable<Transfers, sql.Everyone> {
-  Transfers.rows().restrict_to("student_id = {recorder.enroller.reader.student_id}")
+  Transfers.rows().restrict_to("student_id = {recorder.student_id}")
 }

@@ -63,7 +63,7 @@ fn enroll(enroller: Enroller, edit tx: Tx, new: NewEnrollment) -> Created<Enroll
 
   claim if succeeds {
     any files.read_one(_, _) returned file {
-      file.record.student_id == enroller.reader.student_id
+      file.record.student_id == enroller.student_id
         and any at in 0..file.entries.size { files.shows(result.value, file, at) }
     }
   }
@@ -88,13 +88,13 @@ fn enroll(enroller: Enroller, edit tx: Tx, new: NewEnrollment) -> Created<Enroll
   // news to it. But it's dated after the student's other grades, so we save the latest of those.
   _ = tx.execute_one<Int>("""
     insert into {access.enrollments_of(enroller)} (student_id, term, course, grades_seen_until)
-    values ({enroller.reader.student_id}, {new.term}, {new.course}, (
+    values ({enroller.student_id}, {new.term}, {new.course}, (
       select coalesce(max(graded_at), 'epoch') from {access.enrollments_of(enroller)}))
     on conflict (student_id, term, course) do nothing returning id
     """)
     else fail error.conflict("The student is already enrolled.", code: "already_enrolled")
 
-  views = files.read_one(edit tx, enroller.reader).views()
+  views = files.read_one(edit tx, enroller.as_reader()).views()
   check_quota(views.count(view => view.grade is none))
 
   added = views.first_where(view => view.term == new.term and view.course == new.course)

@@ -67,10 +67,10 @@ fn bad_student(at: Int, take reason: error.Sentence) -> error.Error {
 // The grades that it had before a correction go too, or the audit would still count them.
 fn remove_grade(recorder: Recorder, edit tx: Tx, id: Int) {
   tx.must_change("""
-    update {access.enrollments_of(recorder.enroller)}
+    update {access.enrollments_of(recorder.as_enroller())}
     set grade = null, graded_at = null, graded_by = null
     where id = {id} and grade <> 'W'
     """)
   tx.execute("delete from {access.corrected_grades_of(recorder)} where enrollment_id = {id}")
-  enrollments.recheck_quota(edit tx, recorder.enroller)
+  enrollments.recheck_quota(edit tx, recorder.as_enroller())
 }

@@ -49,10 +49,9 @@ fn add_transfer(recorder: Recorder, edit tx: Tx, new: NewTransfer) -> Created<Tr
   }
 
   _ = catalog.find_course(edit tx, new.course)
-  student_id = recorder.enroller.reader.student_id
   added = tx.execute_one<TransferView>("""
     insert into {access.transfers_of(recorder)} (student_id, course, grade, institution, finished_on)
-    values ({student_id}, {new.course}, {new.grade}, {new.institution}, {new.finished_on})
+    values ({recorder.student_id}, {new.course}, {new.grade}, {new.institution}, {new.finished_on})
     on conflict (student_id, course) do nothing returning *
     """)
     else fail error.conflict(

@@ -53,11 +53,11 @@ fn grant(adviser: Adviser, edit tx: Tx, new: NewWaiver) -> Created<WaiverView> {
 
   id = tx.execute_one<Int>("""
     insert into {access.waivers_of(adviser)} (student_id, requirement_id, adviser_id, reason)
-    values ({adviser.reader.student_id}, {new.requirement_id}, {adviser.id}, {new.reason})
+    values ({adviser.student_id}, {new.requirement_id}, {adviser.id}, {new.reason})
     on conflict (student_id, requirement_id) do nothing returning id
     """)
     else fail error.conflict("The student already has that waiver.", code: "already_waived")
-  Created(row.required(tx.find<WaiverView>(views(adviser.reader), id)))
+  Created(row.required(tx.find<WaiverView>(views(adviser.as_reader()), id)))
 }
 
 fn revoke(adviser: Adviser, edit tx: Tx, id: Int) {

@@ -17,7 +17,7 @@ pub fn add_routes(edit router: http.Router<access.Login>) {
 data Outcome is Row { grade: Grade? }
 
 fn withdraw(recorder: Recorder, edit tx: Tx, id: Int) {
-  enrolled = access.enrollments_of(recorder.enroller)
+  enrolled = access.enrollments_of(recorder.as_enroller())
   match error.found(tx.one<Outcome>("select grade from {enrolled} where id = {id}")).grade {
     none => tx.must_change("update {enrolled} set grade = 'W' where id = {id}")
     some(:w) => {}
@@ -26,7 +26,7 @@ fn withdraw(recorder: Recorder, edit tx: Tx, id: Int) {
 }
 
 fn reinstate(recorder: Recorder, edit tx: Tx, id: Int) {
-  enrolled = access.enrollments_of(recorder.enroller)
+  enrolled = access.enrollments_of(recorder.as_enroller())
   tx.must_change("update {enrolled} set grade = null where id = {id} and grade = 'W'")
-  enrollments.recheck_quota(edit tx, recorder.enroller)
+  enrollments.recheck_quota(edit tx, recorder.as_enroller())
 }
