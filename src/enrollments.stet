@@ -1,16 +1,14 @@
 // The routes for registering, dropping a course, and seeing where a student stands.
 import error
 import json { Json }
-import sql { Row }
 import time
 import server/db { Tx }
 import server/http { Created }
-import server/row
 import server/verbs { Verbs }
 import ./access { Enroller, Reader }
 import ./catalog { Code, Term }
 import ./files { EnrollmentView }
-import ./grades { Grade }
+import ./states
 
 pub fn add_routes(edit router: http.Router<access.Login>) {
   router.with(http.Options { cpu: files.cpu_limit }, group => {
@@ -19,25 +17,6 @@ pub fn add_routes(edit router: http.Router<access.Login>) {
   })
 
   router.change("DELETE /students/:student/enrollments/:id", drop)
-}
-
-// For each student, over all terms.
-const max_unfinished = 40
-
-// Refuses a change that has left a student with this many unfinished courses, if that's too many.
-fn check_quota(unfinished: Int) {
-  if unfinished > max_unfinished {
-    fail error.conflict(
-      "A student can have {max_unfinished} unfinished courses.",
-      code: "over_quota",
-    )
-  }
-}
-
-// Call this after making an enrollment unfinished again.
-pub fn recheck_quota(edit tx: Tx, enroller: Enroller) {
-  enrolled = access.enrollments_of(enroller)
-  check_quota(row.required(tx.one<Int>("select count(*) from {enrolled} where grade is null")))
 }
 
 data Listing is Json { items: List<EnrollmentView> }
@@ -94,26 +73,28 @@ fn enroll(enroller: Enroller, edit tx: Tx, new: NewEnrollment) -> Created<Enroll
     """)
     else fail error.conflict("The student is already enrolled.", code: "already_enrolled")
 
+  // The reply needs the whole file, so counting from that saves a statement.
   views = files.read_one(edit tx, enroller.as_reader()).views()
-  check_quota(views.count(view => view.grade is none))
+  states.check_quota(views.count(view => view.grade is none))
 
   added = views.first_where(view => view.term == new.term and view.course == new.course)
   Created(added else panic("it has just been added"))
 }
 
-data Place is Row { term: Code, grade: Grade? }
-
-// The database also refuses this if the course has its grade, even a W.
+// The database also refuses to delete an enrollment that isn't unfinished.
 fn drop(enroller: Enroller, edit tx: Tx, id: Int) {
-  enrollments = access.enrollments_of(enroller)
-  place = error.found(tx.one<Place>("select term, grade from {enrollments} where id = {id}"))
-  if not enroller.is_registrar { check_open(catalog.find_term(edit tx, place.term)) }
-  if place.grade is some(grade) and grade is not :w {
-    fail error.conflict("A course that has its grade can't be dropped.", code: "already_graded")
-  }
+  enrollment = states.find(edit tx, enroller, id)
+  if not enroller.is_registrar { check_open(catalog.find_term(edit tx, enrollment.term)) }
+  match enrollment.state() {
+    :unfinished => tx.must_change("delete from {access.enrollments_of(enroller)} where id = {id}")
+    :graded(_) => fail error.conflict(cannot_drop, code: "already_graded")
 
-  tx.must_change("delete from {enrollments} where id = {id}")
+    // This has no code, because callers know it as the database's own refusal, which has none.
+    :withdrawn => fail error.conflict(cannot_drop)
+  }
 }
+
+const cannot_drop: error.Sentence = "A course that has its grade can't be dropped."
 
 fn check_open(term: Term) {
   if not term.is_open {

@@ -8,8 +8,8 @@ import server/http
 import server/verbs { Verbs }
 import ./access { Grader, Recorder }
 import ./catalog { Paging }
-import ./enrollments
 import ./grades { Grade, PostedGrade }
+import ./states { EnrollmentRow }
 
 pub fn add_routes(edit router: http.Router<access.Login>) {
   router.query("GET /terms/:term/courses/:course/grades", list_class)
@@ -30,7 +30,6 @@ fn list_class(grader: Grader, edit tx: Tx, paging: Paging) -> Page<Classmate> {
 
 data Mark { student_id: Int, grade: PostedGrade }
 data GradeSheet is Json { grades: List<Mark> }
-data Seat is Row { student_id: Int, grade: Grade? }
 
 // Saves all of the sheet or none of it. A student who isn't on it is left as they were, and a
 // second grade for one who has been graded is a correction.
@@ -38,15 +37,18 @@ fn post_grades(grader: Grader, edit tx: Tx, sheet: GradeSheet) {
   class = access.class_of(grader)
   listed = sheet.grades.map(mark => mark.student_id)
   var unmarked = Map.of(
-    tx.all<Seat>("select student_id, grade from {class} where student_id = any({listed})"),
-    seat => (seat.student_id, seat),
+    tx.all<EnrollmentRow>("select {states.columns} from {class} where student_id = any({listed})"),
+    enrollment => (enrollment.student_id, enrollment.state()),
   )
   var corrected = List<Int>()
   for at, mark in sheet.grades {
-    seat = unmarked.swap_remove(mark.student_id)
+    state = unmarked.swap_remove(mark.student_id)
       else fail bad_student(at, "isn't in this class, or is listed twice")
-    if seat.grade == :w { fail bad_student(at, "has withdrawn from this class") }
-    if seat.grade is some(earlier) and earlier != mark.grade { corrected.push(mark.student_id) }
+    match state {
+      :unfinished => {}
+      :withdrawn => fail bad_student(at, "has withdrawn from this class")
+      :graded(earlier) => if earlier != mark.grade { corrected.push(mark.student_id) }
+    }
   }
 
   posted_at = access.posting_time(edit tx, listed)
@@ -69,8 +71,8 @@ fn remove_grade(recorder: Recorder, edit tx: Tx, id: Int) {
   tx.must_change("""
     update {access.enrollments_of(recorder.as_enroller())}
     set grade = null, graded_at = null, graded_by = null
-    where id = {id} and grade <> 'W'
+    where id = {id} and grade <> {Grade.w}
     """)
   tx.execute("delete from {access.corrected_grades_of(recorder)} where enrollment_id = {id}")
-  enrollments.recheck_quota(edit tx, recorder.as_enroller())
+  states.count_and_check_quota(edit tx, recorder.as_enroller())
 }

@@ -151,6 +151,18 @@ test "the database refuses to turn a withdrawal into a grade, or a grade into on
   })
 }
 
+test "the database refuses to delete an enrollment that's graded or withdrawn" {
+  with_campus(staff => {
+    ann = add_chemist("ann")
+    _ = post_grade(staff, ann, "FALL", "CHEM1", "B")
+    _ = withdraw_from(ann, "CHEM2")
+    expect campus.run_sql("delete from enrollment where course = 'CHEM1'") fails _
+    expect campus.run_sql("delete from enrollment where course = 'CHEM2'") fails _
+    campus.run_sql("delete from enrollment where course = 'LAB2'")
+    expect standings(ann) == "CHEM1 B, CHEM2 W"
+  })
+}
+
 test "only a registrar withdraws or reinstates, and only under the student's own path" {
   with_campus(_ => {
     (ann, bo) = (add_chemist("ann"), add_chemist("bo"))
