@@ -9,5 +9,9 @@ limits src/main.stet
   only src/access may use server/tables
   nobody may use db.unchecked
 
+  // One file keeps the history of grades, and no other may reach it.
+  only src/history may use src/access.corrected_grades, src/access.corrected_grades_of
+  only src/history may use src/access.corrected_grades_on, src/access.latest_stamps_on
+
   // These would let in a token that was replaced after sign-in. Use a caller from src/access.
   nobody may use http.SignedIn.admit, http.Staff.admit

@@ -8,10 +8,10 @@ import sql { Row }
 import server/auth
 import server/db { Tx }
 import server/http { SignedIn }
-import server/row
 import server/tables
 import server/verbs
 import ./catalog { Code }
+import ./states { EnrollmentRow }
 
 // ## Callers
 
@@ -324,10 +324,6 @@ pub fn files_of(_: Registrar, student_ids: [Int]) -> Cabinet { cabinet_of(studen
 
 pub fn enrollments(_: Registrar) -> sql.Rows<Enrollments> { Enrollments.rows().read_only() }
 
-pub fn corrected_grades(_: Registrar, student_ids: [Int]) -> sql.Rows<CorrectedGrades> {
-  CorrectedGrades.rows().where("student_id = any({student_ids})").read_only()
-}
-
 pub fn enrollments_of(enroller: Enroller) -> sql.Writable<Enrollments, sql.Everyone> {
   Enrollments.rows().restrict_to("student_id = {enroller.student_id}")
 }
@@ -336,28 +332,15 @@ pub fn class_of(grader: Grader) -> sql.Writable<Enrollments, sql.Everyone> {
   Enrollments.rows().where("term = {grader.term} and course = {grader.course}")
 }
 
-// The time to give these students' next grades. It's later than any that they have, in any class,
-// which `now()` needn't be, since a transaction that began first can be saved last. It's also later
-// than any that their registrations have seen, which may have been removed since.
-pub fn posting_time(edit tx: Tx, student_ids: [Int]) -> Moment {
-  row.required(tx.one<Moment>("""
-    select greatest(now(), max(greatest(graded_at, grades_seen_until)) + {1ms})
-    from {Enrollments.rows()} where student_id = any({student_ids})
-    """))
-}
+// Some of the enrollments in a grader's own class.
+pub check Roll { pub enrollments: List<EnrollmentRow> }
 
-// Keeps the grades that these students have in the class, which are about to be corrected.
-pub fn keep_grades(edit tx: Tx, grader: Grader, student_ids: [Int], corrected_at: Moment) {
-  tx.execute("""
-    insert into {CorrectedGrades.rows()} (student_id, enrollment_id, grade, posted_at, corrected_at)
-    select student_id, id, grade, graded_at, {corrected_at} from {class_of(grader)}
-    where student_id = any({student_ids})
-    on conflict (enrollment_id, grade) do update set corrected_at = excluded.corrected_at
-    """)
-}
-
-pub fn corrected_grades_of(recorder: Recorder) -> sql.Writable<CorrectedGrades, sql.Everyone> {
-  CorrectedGrades.rows().restrict_to("student_id = {recorder.student_id}")
+// Leaves out any of these students who isn't in the class.
+pub fn roll_of(edit tx: Tx, grader: Grader, student_ids: [Int]) -> Roll {
+  enrollments = tx.all<EnrollmentRow>(
+    "select {states.columns} from {class_of(grader)} where student_id = any({student_ids})"
+  )
+  Roll { enrollments }
 }
 
 pub fn waivers_of(adviser: Adviser) -> sql.Writable<Waivers, sql.Everyone> {
@@ -366,4 +349,31 @@ pub fn waivers_of(adviser: Adviser) -> sql.Writable<Waivers, sql.Everyone> {
 
 pub fn transfers_of(recorder: Recorder) -> sql.Writable<Transfers, sql.Everyone> {
   Transfers.rows().restrict_to("student_id = {recorder.student_id}")
+}
+
+// ## The history of grades
+// package.stet keeps these to history.stet, which explains them.
+
+pub fn corrected_grades(_: Registrar, student_ids: [Int]) -> sql.Rows<CorrectedGrades> {
+  CorrectedGrades.rows().where("student_id = any({student_ids})").read_only()
+}
+
+pub fn corrected_grades_of(recorder: Recorder) -> sql.Writable<CorrectedGrades, sql.Everyone> {
+  CorrectedGrades.rows().restrict_to("student_id = {recorder.student_id}")
+}
+
+pub fn corrected_grades_on(roll: Roll) -> sql.Writable<CorrectedGrades, sql.Everyone> {
+  ids = roll.enrollments.map(enrollment => enrollment.id)
+  CorrectedGrades.rows().restrict_to("enrollment_id = any({ids})")
+}
+
+pub data LatestStamps is Row { graded_at: Moment?, grades_seen_until: Moment? }
+
+// This one row is all that a grader may reach of their students' other classes.
+pub fn latest_stamps_on(roll: Roll) -> sql.Rows<LatestStamps> {
+  student_ids = roll.enrollments.map(enrollment => enrollment.student_id)
+  """
+    select max(graded_at) as graded_at, max(grades_seen_until) as grades_seen_until
+    from {Enrollments.rows()} where student_id = any({student_ids})
+    """
 }

@@ -179,8 +179,8 @@ test "a registration that races a correction is lost to it only if it was cleare
   })
 }
 
-// A sheet is dated from the start of its transaction. Setting the clock back stands in for one that
-// began before MATH1's, and was saved after Ann had registered.
+// A sheet is stamped from the start of its transaction. Setting the clock back stands in for one
+// that began before MATH1's, and was saved after Ann had registered.
 test "a slow sheet is blamed, even if a quicker one was saved before the registration" {
   with_required_lab(staff => {
     ann = add_person("ann", :student)

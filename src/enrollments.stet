@@ -8,6 +8,7 @@ import server/verbs { Verbs }
 import ./access { Enroller, Reader }
 import ./catalog { Code, Term }
 import ./files { EnrollmentView }
+import ./history
 import ./states
 
 pub fn add_routes(edit router: http.Router<access.Login>) {
@@ -63,12 +64,10 @@ fn enroll(enroller: Enroller, edit tx: Tx, new: NewEnrollment) -> Created<Enroll
     check_in_time(term)
   }
 
-  // A grade that's being posted now can have an earlier time than this enrollment, and is still
-  // news to it. But it's dated after the student's other grades, so we save the latest of those.
   _ = tx.execute_one<Int>("""
     insert into {access.enrollments_of(enroller)} (student_id, term, course, grades_seen_until)
-    values ({enroller.student_id}, {new.term}, {new.course}, (
-      select coalesce(max(graded_at), 'epoch') from {access.enrollments_of(enroller)}))
+    values ({enroller.student_id}, {new.term}, {new.course},
+      (select stamp from {history.seen_by(enroller)} seen))
     on conflict (student_id, term, course) do nothing returning id
     """)
     else fail error.conflict("The student is already enrolled.", code: "already_enrolled")

@@ -6,6 +6,7 @@ import server/db { Tx }
 import ./access { Cabinet, Reader }
 import ./catalog { Credits }
 import ./grades { Grade }
+import ./history { Stamps }
 import ./record { Enrollment, Record, Transfer, Waiver }
 import ./requirements
 import ./rules { Requirement }
@@ -46,12 +47,7 @@ pub data Entry is Row {
   course: Text,
   credits: Credits,
   grade: Grade?,
-  graded_at: Moment?,
-  grades_seen_until: Moment,  // Any later grade was posted after this enrollment was made.
-}
-
-pub fn Entry.is_graded_since(self, moment: Moment) -> Bool {
-  @graded_at is some(graded_at) and graded_at > moment
+  stamps: Stamps,
 }
 
 // Returns the file of each student in the cabinet who has any enrollment or transfer.
@@ -62,8 +58,7 @@ pub fn read_all(edit tx: Tx, cabinet: Cabinet) -> Map<Int, File> {
 
   entries = tx.all<Entry>("""
     select enrollment.id, student_id, term, term.starts_on - {day_zero} as term_order,
-      course, credits, grade, graded_at,
-      coalesce(grades_seen_until, registered_at) as grades_seen_until
+      course, credits, grade, {history.stamp_columns}
     from {cabinet.enrollments}
     join term on term.code = enrollment.term
     join course on course.code = enrollment.course

@@ -28,6 +28,9 @@ pub Grade is Shown, FromText {
 // What an instructor may give. W stands for a withdrawal, which is the registrar's to record.
 pub type PostedGrade = Grade where it is not :w, "can't be W, since only a registrar withdraws"
 
+// One line of an instructor's sheet.
+pub data Mark { student_id: Int, grade: PostedGrade }
+
 pub type PassingGrade = Grade where it.is_pass(), "must be a passing letter or P"
 pub type PassingLetter = Grade where it.is_pass() and it is not :p, "must be a passing letter"
 

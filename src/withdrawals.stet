@@ -1,5 +1,5 @@
 // The routes by which a registrar withdraws a student from a course, and undoes that. A withdrawn
-// enrollment has the grade W. It has no `graded_at`, so the audit never takes it back.
+// enrollment has the grade W.
 import error
 import server/db { Tx }
 import server/http
