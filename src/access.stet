@@ -363,8 +363,11 @@ pub fn corrected_grades_of(recorder: Recorder) -> sql.Writable<CorrectedGrades, 
 }
 
 pub fn corrected_grades_on(roll: Roll) -> sql.Writable<CorrectedGrades, sql.Everyone> {
-  ids = roll.enrollments.map(enrollment => enrollment.id)
-  CorrectedGrades.rows().restrict_to("enrollment_id = any({ids})")
+  ids = roll.enrollments.map(enrollment => enrollment.id).sorted()
+
+  // This means `enrollment_id = any(ids)`, by binary search, since it's tested for each new row.
+  CorrectedGrades.rows()
+    .restrict_to("enrollment_id = ({ids}::bigint[])[width_bucket(enrollment_id, {ids}::bigint[])]")
 }
 
 pub data LatestStamps is Row { graded_at: Moment?, grades_seen_until: Moment? }

@@ -129,3 +129,31 @@ test "no outsider can tell a student's courses, grades, statuses, waivers or tra
     )
   })
 }
+
+test "a roll reaches the corrections of just those listed students who are in the class" {
+  campus.with_campus(staff => {
+    students = List.filled_by(4, _ => campus.add_chemist("ann"))
+    _ = campus.enroll_in(add_person("bo", :student), "FALL", "MATH1")
+    listed = [students[3].id, students[1].id, students[3].id + 1]
+    grader = Grader { id: staff.instructor.id, term: "SPRING", course: "CHEM2" }
+    with db.Pool = db.new_pool(), db.Db = test_db.of_scene() {
+      var reached = List<Int>()
+      for id in 1..=13 {
+        db.transaction(tx => {
+          corrections = corrected_grades_on(roll_of(edit tx, grader, listed))
+          tx.execute("""
+            insert into {corrections} (student_id, enrollment_id, grade, posted_at)
+            values ({listed[0]}, {id}, 'F', now())
+            """)
+        }) catch _ {
+          continue
+        }
+
+        reached.push(id)
+      }
+
+      // Each chemist has three enrollments, and the second is in this class.
+      expect reached == [5, 11]
+    }
+  })
+}

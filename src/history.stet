@@ -43,13 +43,13 @@ pub fn seen_by(enroller: Enroller) -> sql.Rows<Seen> {
 pub fn save_grades(edit tx: Tx, grader: Grader, roll: Roll, marks: [Mark]) {
   class = access.class_of(grader)
   stamp = next_stamp(edit tx, roll)
-  corrected = corrected_students(roll, marks)
+  corrected = corrected_by(roll, marks)
   if not corrected.is_empty() {
     tx.execute("""
       insert into {access.corrected_grades_on(roll)}
         (student_id, enrollment_id, grade, posted_at, corrected_at)
       select student_id, id, grade, graded_at, {stamp} from {class}
-      where student_id = any({corrected})
+      where id = any({corrected})
       on conflict (enrollment_id, grade) do update set corrected_at = excluded.corrected_at
       """)
   }
@@ -70,12 +70,12 @@ fn next_stamp(edit tx: Tx, roll: Roll) -> Moment {
     """))
 }
 
-// Those whose mark differs from a grade that they already have.
-fn corrected_students(roll: Roll, marks: [Mark]) -> List<Int> {
+// The ids of the enrollments that already have a grade, and are marked with another.
+fn corrected_by(roll: Roll, marks: [Mark]) -> List<Int> {
   marked = Map.of(marks, mark => (mark.student_id, mark.grade))
   roll.enrollments
     .filter(each => each.state() is :graded(earlier) and marked.get(each.student_id) != earlier)
-    .map(each => each.student_id)
+    .map(each => each.id)
 }
 
 // Makes an enrollment unfinished again, or fails with 404 if it has no posted grade.
