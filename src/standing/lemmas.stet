@@ -1,5 +1,5 @@
-// The steps behind standing.stet's claims. Most of them come from one fact: a rule that holds goes
-// on holding when more enrollments count.
+// The steps behind standing.stet's claims and the theorems. Most of them come from one fact: a rule
+// that holds goes on holding when more enrollments count.
 part of standing
 
 spec fn is_within(group: [Bool], wider: [Bool]) -> Bool {
