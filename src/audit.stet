@@ -9,8 +9,9 @@ import server/http
 import server/verbs { Verbs }
 import ./access { Named, Registrar }
 import ./catalog { Code }
-import ./files { EnrollmentView, File }
+import ./files { File }
 import ./history { History }
+import ./replies { EnrollmentReply }
 import ./standing { Status }
 
 pub fn add_routes(edit router: http.Router<access.Login>) {
@@ -37,7 +38,7 @@ data Finding {
   student_id: Int,
   student_name: Text,
   is_lost_to_grades: Bool,
-  enrollment: format.Flat<EnrollmentView>,
+  enrollment: format.Flat<EnrollmentReply>,
 }
 
 // A student who has an unfinished course.
@@ -219,6 +220,6 @@ fn Case.findings(self, term: Code?, past: History) -> List<Finding> {
     student_id: @student.id,
     student_name: @student.name,
     is_lost_to_grades: past.is_lost_to_grades(@file, at),
-    enrollment: format.Flat(@file.view(statuses, at)),
+    enrollment: format.Flat(replies.for_entry(@file, statuses, at)),
   })
 }

@@ -7,8 +7,9 @@ import server/http { Created }
 import server/verbs { Verbs }
 import ./access { Enroller, Reader }
 import ./catalog { Code, Term }
-import ./files { EnrollmentView }
+import ./files
 import ./history
+import ./replies { EnrollmentReply }
 import ./states
 
 pub fn add_routes(edit router: http.Router<access.Login>) {
@@ -20,23 +21,23 @@ pub fn add_routes(edit router: http.Router<access.Login>) {
   router.change("DELETE /students/:student/enrollments/:id", drop)
 }
 
-data Listing is Json { items: List<EnrollmentView> }
+data Listing is Json { items: List<EnrollmentReply> }
 
 fn list_enrollments(reader: Reader, edit tx: Tx) -> Listing {
   claim if succeeds {
     any files.read_one(_, _) returned file {
-      file.record.student_id == reader.student_id and files.shows_all(result.items, file)
+      file.record.student_id == reader.student_id and replies.shows_all(result.items, file)
     }
   }
 
-  Listing { items: files.read_one(edit tx, reader).views() }
+  Listing { items: replies.for_file(files.read_one(edit tx, reader)) }
 }
 
 data NewEnrollment is Json { term: Code, course: Code }
 
 // A blocked enrollment is saved like any other. It may only be waiting for its companion, which has
 // to be added second, or for a waiver.
-fn enroll(enroller: Enroller, edit tx: Tx, new: NewEnrollment) -> Created<EnrollmentView> {
+fn enroll(enroller: Enroller, edit tx: Tx, new: NewEnrollment) -> Created<EnrollmentReply> {
   claim if succeeds {
     result.value.term == new.term and result.value.course == new.course
   }
@@ -44,7 +45,7 @@ fn enroll(enroller: Enroller, edit tx: Tx, new: NewEnrollment) -> Created<Enroll
   claim if succeeds {
     any files.read_one(_, _) returned file {
       file.record.student_id == enroller.student_id
-        and any at in 0..file.entries.size { files.shows(result.value, file, at) }
+        and any at in 0..file.entries.size { replies.shows(result.value, file, at) }
     }
   }
 
@@ -73,10 +74,10 @@ fn enroll(enroller: Enroller, edit tx: Tx, new: NewEnrollment) -> Created<Enroll
     else fail error.conflict("The student is already enrolled.", code: "already_enrolled")
 
   // The reply needs the whole file, so counting from that saves a statement.
-  views = files.read_one(edit tx, enroller.as_reader()).views()
-  states.check_quota(views.count(view => view.grade is none))
+  shown = replies.for_file(files.read_one(edit tx, enroller.as_reader()))
+  states.check_quota(shown.count(each => each.grade is none))
 
-  added = views.first_where(view => view.term == new.term and view.course == new.course)
+  added = shown.first_where(each => each.term == new.term and each.course == new.course)
   Created(added else panic("it has just been added"))
 }
 

@@ -1,6 +1,5 @@
-// Reads students' files from the database, and shows their enrollments. A status is never stored.
-// It's worked out from one snapshot whenever it's shown, so it can't be out of date.
-import json { Json }
+// Reads students' files from the database. A file is a student's Record, which the rules look at,
+// along with the rows that it was made from.
 import sql { Row }
 import server/db { Tx }
 import ./access { Cabinet, Reader }
@@ -10,7 +9,6 @@ import ./history { Stamps }
 import ./record { Enrollment, Record, Transfer, Waiver }
 import ./requirements
 import ./rules { Requirement }
-import ./standing { Status }
 
 // For a route that works out statuses or a transcript. A real file takes well under a millisecond,
 // but one with the largest rules, or thousands of transfers, comes near the default limit.
@@ -77,25 +75,25 @@ pub fn read_all(edit tx: Tx, cabinet: Cabinet) -> Map<Int, File> {
   assemble(entries, transfers, required, waivers)
 }
 
-// Sorts rows into their students' files.
+// Puts each row in its student's file.
 fn assemble(
   take entries: List<Entry>,
   transfers: [Transfer],
   required: Map<Text, List<Requirement>>,
   waivers: [Waiver],
 ) -> Map<Int, File> {
-  claim are_sorted(result, old entries, transfers, required, waivers)
+  claim are_filed(result, old entries, transfers, required, waivers)
 
   var files = Map<Int, File>()
   for at, entry in take entries {
-    invariant are_sorted(files, (old entries)[..at], [], required, waivers)
+    invariant are_filed(files, (old entries)[..at], [], required, waivers)
 
     id = entry.student_id
     files.get_or_insert_by(id, () => new_file(id, waivers)).add(entry, required)
   }
 
   for at, transfer in transfers {
-    invariant are_sorted(files, old entries, transfers[..at], required, waivers)
+    invariant are_filed(files, old entries, transfers[..at], required, waivers)
 
     id = transfer.student_id
     files.get_or_insert_by(id, () => new_file(id, waivers)).add_transfer(transfer)
@@ -105,7 +103,7 @@ fn assemble(
 }
 
 // Each file has all of its student's rows, and nobody else's.
-spec fn are_sorted(
+spec fn are_filed(
   files: Map<Int, File>,
   entries: [Entry],
   transfers: [Transfer],
@@ -178,87 +176,4 @@ pub fn read_one(edit tx: Tx, reader: Reader) -> File {
   var files = read_all(edit tx, access.file_of(reader))
   files.swap_remove(reader.student_id)
     else File { record: Record { student_id: reader.student_id } }
-}
-
-// An enrollment has a status until it has a grade.
-pub data EnrollmentView {
-  id: Int,
-  term: Text,
-  course: Text,
-  grade: Grade?,
-  status: Status?,
-  requirements: List<RequirementView>,
-  falls_with: List<Fallen>,  // The blocked enrollments that it needs, if it lacks nothing else.
-}
-
-pub EnrollmentView is Json { writes_null = true }
-
-pub data RequirementView { id: Int, name: Text, status: Status, is_waived: Bool }
-pub data Fallen { id: Int, term: Text, course: Text }
-
-// The view is of the entry at `at`, and has that enrollment's own status, and its requirements'.
-pub spec fn shows(view: EnrollmentView, file: File, at: Int) -> Bool {
-  if not 0 <= at < file.entries.size { return false }
-  (entry, required) = (file.entries[at], file.record.enrollments[at].requirements)
-  view.id == entry.id
-    and view.term == entry.term
-    and view.course == entry.course
-    and view.grade == entry.grade
-    and standing.is_status(file.record, at, view.status)
-    and view.requirements.size == required.size
-    and (every i, shown in view.requirements {
-      shown.id == required[i].id
-        and shown.name == required[i].name
-        and shown.is_waived == standing.is_excused(file.record, required[i])
-        and standing.is_requirement_status(file.record, required[i], entry.term_order, shown.status)
-    })
-    and (view.falls_with.size == 0 or view.status == :blocked)
-    and every fallen in view.falls_with { is_blocked_in(fallen, file) }
-}
-
-spec fn is_blocked_in(fallen: Fallen, file: File) -> Bool {
-  any at, entry in file.entries {
-    fallen.id == entry.id
-      and fallen.term == entry.term
-      and fallen.course == entry.course
-      and standing.is_status(file.record, at, :blocked)
-  }
-}
-
-pub spec fn shows_all(views: [EnrollmentView], file: File) -> Bool {
-  views.size == file.entries.size and every at, view in views { shows(view, file, at) }
-}
-
-// Returns a view of each of the entries, in their order.
-pub fn File.views(self) -> List<EnrollmentView> {
-  claim shows_all(result, self)
-
-  statuses = standing.statuses(@record)
-  List.filled_by(@entries.size, at => @view(statuses, at))
-}
-
-// Returns a view of one entry, given the record's `statuses`.
-pub fn File.view(self, statuses: [Status?], at: Size) -> EnrollmentView {
-  proved require standing.are_statuses(@record, statuses)
-  claim shows(result, self, at)
-
-  (entry, required) = (@entries[at], @record.enrollments[at].requirements)
-  met = standing.requirement_statuses(@record, statuses, at)
-  EnrollmentView {
-    id: entry.id,
-    term: entry.term,
-    course: entry.course,
-    grade: entry.grade,
-    status: statuses[at],
-    requirements: List.filled_by(required.size, i => RequirementView {
-      id: required[i].id,
-      name: required[i].name,
-      status: met[i],
-      is_waived: @record.is_waived(required[i]),
-    }),
-    falls_with: standing.falls_with(@record, statuses, at).map(other_at => {
-      other = @entries[other_at]
-      Fallen { id: other.id, term: other.term, course: other.course }
-    }),
-  }
 }

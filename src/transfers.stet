@@ -16,7 +16,7 @@ pub fn add_routes(edit router: http.Router<access.Login>) {
   router.change("DELETE /students/:student/transfers/:id", remove_transfer)
 }
 
-data TransferView is Json, Row {
+data TransferReply is Json, Row {
   id: Int,
   course: Text,
   grade: PassingGrade,
@@ -24,9 +24,9 @@ data TransferView is Json, Row {
   finished_on: Date,
 }
 
-fn list_transfers(reader: Reader, edit tx: Tx, paging: Paging) -> Page<TransferView> {
-  views: sql.Rows<TransferView> = "select * from {access.file_of(reader).transfers}"
-  tx.page<TransferView>(views, "id", paging.page())
+fn list_transfers(reader: Reader, edit tx: Tx, paging: Paging) -> Page<TransferReply> {
+  transfers: sql.Rows<TransferReply> = "select * from {access.file_of(reader).transfers}"
+  tx.page<TransferReply>(transfers, "id", paging.page())
 }
 
 type Institution = Text where 1 <= it.char_count() <= 200
@@ -38,7 +38,7 @@ data NewTransfer is Json {
   finished_on: Date,
 }
 
-fn add_transfer(recorder: Recorder, edit tx: Tx, new: NewTransfer) -> Created<TransferView> {
+fn add_transfer(recorder: Recorder, edit tx: Tx, new: NewTransfer) -> Created<TransferReply> {
   // Nothing is saved unless the course finished today or earlier.
   claim before Db.write {
     any Clock.now() returned now { new.finished_on <= time.date(now) }
@@ -49,7 +49,7 @@ fn add_transfer(recorder: Recorder, edit tx: Tx, new: NewTransfer) -> Created<Tr
   }
 
   _ = catalog.find_course(edit tx, new.course)
-  added = tx.execute_one<TransferView>("""
+  added = tx.execute_one<TransferReply>("""
     insert into {access.transfers_of(recorder)} (student_id, course, grade, institution, finished_on)
     values ({recorder.student_id}, {new.course}, {new.grade}, {new.institution}, {new.finished_on})
     on conflict (student_id, course) do nothing returning *

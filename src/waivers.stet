@@ -15,7 +15,7 @@ pub fn add_routes(edit router: http.Router<access.Login>) {
   router.change("DELETE /students/:student/waivers/:id", revoke)
 }
 
-data WaiverView is Json, Row {
+data WaiverReply is Json, Row {
   id: Int,
   requirement_id: Int,
   course: Text,
@@ -26,7 +26,7 @@ data WaiverView is Json, Row {
   granted_at: Moment,
 }
 
-fn views(reader: Reader) -> sql.Rows<WaiverView> {
+fn shown_to(reader: Reader) -> sql.Rows<WaiverReply> {
   """
     select waiver.id, requirement_id, course, name as requirement,
       retired_at is null as is_in_force, adviser_id, reason, granted_at
@@ -34,8 +34,8 @@ fn views(reader: Reader) -> sql.Rows<WaiverView> {
     """
 }
 
-fn list_waivers(reader: Reader, edit tx: Tx, paging: Paging) -> Page<WaiverView> {
-  tx.page<WaiverView>(views(reader), "id", paging.page())
+fn list_waivers(reader: Reader, edit tx: Tx, paging: Paging) -> Page<WaiverReply> {
+  tx.page<WaiverReply>(shown_to(reader), "id", paging.page())
 }
 
 type Reason = Text where 1 <= it.char_count() <= 2_000
@@ -43,7 +43,7 @@ type Reason = Text where 1 <= it.char_count() <= 2_000
 // The requirement is named by its id, so that the waiver is of the wording that the adviser saw.
 data NewWaiver is Json { requirement_id: Int, reason: Reason }
 
-fn grant(adviser: Adviser, edit tx: Tx, new: NewWaiver) -> Created<WaiverView> {
+fn grant(adviser: Adviser, edit tx: Tx, new: NewWaiver) -> Created<WaiverReply> {
   is_in_force = tx.one<Bool>(
     "select retired_at is null from requirement where id = {new.requirement_id}"
   ) else fail error.not_found("There's no such requirement.")
@@ -57,7 +57,7 @@ fn grant(adviser: Adviser, edit tx: Tx, new: NewWaiver) -> Created<WaiverView> {
     on conflict (student_id, requirement_id) do nothing returning id
     """)
     else fail error.conflict("The student already has that waiver.", code: "already_waived")
-  Created(row.required(tx.find<WaiverView>(views(adviser.as_reader()), id)))
+  Created(row.required(tx.find<WaiverReply>(shown_to(adviser.as_reader()), id)))
 }
 
 fn revoke(adviser: Adviser, edit tx: Tx, id: Int) {

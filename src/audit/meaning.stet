@@ -12,7 +12,7 @@ spec fn is_about(finding: Finding, case: Case, at: Int) -> Bool {
   opaque
   finding.student_id == case.student.id
     and finding.student_name == case.student.name
-    and files.shows(finding.enrollment.value, case.file, at)
+    and replies.shows(finding.enrollment.value, case.file, at)
     and if finding.is_lost_to_grades { history.has_later_grade(case.file, at) }
 }
 
