@@ -6,7 +6,7 @@ import ./access { Cabinet, Reader }
 import ./catalog { Credits }
 import ./grades { Grade }
 import ./history { Stamps }
-import ./record { Enrollment, Record, Transfer, Waiver }
+import ./record { Day, Enrollment, Record, Transfer, Waiver }
 import ./requirements
 import ./rules { Requirement }
 
@@ -14,7 +14,7 @@ import ./rules { Requirement }
 // but one with the largest rules, or thousands of transfers, comes near the default limit.
 pub const cpu_limit = 5s
 
-// Terms and transfers are put in order by how many days after this they start or finish.
+// A Day is the number of days since this one.
 const day_zero: Sql = "date '2000-01-01'"
 
 pub type File { pub readonly record: Record, pub readonly entries: List<Entry> = [] }
@@ -23,7 +23,7 @@ pub type File { pub readonly record: Record, pub readonly entries: List<Entry> =
   claim every at, entry in @entries {
     entry.student_id == @record.student_id
       and entry.course == @record.enrollments[at].course
-      and entry.term_order == @record.enrollments[at].term
+      and entry.term_start == @record.enrollments[at].term_start
       and entry.grade == @record.enrollments[at].grade
   }
   // The record says what each of their courses is worth, as the catalog did.
@@ -41,7 +41,7 @@ pub data Entry is Row {
   id: Int,
   student_id: Int,
   term: Text,
-  term_order: Int,
+  term_start: Day,
   course: Text,
   credits: Credits,
   grade: Grade?,
@@ -55,7 +55,7 @@ pub fn read_all(edit tx: Tx, cabinet: Cabinet) -> Map<Int, File> {
   }
 
   entries = tx.all<Entry>("""
-    select enrollment.id, student_id, term, term.starts_on - {day_zero} as term_order,
+    select enrollment.id, student_id, term, term.starts_on - {day_zero} as term_start,
       course, credits, grade, {history.stamp_columns}
     from {cabinet.enrollments}
     join term on term.code = enrollment.term
@@ -148,7 +148,7 @@ fn File.add(edit self, take entry: Entry, required: Map<Text, List<Requirement>>
   @record.credits[entry.course] = entry.credits
   @record.enrollments.push(Enrollment {
     course: entry.course,
-    term: entry.term_order,
+    term_start: entry.term_start,
     grade: entry.grade,
     requirements: if entry.grade is none { required.get(entry.course) else [] } else { [] },
   })

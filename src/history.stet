@@ -157,17 +157,17 @@ pub spec fn has_later_grade(file: File, at: Int) -> Bool {
 // What an enrollment was before each of the grades that it's been given since a stamp.
 fn History.earlier_states(self, entry: Entry, since: Moment) -> List<Enrollment> {
   if not entry.stamps.is_graded_since(since) { return [] }
-  (course, term) = (entry.course, entry.term_order)
+  (course, term_start) = (entry.course, entry.term_start)
   corrected = @corrected.get(entry.id) else []
   var states = corrected
     .filter(each => each.corrected_at > since)
-    .map(each => Enrollment { course, term, grade: each.grade })
+    .map(each => Enrollment { course, term_start, grade: each.grade })
 
   // An unfinished course only counts if it stands, so it needs its requirements back.
   if corrected.all(each => each.posted_at > since) {
     states.push(Enrollment {
       course,
-      term,
+      term_start,
       grade: none,
       requirements: @required.get(course) else [],
     })

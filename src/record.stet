@@ -12,9 +12,13 @@ pub data Record {
   waivers: List<Waiver> = [],
 }
 
+// A date, as a number that's larger for a later one. No two terms start on the same day, so the
+// rules know a term by its start.
+pub type Day = Int
+
 pub data Enrollment {
   course: Text,
-  term: Int,      // A later term has a larger number.
+  term_start: Day,
   grade: Grade?,  // The course is unfinished until it has one. It's W while withdrawn.
   requirements: List<Requirement> = [],
 }
@@ -24,7 +28,7 @@ pub data Transfer is Row {
   student_id: Int,
   course: Text,
   credits: Credits,
-  finished: Int,  // It counts in each term that has a larger number.
+  finished: Day,  // It counts in each term that starts later.
   grade: PassingGrade,
 }
 

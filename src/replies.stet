@@ -36,7 +36,7 @@ pub spec fn shows(reply: EnrollmentReply, file: File, at: Int) -> Bool {
       shown.id == required[i].id
         and shown.name == required[i].name
         and shown.is_waived == standing.is_excused(file.record, required[i])
-        and standing.is_requirement_status(file.record, required[i], entry.term_order, shown.status)
+        and standing.is_requirement_status(file.record, required[i], entry.term_start, shown.status)
     })
     and (reply.falls_with.size == 0 or reply.status == :blocked)
     and every fallen in reply.falls_with { is_blocked_in(fallen, file) }

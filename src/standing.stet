@@ -13,7 +13,7 @@ part standing/meaning, standing/theorems, standing/lemmas, standing/drop_lemmas
 import json { Json }
 import ./catalog { Credits }
 import ./grades { Grade }
-import ./record { Enrollment, Record }
+import ./record { Day, Enrollment, Record }
 import ./rules { Companion, Requirement, Rule }
 
 pub type Status = cleared | provisional | blocked
@@ -64,13 +64,15 @@ fn next_to_fall(record: Record, basis: Basis) -> Size? {
   // Summing up a long record is slow, so a term's enrollments share that work.
   var by_term = Map<Int, Progress>()
   for at, enrollment in record.enrollments {
-    invariant every term, known in by_term { describes(known, view_of(record, basis), term) }
+    invariant every term_start, known in by_term {
+      describes(known, view_of(record, basis), term_start)
+    }
 
     // A course that has its grade was taken, whatever its requirements now say.
     if enrollment.grade is not none or enrollment.requirements.is_empty() { continue }
     if not basis.stands[at] { continue }
-    term = enrollment.term
-    progress = by_term.get_or_insert_by(term, () => progress_at(record, basis, term))
+    term_start = enrollment.term_start
+    progress = by_term.get_or_insert_by(term_start, () => progress_at(record, basis, term_start))
     if not qualifies(record, proof_only(basis), progress, enrollment) { return at }
   }
 
@@ -87,13 +89,13 @@ fn qualifies(
 ) -> Bool {
   require enrollment.grade is none
   proved require basis.stands.size == record.enrollments.size
-  proved require describes(progress, view_of(record, basis), enrollment.term)
+  proved require describes(progress, view_of(record, basis), enrollment.term_start)
   claim result == is_supported(view_of(record, basis), enrollment)
 
   prove every each in enrollment.requirements {
-    holds_by(progress, each.rule) == holds(view_of(record, basis), each.rule, enrollment.term)
+    holds_by(progress, each.rule) == holds(view_of(record, basis), each.rule, enrollment.term_start)
   } by {
-    progress_decides(progress, view_of(record, basis), each.rule, enrollment.term)
+    progress_decides(progress, view_of(record, basis), each.rule, enrollment.term_start)
   }
 
   enrollment.requirements.all(each => is_satisfied(record, progress, each))
@@ -141,27 +143,27 @@ pub fn requirement_statuses(record: Record, statuses: [Status?], at: Size) -> Li
   proved require are_statuses(record, statuses)
   claim result.size == record.enrollments[at].requirements.size
   claim every i, requirement in record.enrollments[at].requirements {
-    is_requirement_status(record, requirement, record.enrollments[at].term, result[i])
+    is_requirement_status(record, requirement, record.enrollments[at].term_start, result[i])
   }
 
   enrollment = record.enrollments[at]
   if enrollment.requirements.is_empty() { return [] }
-  certain = progress_given(record, statuses, :posted_grades, enrollment.term)
-  possible = progress_given(record, statuses, :best_case, enrollment.term)
+  certain = progress_given(record, statuses, :posted_grades, enrollment.term_start)
+  possible = progress_given(record, statuses, :best_case, enrollment.term_start)
   prove every each in enrollment.requirements {
     holds_by(certain, each.rule)
-        == holds(settled(record, :posted_grades), each.rule, enrollment.term)
+        == holds(settled(record, :posted_grades), each.rule, enrollment.term_start)
       and holds_by(possible, each.rule)
-        == holds(settled(record, :best_case), each.rule, enrollment.term)
-      and if is_met(record, :posted_grades, each, enrollment.term) {
-        is_met(record, :best_case, each, enrollment.term)
+        == holds(settled(record, :best_case), each.rule, enrollment.term_start)
+      and if is_met(record, :posted_grades, each, enrollment.term_start) {
+        is_met(record, :best_case, each, enrollment.term_start)
       }
   } by {
-    progress_decides(certain, settled(record, :posted_grades), each.rule, enrollment.term)
+    progress_decides(certain, settled(record, :posted_grades), each.rule, enrollment.term_start)
 
     // The best case is read from its own Progress in the same way.
-    progress_decides(possible, settled(record, :best_case), each.rule, enrollment.term)
-    still_met(record, record, :best_case, each, enrollment.term)
+    progress_decides(possible, settled(record, :best_case), each.rule, enrollment.term_start)
+    still_met(record, record, :best_case, each, enrollment.term_start)
   }
 
   enrollment.requirements.map(each => {
@@ -170,9 +172,14 @@ pub fn requirement_statuses(record: Record, statuses: [Status?], at: Size) -> Li
 }
 
 // Recovers what `settle` found, and sums it up for a term.
-fn progress_given(record: Record, statuses: [Status?], outlook: Outlook, term: Int) -> Progress {
+fn progress_given(
+  record: Record,
+  statuses: [Status?],
+  outlook: Outlook,
+  term_start: Day,
+) -> Progress {
   proved require are_statuses(record, statuses)
-  claim describes(result, settled(record, outlook), term)
+  claim describes(result, settled(record, outlook), term_start)
 
   stands = statuses.map(status => match status {
     none | some(:cleared) => true
@@ -184,5 +191,5 @@ fn progress_given(record: Record, statuses: [Status?], outlook: Outlook, term: I
     graded_stands(record, outlook, at)
   }
 
-  progress_at(record, Basis { outlook, stands }, term)
+  progress_at(record, Basis { outlook, stands }, term_start)
 }

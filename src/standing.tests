@@ -3,7 +3,7 @@ import ./rules { all_of, any_of, credits, passed, together }
 import ./catalog
 
 fn finished(course: Str, term: Int, grade: Grade) -> Enrollment {
-  Enrollment { course, term, grade }
+  Enrollment { course, term_start: term, grade }
 }
 
 // The requirements are numbered from 100 times the term.
@@ -12,7 +12,7 @@ fn taking(course: Str, term: Int, needs: [Rule] = []) -> Enrollment {
     Requirement { id: 100 * term + i, name: "r{i}", rule: Frozen.of(needs[i]) }
   })
 
-  Enrollment { course, term, grade: none, requirements }
+  Enrollment { course, term_start: term, grade: none, requirements }
 }
 
 // Student 1's record, in which every course is worth 4 credits.
@@ -271,7 +271,7 @@ test "withdrawing has the same effect on other courses as dropping" (samples: Li
   enrollments = samples.map(sample => sample.enrollment())
   for at, leaving in enrollments {
     (before, after) = (copy enrollments[..at], copy enrollments[at + 1..])
-    expect judged(before + [finished(leaving.course, leaving.term, :w)] + after)
+    expect judged(before + [finished(leaving.course, leaving.term_start, :w)] + after)
       == judged(before + after)
   }
 }

@@ -47,7 +47,7 @@ test "a rule about credits counts a repeated course once" {
 
 test "a line has the best of any two grades, and is a transfer only if that's the better one" {
   (here, other) = (each(Grade.all), each(Grade.all))
-  attempt = Enrollment { course: "A", term: 2, grade: here }
+  attempt = Enrollment { course: "A", term_start: 2, grade: here }
   var record = Record { student_id: 1, enrollments: [attempt] }
   record.credits["A"] = 4
   is_elsewhere = other.is_pass() and each(true, false)
@@ -56,7 +56,7 @@ test "a line has the best of any two grades, and is a transfer only if that's th
       Transfer { student_id: 1, course: "A", credits: 4, finished: 9, grade: other },
     ]
   } else {
-    record.enrollments.push(Enrollment { course: "A", term: 3, grade: other })
+    record.enrollments.push(Enrollment { course: "A", term_start: 3, grade: other })
   }
 
   best_grade = if Int(other) > Int(here) { other } else { here }

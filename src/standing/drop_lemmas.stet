@@ -24,15 +24,17 @@ proof fn others_are_kept(view: View, after: View, gone: Int) {
   }
 }
 
-proof fn holds_after_drop(view: View, after: View, gone: Int, rule: Rule, term: Int) {
+proof fn holds_after_drop(view: View, after: View, gone: Int, rule: Rule, term_start: Day) {
   require is_after_drop(view, after, gone)
-  claim holds(after, rule, term) == holds(view, rule, term)
+  claim holds(after, rule, term_start) == holds(view, rule, term_start)
 
   others_are_kept(view, after, gone)
 
   if rule is :all_of(parts) | :any_of(parts) {
-    prove every inner in parts.rules { holds(after, inner, term) == holds(view, inner, term) } by {
-      holds_after_drop(view, after, gone, inner, term)
+    prove every inner in parts.rules {
+      holds(after, inner, term_start) == holds(view, inner, term_start)
+    } by {
+      holds_after_drop(view, after, gone, inner, term_start)
     }
   }
 }
@@ -42,8 +44,10 @@ proof fn supports_itself_after_drop(view: View, after: View, gone: Int) {
   claim supports_itself(after) == supports_itself(view)
 
   others_are_kept(view, after, gone)
-  prove every rule: Rule, term: Int { holds(after, rule, term) == holds(view, rule, term) } by {
-    holds_after_drop(view, after, gone, rule, term)
+  prove every rule: Rule, term_start: Day {
+    holds(after, rule, term_start) == holds(view, rule, term_start)
+  } by {
+    holds_after_drop(view, after, gone, rule, term_start)
   }
 }
 

@@ -17,31 +17,31 @@ spec fn is_no_worse(view: View, wider: View) -> Bool {
     }
 }
 
-proof fn still_passes(view: View, wider: View, course: Str, minimum: Grade, term: Int) {
+proof fn still_passes(view: View, wider: View, course: Str, minimum: Grade, term_start: Day) {
   require is_no_worse(view, wider)
-  claim if passes(view, course, minimum, term) { passes(wider, course, minimum, term) }
+  claim if passes(view, course, minimum, term_start) { passes(wider, course, minimum, term_start) }
 }
 
-proof fn still_earned(view: View, wider: View, minimum: Grade, term: Int) {
+proof fn still_earned(view: View, wider: View, minimum: Grade, term_start: Day) {
   require is_no_worse(view, wider)
-  claim earned(view, minimum, term) <= earned(wider, minimum, term)
+  claim earned(view, minimum, term_start) <= earned(wider, minimum, term_start)
 }
 
-proof fn still_holds(view: View, wider: View, rule: Rule, term: Int) {
+proof fn still_holds(view: View, wider: View, rule: Rule, term_start: Day) {
   require is_no_worse(view, wider)
-  claim if holds(view, rule, term) { holds(wider, rule, term) }
+  claim if holds(view, rule, term_start) { holds(wider, rule, term_start) }
 
   match rule {
     :all_of(parts) | :any_of(parts) => {
       prove every inner in parts.rules {
-        if holds(view, inner, term) { holds(wider, inner, term) }
+        if holds(view, inner, term_start) { holds(wider, inner, term_start) }
       } by {
-        still_holds(view, wider, inner, term)
+        still_holds(view, wider, inner, term_start)
       }
     }
-    :course(wanted) => still_passes(view, wider, wanted.course, wanted.min_grade, term)
+    :course(wanted) => still_passes(view, wider, wanted.course, wanted.min_grade, term_start)
     :together(_) => {}
-    :credits(wanted) => still_earned(view, wider, wanted.min_grade, term)
+    :credits(wanted) => still_earned(view, wider, wanted.min_grade, term_start)
   }
 }
 
@@ -51,11 +51,11 @@ proof fn still_supported(view: View, wider: View, at: Int) {
     is_supported(wider, wider.record.enrollments[at])
   }
 
-  term = view.record.enrollments[at].term
+  term_start = view.record.enrollments[at].term_start
   prove every requirement in view.record.enrollments[at].requirements {
-    if holds(view, requirement.rule, term) { holds(wider, requirement.rule, term) }
+    if holds(view, requirement.rule, term_start) { holds(wider, requirement.rule, term_start) }
   } by {
-    still_holds(view, wider, requirement.rule, term)
+    still_holds(view, wider, requirement.rule, term_start)
   }
 }
 
@@ -98,11 +98,11 @@ proof fn still_met(
   later: Record,
   outlook: Outlook,
   requirement: Requirement,
-  term: Int,
+  term_start: Day,
 ) {
   require is_after_grading(record, later)
-  claim if is_met(record, :posted_grades, requirement, term) {
-    is_met(later, outlook, requirement, term)
+  claim if is_met(record, :posted_grades, requirement, term_start) {
+    is_met(later, outlook, requirement, term_start)
   }
 
   prove every at in 0..record.enrollments.size {
@@ -111,7 +111,12 @@ proof fn still_met(
     still_stands(record, later, outlook, at)
   }
 
-  still_holds(settled(record, :posted_grades), settled(later, outlook), requirement.rule, term)
+  still_holds(
+    settled(record, :posted_grades),
+    settled(later, outlook),
+    requirement.rule,
+    term_start,
+  )
 }
 
 // An enrollment that has its grade is a group by itself.
@@ -173,13 +178,15 @@ spec fn holds_by(progress: Progress, rule: Rule) -> Bool {
   }
 }
 
-proof fn progress_decides(progress: Progress, view: View, rule: Rule, term: Int) {
-  require describes(progress, view, term)
-  claim holds_by(progress, rule) == holds(view, rule, term)
+proof fn progress_decides(progress: Progress, view: View, rule: Rule, term_start: Day) {
+  require describes(progress, view, term_start)
+  claim holds_by(progress, rule) == holds(view, rule, term_start)
 
   if rule is :all_of(parts) | :any_of(parts) {
-    prove every inner in parts.rules { holds_by(progress, inner) == holds(view, inner, term) } by {
-      progress_decides(progress, view, inner, term)
+    prove every inner in parts.rules {
+      holds_by(progress, inner) == holds(view, inner, term_start)
+    } by {
+      progress_decides(progress, view, inner, term_start)
     }
   }
 }

@@ -17,20 +17,20 @@ spec fn is_good_enough(grade: Grade, minimum: Grade) -> Bool {
 }
 
 // Some attempt from before the term has a grade that's good enough, here or elsewhere.
-spec fn passes(view: View, course: Str, minimum: Grade, term: Int) -> Bool {
-  passes_here(view, course, minimum, term) or any transfer in view.record.transfers {
+spec fn passes(view: View, course: Str, minimum: Grade, term_start: Day) -> Bool {
+  passes_here(view, course, minimum, term_start) or any transfer in view.record.transfers {
     transfer.course == course
-      and transfer.finished < term
+      and transfer.finished < term_start
       and is_good_enough(transfer.grade, minimum)
   }
 }
 
 // An attempt with no grade yet counts only in the best case, and then only if it stands.
-spec fn passes_here(view: View, course: Str, minimum: Grade, term: Int) -> Bool {
+spec fn passes_here(view: View, course: Str, minimum: Grade, term_start: Day) -> Bool {
   attempts = view.record.enrollments
   any at in 0..attempts.size {
     attempts[at].course == course
-      and attempts[at].term < term
+      and attempts[at].term_start < term_start
       and if attempts[at].grade is some(grade) {
         is_good_enough(grade, minimum)
       } else {
@@ -39,16 +39,16 @@ spec fn passes_here(view: View, course: Str, minimum: Grade, term: Int) -> Bool 
   }
 }
 
-spec fn takes(view: View, course: Str, minimum: Grade?, term: Int) -> Bool {
-  any at in 0..view.record.enrollments.size { is_companion(view, at, course, minimum, term) }
+spec fn takes(view: View, course: Str, minimum: Grade?, term_start: Day) -> Bool {
+  any at in 0..view.record.enrollments.size { is_companion(view, at, course, minimum, term_start) }
 }
 
 // A companion doesn't count if the student has withdrawn from it. Otherwise its grade only matters
 // if there's a minimum, which one with no grade yet meets only in the best case.
-spec fn is_companion(view: View, at: Int, course: Str, minimum: Grade?, term: Int) -> Bool {
+spec fn is_companion(view: View, at: Int, course: Str, minimum: Grade?, term_start: Day) -> Bool {
   view.record.enrollments.get(at) is some(other)
     and other.course == course
-    and other.term == term
+    and other.term_start == term_start
     and other.grade != :w
     and is_in(view.group, at)
     and if minimum is some(needed) {
@@ -61,18 +61,18 @@ spec fn is_companion(view: View, at: Int, course: Str, minimum: Grade?, term: In
 }
 
 // Each course that's passed adds its credits once.
-spec fn earned(view: View, minimum: Grade, term: Int) -> Int {
+spec fn earned(view: View, minimum: Grade, term_start: Day) -> Int {
   courses = view.record.credits.entry_list()
-  courses.sum(course => if passes(view, course.key, minimum, term) { course.value } else { 0 })
+  courses.sum(each => if passes(view, each.key, minimum, term_start) { each.value } else { 0 })
 }
 
-spec fn holds(view: View, rule: Rule, term: Int) -> Bool {
+spec fn holds(view: View, rule: Rule, term_start: Day) -> Bool {
   match rule {
-    :all_of(parts) => every inner in parts.rules { holds(view, inner, term) }
-    :any_of(parts) => any inner in parts.rules { holds(view, inner, term) }
-    :course(wanted) => passes(view, wanted.course, wanted.min_grade, term)
-    :together(wanted) => takes(view, wanted.course, wanted.min_grade, term)
-    :credits(wanted) => earned(view, wanted.min_grade, term) >= wanted.at_least
+    :all_of(parts) => every inner in parts.rules { holds(view, inner, term_start) }
+    :any_of(parts) => any inner in parts.rules { holds(view, inner, term_start) }
+    :course(wanted) => passes(view, wanted.course, wanted.min_grade, term_start)
+    :together(wanted) => takes(view, wanted.course, wanted.min_grade, term_start)
+    :credits(wanted) => earned(view, wanted.min_grade, term_start) >= wanted.at_least
   }
 }
 
@@ -85,7 +85,7 @@ pub spec fn is_excused(record: Record, requirement: Requirement) -> Bool {
 
 spec fn is_supported(view: View, enrollment: Enrollment) -> Bool {
   enrollment.grade is not none or every requirement in enrollment.requirements {
-    is_excused(view.record, requirement) or holds(view, requirement.rule, enrollment.term)
+    is_excused(view.record, requirement) or holds(view, requirement.rule, enrollment.term_start)
   }
 }
 
@@ -125,18 +125,23 @@ spec fn settled(record: Record, outlook: Outlook) -> View {
   View { record, outlook, group }
 }
 
-spec fn is_met(record: Record, outlook: Outlook, requirement: Requirement, term: Int) -> Bool {
-  is_excused(record, requirement) or holds(settled(record, outlook), requirement.rule, term)
+spec fn is_met(
+  record: Record,
+  outlook: Outlook,
+  requirement: Requirement,
+  term_start: Day,
+) -> Bool {
+  is_excused(record, requirement) or holds(settled(record, outlook), requirement.rule, term_start)
 }
 
 pub spec fn is_requirement_status(
   record: Record,
   requirement: Requirement,
-  term: Int,
+  term_start: Day,
   status: Status,
 ) -> Bool {
-  (status is :cleared) == is_met(record, :posted_grades, requirement, term)
-    and (status is :blocked) == not is_met(record, :best_case, requirement, term)
+  (status is :cleared) == is_met(record, :posted_grades, requirement, term_start)
+    and (status is :blocked) == not is_met(record, :best_case, requirement, term_start)
 }
 
 // `later` is the same record, but any of its unfinished courses may have been given any grade
@@ -154,7 +159,7 @@ spec fn is_after_grading(record: Record, later: Record) -> Bool {
 
 spec fn is_same_or_graded(before: Enrollment, after: Enrollment) -> Bool {
   after.course == before.course
-    and after.term == before.term
+    and after.term_start == before.term_start
     and (after.grade == before.grade or (before.grade is none and after.grade != :w))
     and (after.grade is not none or identical(after.requirements, before.requirements))
 }

@@ -11,35 +11,37 @@ data Progress {
 // There's one for each course and not for each attempt, so a repeat adds no credits.
 data CourseResult { best_grade: Grade?, credits: Credits }
 
-spec fn describes(progress: Progress, view: View, term: Int) -> Bool {
+spec fn describes(progress: Progress, view: View, term_start: Day) -> Bool {
   (every course: Text, minimum: Grade {
-    reaches(progress.best_grades.get(course), minimum) == passes(view, course, minimum, term)
+    reaches(progress.best_grades.get(course), minimum) == passes(view, course, minimum, term_start)
   })
     and (every course: Text, minimum: Grade? {
-      progress.has_companion(course, minimum) == takes(view, course, minimum, term)
+      progress.has_companion(course, minimum) == takes(view, course, minimum, term_start)
     })
     and every minimum: Grade {
-      progress.credits.get(Int(minimum)) is some(total) and total == earned(view, minimum, term)
+      progress.credits.get(Int(minimum)) is some(total)
+        and total == earned(view, minimum, term_start)
     }
 }
 
-fn progress_at(record: Record, basis: Basis, term: Int) -> Progress {
+fn progress_at(record: Record, basis: Basis, term_start: Day) -> Progress {
   require basis.stands.size == record.enrollments.size
-  claim describes(result, view_of(record, basis), term)
+  claim describes(result, view_of(record, basis), term_start)
 
-  best_grades = best_grades_before(record, basis, term)
+  best_grades = best_grades_before(record, basis, term_start)
   results = record.credits.entry_list().map(course => {
     CourseResult { best_grade: best_grades.get(course.key), credits: course.value }
   })
 
   credits = Grade.all.map(minimum => results.sum(each => Int(each.credits_at(minimum))))
-  Progress { best_grades, credits, companions: courses_in(record, basis, term) }
+  Progress { best_grades, credits, companions: courses_in(record, basis, term_start) }
 }
 
-fn best_grades_before(record: Record, basis: Basis, term: Int) -> Map<Text, Grade> {
+fn best_grades_before(record: Record, basis: Basis, term_start: Day) -> Map<Text, Grade> {
   require basis.stands.size == record.enrollments.size
   claim every course: Text, minimum: Grade {
-    reaches(result.get(course), minimum) == passes(view_of(record, basis), course, minimum, term)
+    reaches(result.get(course), minimum)
+      == passes(view_of(record, basis), course, minimum, term_start)
   }
 
   var best = Map<Text, Grade>()
@@ -47,12 +49,12 @@ fn best_grades_before(record: Record, basis: Basis, term: Int) -> Map<Text, Grad
     invariant every course: Text, minimum: Grade {
       reaches(best.get(course), minimum) == any i in 0..at {
         record.enrollments[i].course == course
-          and record.enrollments[i].term < term
+          and record.enrollments[i].term_start < term_start
           and reaches(counted_grade(record.enrollments[i], basis.outlook, basis.stands[i]), minimum)
       }
     }
 
-    if attempt.term >= term { continue }
+    if attempt.term_start >= term_start { continue }
     grade = counted_grade(attempt, basis.outlook, basis.stands[at]) else continue
     if not reaches(best.get(attempt.course), grade) { best[attempt.course] = grade }
   }
@@ -60,14 +62,14 @@ fn best_grades_before(record: Record, basis: Basis, term: Int) -> Map<Text, Grad
   for at, transfer in record.transfers {
     invariant every course: Text, minimum: Grade {
       reaches(best.get(course), minimum)
-        == (passes_here(view_of(record, basis), course, minimum, term) or any i in 0..at {
+        == (passes_here(view_of(record, basis), course, minimum, term_start) or any i in 0..at {
           record.transfers[i].course == course
-            and record.transfers[i].finished < term
+            and record.transfers[i].finished < term_start
             and is_good_enough(record.transfers[i].grade, minimum)
         })
     }
 
-    if transfer.finished >= term { continue }
+    if transfer.finished >= term_start { continue }
     if not reaches(best.get(transfer.course), transfer.grade) {
       best[transfer.course] = transfer.grade
     }
@@ -82,21 +84,21 @@ fn counted_grade(attempt: Enrollment, outlook: Outlook, stands: Bool) -> Grade? 
 
 // A student takes a course once in a term, but history.stet adds an attempt for each of its earlier
 // states. The best of them counts.
-fn courses_in(record: Record, basis: Basis, term: Int) -> Map<Text, Grade?> {
+fn courses_in(record: Record, basis: Basis, term_start: Day) -> Map<Text, Grade?> {
   require basis.stands.size == record.enrollments.size
   claim every course: Text, minimum: Grade? {
-    is_among(result, course, minimum) == takes(view_of(record, basis), course, minimum, term)
+    is_among(result, course, minimum) == takes(view_of(record, basis), course, minimum, term_start)
   }
 
   var courses = Map<Text, Grade?>()
   for at, other in record.enrollments {
     invariant every course: Text, minimum: Grade? {
       is_among(courses, course, minimum) == any i in 0..at {
-        is_companion(view_of(record, basis), i, course, minimum, term)
+        is_companion(view_of(record, basis), i, course, minimum, term_start)
       }
     }
 
-    if other.term != term or not basis.stands[at] or other.grade == :w { continue }
+    if other.term_start != term_start or not basis.stands[at] or other.grade == :w { continue }
     grade = counted_grade(other, basis.outlook, basis.stands[at])
     if not is_among(courses, other.course, grade) { courses[other.course] = grade }
   }

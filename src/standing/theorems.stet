@@ -37,17 +37,17 @@ pub proof fn grades_never_undo_a_cleared_requirement(
   record: Record,
   later: Record,
   requirement: Requirement,
-  term: Int,
+  term_start: Day,
   status: Status,
 ) {
   require is_after_grading(record, later)
-  require is_requirement_status(record, requirement, term, :cleared)
-  claim is_requirement_status(later, requirement, term, status) == (status is :cleared)
+  require is_requirement_status(record, requirement, term_start, :cleared)
+  claim is_requirement_status(later, requirement, term_start, status) == (status is :cleared)
 
-  still_met(record, later, :posted_grades, requirement, term)
+  still_met(record, later, :posted_grades, requirement, term_start)
 
   // So it's met in the best case too, and isn't blocked.
-  still_met(record, later, :best_case, requirement, term)
+  still_met(record, later, :best_case, requirement, term_start)
 }
 
 // Nobody carries on after a companion's grade falls short, whatever else is in their record.
@@ -55,20 +55,20 @@ pub proof fn a_low_companion_never_meets_the_rule(
   record: Record,
   requirement: Requirement,
   wanted: Companion,
-  term: Int,
+  term_start: Day,
   status: Status,
 ) {
   require requirement.rule is :together(written) and written == wanted
   require not is_excused(record, requirement)
   require wanted.min_grade is some(minimum) and every other in record.enrollments {
-    if other.course == wanted.course and other.term == term {
+    if other.course == wanted.course and other.term_start == term_start {
       other.grade is some(grade)
         and Int(grade) < Int(minimum)
         and not (grade is :p and minimum is :c)
     }
   }
 
-  claim is_requirement_status(record, requirement, term, status) == (status is :blocked)
+  claim is_requirement_status(record, requirement, term_start, status) == (status is :blocked)
 }
 
 // Until a companion has its grade, a minimum neither blocks nor clears anyone. The requirement is
@@ -86,13 +86,18 @@ pub proof fn a_minimum_waits_for_the_grade(
   require is_status(record, companion_at, :cleared) or is_status(record, companion_at, :provisional)
   require record.enrollments[companion_at].course == wanted.course
   require every other in record.enrollments {
-    if other.course == wanted.course and other.term == record.enrollments[companion_at].term {
+    if other.course == wanted.course
+        and other.term_start == record.enrollments[companion_at].term_start {
       other.grade is none
     }
   }
 
-  claim is_requirement_status(record, requirement, record.enrollments[companion_at].term, status)
-    == (status is :provisional)
+  claim is_requirement_status(
+    record,
+    requirement,
+    record.enrollments[companion_at].term_start,
+    status,
+  ) == (status is :provisional)
 }
 
 // An enrollment is never shown as better or worse than its worst requirement.
@@ -104,7 +109,7 @@ pub proof fn requirements_agree_with_their_enrollment(
 ) {
   require is_status(record, at, status), parts.size == record.enrollments[at].requirements.size
   require every i, requirement in record.enrollments[at].requirements {
-    is_requirement_status(record, requirement, record.enrollments[at].term, parts[i])
+    is_requirement_status(record, requirement, record.enrollments[at].term_start, parts[i])
   }
 
   claim (status is :cleared) == every part in parts { part is :cleared }
