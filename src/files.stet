@@ -4,7 +4,7 @@ import sql { Row }
 import server/db { Tx }
 import ./access { Cabinet, Reader }
 import ./catalog { Credits }
-import ./grades { Grade }
+import ./grades { Grade, PassingGrade }
 import ./history { Stamps }
 import ./record { Day, Enrollment, Record, Transfer, Waiver }
 import ./requirements
@@ -17,7 +17,11 @@ pub const cpu_limit = 5s
 // A Day is the number of days since this one.
 const day_zero: Sql = "date '2000-01-01'"
 
-pub type File { pub readonly record: Record, pub readonly entries: List<Entry> = [] }
+pub type File {
+  pub readonly record: Record,
+  pub readonly entries: List<Entry> = [],
+  transfer_rows: ProofOnly<List<TransferRow>> = proof_only([]),
+}
   // `entries` and the record's enrollments go together, item by item.
   claim @entries.size == @record.enrollments.size
   claim every at, entry in @entries {
@@ -26,17 +30,22 @@ pub type File { pub readonly record: Record, pub readonly entries: List<Entry> =
       and entry.term_start == @record.enrollments[at].term_start
       and entry.grade == @record.enrollments[at].grade
   }
+  // So do `transfer_rows` and its transfers.
+  claim @transfer_rows.size == @record.transfers.size
+  claim every at, row in @transfer_rows {
+    row.course == @record.transfers[at].course
+      and row.finished == @record.transfers[at].finished
+      and row.grade == @record.transfers[at].grade
+  }
   // The record says what each of their courses is worth, as the catalog did.
   claim every entry in @entries { @record.credits.has(entry.course) }
   claim every transfer in @record.transfers { @record.credits.has(transfer.course) }
   claim every course, credits in @record.credits {
     (any entry in @entries { entry.course == course and entry.credits == credits })
-      or any transfer in @record.transfers {
-        transfer.course == course and transfer.credits == credits
-      }
+      or any row in @transfer_rows { row.course == course and row.credits == credits }
   }
 
-// What's stored about an enrollment.
+// An enrollment as it's read, with its term's start and the catalog's credits for its course.
 pub data Entry is Row {
   id: Int,
   student_id: Int,
@@ -46,6 +55,15 @@ pub data Entry is Row {
   credits: Credits,
   grade: Grade?,
   stamps: Stamps,
+}
+
+// A transfer as it's read, with the catalog's credits for its course.
+data TransferRow is Row {
+  student_id: Int,
+  course: Text,
+  credits: Credits,
+  finished: Day,
+  grade: PassingGrade,
 }
 
 // Returns the file of each student in the cabinet who has any enrollment or transfer.
@@ -63,7 +81,7 @@ pub fn read_all(edit tx: Tx, cabinet: Cabinet) -> Map<Int, File> {
     order by student_id, term.starts_on, enrollment.course
     """)
 
-  transfers = tx.all<Transfer>("""
+  transfers = tx.all<TransferRow>("""
     select student_id, course, credits, finished_on - {day_zero} as finished, grade
     from {cabinet.transfers} join course on course.code = transfer.course
     order by finished_on, transfer.course
@@ -78,7 +96,7 @@ pub fn read_all(edit tx: Tx, cabinet: Cabinet) -> Map<Int, File> {
 // Puts each row in its student's file.
 fn assemble(
   take entries: List<Entry>,
-  transfers: [Transfer],
+  transfers: [TransferRow],
   required: Map<Text, List<Requirement>>,
   waivers: [Waiver],
 ) -> Map<Int, File> {
@@ -106,7 +124,7 @@ fn assemble(
 spec fn are_filed(
   files: Map<Int, File>,
   entries: [Entry],
-  transfers: [Transfer],
+  transfers: [TransferRow],
   required: Map<Text, List<Requirement>>,
   waivers: [Waiver],
 ) -> Bool {
@@ -115,7 +133,7 @@ spec fn are_filed(
     and every id, file in files {
       file.record.student_id == id
         and file.entries == entries.filter(entry => entry.student_id == id)
-        and file.record.transfers == transfers.filter(transfer => transfer.student_id == id)
+        and file.transfer_rows == transfers.filter(transfer => transfer.student_id == id)
         and file.record.waivers == waivers.filter(waiver => waiver.student_id == id)
         and has_requirements(file.record, required)
     }
@@ -142,7 +160,7 @@ fn File.add(edit self, take entry: Entry, required: Map<Text, List<Requirement>>
   proved require entry.student_id == @record.student_id
   claim @entries == old @entries + [old entry]
   claim @record.student_id == old @record.student_id and @record.waivers == old @record.waivers
-  claim @record.transfers == old @record.transfers
+  claim @transfer_rows == old @transfer_rows
   claim if has_requirements(old @record, required) { has_requirements(@record, required) }
 
   @record.credits[entry.course] = entry.credits
@@ -156,9 +174,10 @@ fn File.add(edit self, take entry: Entry, required: Map<Text, List<Requirement>>
   @entries.push(entry)
 }
 
-fn File.add_transfer(edit self, take transfer: Transfer) {
-  @record.credits[transfer.course] = transfer.credits
-  @record.transfers.push(transfer)
+fn File.add_transfer(edit self, row: TransferRow) {
+  @record.credits[row.course] = row.credits
+  @record.transfers.push(Transfer { course: row.course, finished: row.finished, grade: row.grade })
+  @transfer_rows = proof_only(@transfer_rows + [row])
 }
 
 pub fn read_one(edit tx: Tx, reader: Reader) -> File {

@@ -23,11 +23,10 @@ pub data Enrollment {
   requirements: List<Requirement> = [],
 }
 
-// A course that was passed elsewhere.
-pub data Transfer is Row {
-  student_id: Int,
+// A course that was passed elsewhere. Like an enrollment, it's worth what the record's `credits`
+// say.
+pub data Transfer {
   course: Text,
-  credits: Credits,
   finished: Day,  // It counts in each term that starts later.
   grade: PassingGrade,
 }

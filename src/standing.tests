@@ -156,7 +156,7 @@ fn judged_with_transfer(
   grade: grades.PassingGrade,
 ) -> Status? {
   var record = record_of(enrollments)
-  record.transfers = [Transfer { student_id: 1, course: "A", credits: 4, finished, grade }]
+  record.transfers = [Transfer { course: "A", finished, grade }]
   record.credits["A"] = 4
   statuses(record)[0]
 }

@@ -52,9 +52,7 @@ test "a line has the best of any two grades, and is a transfer only if that's th
   record.credits["A"] = 4
   is_elsewhere = other.is_pass() and each(true, false)
   if is_elsewhere {
-    record.transfers = [
-      Transfer { student_id: 1, course: "A", credits: 4, finished: 9, grade: other },
-    ]
+    record.transfers = [Transfer { course: "A", finished: 9, grade: other }]
   } else {
     record.enrollments.push(Enrollment { course: "A", term_start: 3, grade: other })
   }
