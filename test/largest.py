@@ -2,7 +2,9 @@
 """Tries the largest rules and the longest chain that the limits allow, on one student and then on a
 whole page of them.
 """
-from service import TERMS, add_person, at_once, audit, call, run
+from service import TERMS, add_person, at_once, audit, call, run, write_largest_rules
+
+ALWAYS_MET = {"type": "credits", "at_least": 0}
 
 
 def add_chain(letter, add_course):
@@ -12,19 +14,14 @@ def add_chain(letter, add_course):
     return chain
 
 
-def write_largest_rules(department, chain):
-    """Gives each course but the last 20 rules of up to 50 parts, by which it needs the next."""
-    filler = {"type": "all_of", "rules": [{"type": "credits", "at_least": 0}] * 49}
-    for course, following in zip(chain, chain[1:]):
-        for i in range(20):
-            rule = filler if i < 19 else {"type": "together", "course": following}
-            call(department, "PUT", f"/courses/{course}/requirements/r{i:02}", {"rule": rule})
+def together(course):
+    return {"type": "together", "course": course}
 
 
 def largest_file(department, instructor, add_course):
     """A student takes all of a chain but its last course, so all 40 are blocked."""
     chain = add_chain("X", add_course)
-    write_largest_rules(department, chain)
+    write_largest_rules(department, chain, filler=ALWAYS_MET, link=together)
     id, token = add_person("student")
 
     def enroll(term, course):
@@ -61,7 +58,7 @@ def largest_page(department, instructor, add_course):
         call(instructor, "POST", f"/terms/{TERMS[-2]}/courses/{course}/grades",
              {"grades": [{"student_id": id, "grade": "F"} for id, _ in students[:40]]})
     enroll(students, TERMS[-1], chain[-2])
-    write_largest_rules(department, chain)
+    write_largest_rules(department, chain, filler=ALWAYS_MET, link=together)
 
     found = [(e["student_id"], e["course"]) for e in audit(limit=200) if e["course"] in chain]
     assert found == [(id, course) for id, _ in students for course in chain[:-1]]

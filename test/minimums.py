@@ -1,6 +1,6 @@
 #!/usr/bin/env python3
 """Tries the longest chain of companions with minimums, on the largest rules that the limits allow."""
-from service import TERMS, add_person, audit, call, run
+from service import TERMS, add_person, audit, call, run, write_largest_rules
 
 LOW_GRADES = "C- D+ D D- NP F".split()
 
@@ -14,11 +14,7 @@ def longest_chain(department, instructor, add_course):
     def at_c(course):
         return {"type": "together", "course": course, "min_grade": "C"}
 
-    filler = {"type": "all_of", "rules": [at_c(chain[-1])] * 49}
-    for course, following in zip(chain, chain[1:]):
-        for i in range(20):
-            rule = filler if i < 19 else at_c(following)
-            call(department, "PUT", f"/courses/{course}/requirements/r{i:02}", {"rule": rule})
+    write_largest_rules(department, chain, filler=at_c(chain[-1]), link=at_c)
 
     id, token = add_person("student")
     path = f"/students/{id}/enrollments"

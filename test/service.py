@@ -61,6 +61,16 @@ def every_page(token, path):
     return listed
 
 
+def write_largest_rules(department, chain, filler, link):
+    """Gives each course of a chain but the last 20 rules. The last rule is `link(next_course)`, and
+    the others each have 50 parts, which are a group and 49 copies of `filler`.
+    """
+    largest = {"type": "all_of", "rules": [filler] * 49}
+    for course, following in zip(chain, chain[1:]):
+        for i, rule in enumerate([largest] * 19 + [link(following)]):
+            call(department, "PUT", f"/courses/{course}/requirements/r{i:02}", {"rule": rule})
+
+
 def open_campus():
     for _ in range(300):
         try:
