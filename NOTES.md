@@ -53,6 +53,8 @@
   lecture is graded, even with an F.
 - A sheet may give `P` or `NP` in any class. `P` earns the credits, and F and `NP` earn none. An
   incomplete course is one with no grade yet.
+- A clearance can be taken away by a correction, a removed grade, a drop, a withdrawal, or a change of
+  rules, credits, waivers or transfers.
 - A grade may be posted before its term starts, and can then clear a later course.
 - Posting a grade again corrects it. A sheet is saved whole or not at all, and needn't have the whole
   class. It's refused if it names a withdrawn student.

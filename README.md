@@ -1,7 +1,13 @@
 # Course Prerequisite Audit
 
-A registration service on Postgres. It tests each enrollment against its course's nested
-prerequisites, and gives the registrar a list of those that no longer stand once grades arrive.
+Students register for next term before this term's grades are known. This HTTP service tests each
+enrollment against its course's prerequisites, and finds the students who stop qualifying when the
+grades arrive. It keeps its data in Postgres.
+
+Departments add courses and write their requirements. Students register, advisers grant waivers, and
+instructors post grades. The registrar sets up accounts and terms, and reads the *audit*, which lists
+the enrollments that no longer stand. An enrollment is *unfinished* until it's graded or withdrawn,
+and until then it has one of three statuses.
 
 | An unfinished enrollment is | If its requirements are |
 |-|-|
@@ -13,18 +19,26 @@ An unfinished enrollment *stands* if it isn't blocked. A blocked one helps no ot
 or gets a grade anyway. NOTES.md has the finer rules.
 
 ## Running it
-Postgres 14 or later has to be installed. `ADMIN_TOKEN` is the first registrar's token.
+You need Stet, and Postgres 14 or later. `ADMIN_TOKEN` is the first registrar's token. It has to be at
+least 16 bytes long, or the server won't start.
 
-    export ADMIN_TOKEN=$(openssl rand -hex 16)
-    stet run        # serves http://127.0.0.1:8080, on a development database
-
-`stet release` builds a program in out/ that uses the database in `DATABASE_URL`. `HOST` and `PORT`
-say where it listens, and `HOSTS` lists the names that it answers to.
-
-On a new database, and with the same `ADMIN_TOKEN`, this has a student lose a lecture and its lab:
+Run this from the project's folder. It starts the server on a development database, which is kept for
+the next run. The example below needs that database to be new, as it is in a fresh checkout.
 
 ```sh
-api() { curl -s -X "$2" "127.0.0.1:8080$3" -H "Authorization: Bearer $1" ${4:+--json "$4"}; echo; }
+export ADMIN_TOKEN=$(openssl rand -hex 16)
+stet run &
+until curl -so /dev/null 127.0.0.1:8080/healthz; do sleep 1; done
+```
+
+Then run this in the same shell. Ann registers for CHEM1 in the fall, and for CHEM2 and its lab in the
+spring. CHEM2 needs a C in CHEM1, but she gets a D.
+
+```sh
+api() {
+  curl -s -X "$2" "127.0.0.1:8080$3" -H "Authorization: Bearer $1" \
+    -H 'Content-Type: application/json' -d "${4:-}" -w '\n'
+}
 account() {
   id=$(api $ADMIN_TOKEN POST /accounts "{\"name\":\"$1\",\"role\":\"$2\"}" | tr -dc 0-9)
   api $ADMIN_TOKEN POST /accounts/$id/token | cut -d'"' -f4
@@ -48,8 +62,28 @@ api $science PUT /courses/LAB2/requirements/lecture '{"rule":{"type":"together",
 
 api $ann GET /students/4/enrollments  # CHEM2 and LAB2 are provisional
 api $ivan POST /terms/FALL/courses/CHEM1/grades '{"grades":[{"student_id":4,"grade":"D"}]}'
-api $ADMIN_TOKEN GET /audit           # CHEM2 is blocked, and LAB2 falls with it
+api $ADMIN_TOKEN GET /audit
 ```
+
+Each call prints its reply. The last is the audit, shown here with line breaks added. It says that the
+grade has blocked CHEM2, and that LAB2 falls with it.
+
+```json
+{"items":[
+  {"student_id":4,"student_name":"Ann","is_lost_to_grades":true,
+   "id":2,"term":"SPRING","course":"CHEM2","grade":null,"status":"blocked",
+   "requirements":[{"id":1,"name":"intro","status":"blocked","is_waived":false}],
+   "falls_with":[]},
+  {"student_id":4,"student_name":"Ann","is_lost_to_grades":true,
+   "id":3,"term":"SPRING","course":"LAB2","grade":null,"status":"blocked",
+   "requirements":[{"id":2,"name":"lecture","status":"blocked","is_waived":false}],
+   "falls_with":[{"id":2,"term":"SPRING","course":"CHEM2"}]}],
+ "next":null}
+```
+
+Stop the server with `kill %%`. For real use, `stet release` builds a program in out/ that uses the
+database in `DATABASE_URL`. `HOST` and `PORT` say where it listens, and `HOSTS` lists the names that it
+answers to.
 
 ## Rules
 A course has named requirements, and an enrollment needs them all. Each has one rule, and groups nest.
@@ -123,7 +157,7 @@ list shows what's missing. It has each unfinished enrollment, in order of `id`, 
   After that, a registrar has to. Today is the date in UTC, by the server's clock.
 - A transfer can't finish after today.
 - An earlier release accepted future transfers, and students' own registrations in old terms. Those that
-  it saved go on counting, and no route picks them out.
+  it saved go on counting, and no route picks them out. Such a transfer counts as already finished.
 - Correcting a course's credits rewrites transcripts, so a course whose worth really changes needs a
   new code.
 - The last sheet sent wins, even over a correction or a removal.
@@ -135,88 +169,44 @@ list shows what's missing. It has each unfinished enrollment, in order of `id`, 
 - `/healthz` doesn't check the database.
 
 ## What's proved, and what's only tested
-The proofs start with the rows that the database returns, and stop before a reply becomes JSON.
+`stet prove` checks the proofs. They start with the rows that the database returns, and stop before a
+reply becomes JSON. The statuses are defined in src/standing/meaning.stet, and the theorems about them
+are in src/standing/theorems.stet.
 
-**Proved,** of statuses and transcripts:
+### Proved
 - An enrollment is cleared exactly when its requirements are met without counting on a pass in any
-  unfinished course. A companion with no minimum needs no pass, so it only has to be cleared or graded.
-- No first grade in another course can take away a clearance, not even `P` or `NP`. A correction can,
-  and so can a removed grade, a drop, a withdrawal, or a change of rules, credits, waivers or transfers.
-- An enrollment is blocked exactly when its requirements wouldn't be met even with top grades in all the
-  unfinished courses that stand. That covers companions that require each other, and chains over several
-  terms. It needn't stay blocked: if a blocked course that it needs is graded anyway, that grade counts.
-- Each requirement gets its status by those same rules, and an enrollment has that of its worst one.
-- A requirement is excused, and shown as waived, exactly when a waiver names both it and the student.
-- A prerequisite is met by a good enough grade in an earlier term, or in a transfer that finished before
-  the term starts. `P` meets a minimum of C or lower. A transfer is never a companion.
-- A repeated course adds its credits once.
-- A companion whose grade is below a `together` rule's minimum never meets that rule, whatever the
-  student got in other terms or elsewhere. With no minimum, any posted grade will do.
-- While a companion has no grade, a requirement that asks only for a minimum in it is provisional,
-  unless the requirement is waived or the companion is blocked.
-- A withdrawn enrollment earns no credits, and every other enrollment has the status that it would
-  if that one had been dropped.
-- A transcript has exactly one line for each course with a grade, a withdrawal or a transfer. It has
-  the best grade, here or elsewhere, and the course's credits unless it was never passed. `is_transfer`
-  is true exactly when no attempt here has that grade. The total is the sum of the lines.
-- A student's list shows each of their enrollments once, with its own status and its requirements'.
-  The reply to a registration shows the one that was asked for in the same way.
+  unfinished course. No first grade in another course can take that away.
+- It's blocked exactly when they wouldn't be met even with top grades in all the unfinished courses
+  that stand. Each requirement is judged in the same way, and an enrollment has its worst one's status.
+- A companion whose grade is below a rule's minimum never meets that rule.
+- A requirement is excused exactly when a waiver names both it and the student.
+- A repeated course adds its credits once. A withdrawal earns none, and leaves every other enrollment
+  with the status that a drop would.
+- A transcript has one line for each course with a grade, a withdrawal or a transfer, at its best grade.
+- A student's list shows each of their enrollments once, with its own status.
+- A page of the audit has every blocked enrollment of the students that it covers, in the term asked
+  for, and no other. Paging skips no student whom the database found.
+- Only the callers listed under Routes pass the checks for a student's record, a class, waivers and the
+  registrar's work. Only a course's department changes its requirements or credits.
+- A student's own registration is refused unless the term is open and at most 30 days old. No new
+  transfer is saved that finishes after today.
 
-**Proved,** of the audit:
-- A page has every blocked enrollment of the students that it covers, in the term asked for, and no
-  other. That the query finds every student who has an unfinished course is only tested.
-- Paging skips no student who was found, and `next` is null only when the database finds no more. A page
-  checks its time between any two students.
-- When many students' rows are sorted out together, each student gets all their own enrollments,
-  transfers and waivers, and nobody else's. Each unfinished enrollment gets all the requirements that
-  were found for its course.
-- Only a blocked enrollment has anything in `falls_with`, and that's only ever the same student's
-  blocked enrollments. That it names the right ones, or any, is only tested.
-- `is_lost_to_grades` is false unless one of the student's grades counts as posted since they registered.
-  Beyond that it's only tested, including that it's ever true.
+### Checked at run time
+The database refuses a second enrollment in one offering, and a student's second transfer of one course.
+It won't delete a graded or withdrawn enrollment, or turn one into the other. It also refuses to edit or
+bring back a requirement, or to store a token for the first registrar.
 
-**Proved,** of the checks on a caller who has signed in. That each route uses the right one is only tested.
-- Only the student, an adviser or a registrar passes the check for reading a student's record, and only
-  the student or a registrar passes the one for adding and dropping. The student passes both if their
-  token is still good.
-- Only an adviser passes the check for granting and revoking waivers, and only the offering's instructor
-  passes the one for grades. Only a registrar passes those for the registrar's routes, which include
-  changing withdrawals and transfers, removing a grade and reading an ungraded list.
-- Each check looks at the token again before it admits anyone. That this catches a replaced token is
-  only tested.
-- The routes that change requirements or credits write nothing unless the course is the caller's
-  department's.
+### Only tested
+- Each query finds the right rows, including every student whom the audit should cover, and each write
+  saves the right ones. Requests that are allowed are accepted, and the quotas hold.
+- Terms and transfers are in order of date, and grades rank from `W` to `A+`.
+- `is_lost_to_grades` and `falls_with` are right, and the audit keeps to its `limit` and its time, and
+  lists nothing twice.
+- A removed grade leaves no trace, corrected credits apply everywhere, and an ungraded list is exact.
+- Rules and replies are read and written correctly, and a stored rule keeps its id and its meaning.
+- Signing in works, a replaced token is refused, and each route uses the right check. No reply to
+  another student, a department or another instructor depends on a student's record.
 
-**Proved,** of dates, by the server's clock. That a request that's in time is accepted is only tested.
-- A student's own registration is refused unless its term is open and started no more than 30 days ago.
-- A request to record a transfer saves nothing if its `finished_on` is after today.
-
-**Checked at run time.** The database refuses a second enrollment in one offering, a student's second
-transfer of one course, the deletion of an enrollment that's graded or withdrawn, a grade for a
-withdrawn one, the withdrawal of a graded one, a change to a requirement's course, name or rule, the
-return of a retired one, and a stored token for the first registrar. The audit fails with 500 if its
-students come back out of order.
-
-**Only tested,** besides what's named above:
-- That each query returns the right rows, and that terms and transfers are ordered by date.
-- That each write saves the right rows, and that a registration, a reinstatement or a grade's removal
-  keeps to the quota.
-- That an enrollment whose grade was removed counts as one that was never graded.
-- That a term's ungraded list has each of its unfinished enrollments once, and no other.
-- That corrected credits count as though they had always been right.
-- Reading a rule from JSON, and that one that's already written keeps its id, its waivers and its meaning.
-- Finding each course's requirements, and passing the queries' rows on to the proved code.
-- The order in which grades were posted, their ranking from `W` to `A+`, and turning a reply into JSON.
-- That the audit keeps to its `limit` and its time, and lists nothing twice.
-- Signing in, and that staff are let in to a student's record or a class when they should be.
-- That no reply to another student, a department or another instructor depends on a student's courses,
-  grades, waivers or transfers.
-
-The tests include writes that race, and crashes while grades are posted. test/semester.py compares
-the built server's statuses, transcripts, audit and ungraded lists with a separate model, on random
-rules, over a year with corrections, removed grades, late registrations, withdrawals, transfers and
-changes of credits. For `is_lost_to_grades`, that model tries every way of taking grades back.
-test/largest.py, test/minimums.py and test/long_record.py try the largest rules, a chain of 40 companions
-with minimums, a sheet of 1,700 grades and a student with 5,000 transfers.
-
-On four cores with 10,000 students and 500,000 enrollments, a whole audit takes about 2.6 seconds.
+`stet test --scripts` runs the tests, which include writes that race and crashes while grades are posted.
+test/semester.py compares the built server with a separate model over a random year. The other scripts
+try the largest rules, a sheet of 1,700 grades and a student with 5,000 transfers.

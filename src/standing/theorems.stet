@@ -1,5 +1,5 @@
-// What follows from the meaning of a status. Each of these backs a line of README.md's list of
-// what's proved, and none of them runs.
+// What follows from the meaning of a status. README.md's list of what's proved rests on these, and
+// none of them runs.
 part of standing
 
 // Whatever grades arrive, an enrollment that was shown as cleared stays so until it has its own.
