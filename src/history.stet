@@ -15,8 +15,7 @@
 //   stamp, which is why a sheet also has to be later than every `grades_seen_until`.
 // - A withdrawal has no stamp, so the audit never takes it back.
 //
-// Transactions are serializable, so the stamps that one has read are still the latest as it
-// commits.
+// This relies on serializable transactions, which behave as if they ran one at a time.
 import sql { Row }
 import server/db { Tx }
 import server/row
